@@ -1,0 +1,70 @@
+// How a wall is pinned together. This never changes, however the wall is folded.
+//
+// A strip is a run of diamonds, and owns the parallel slats that cross it like a ladder's rungs.
+// In a wall at rest, a strip's slats either rise to the right or fall to the right. Strips are
+// numbered from the left, the rising ones first.
+
+pub type Strip = Size
+
+// A diamond is where two strips cross, and has two slats of each.
+pub data Cell { rising: Strip, falling: Strip }
+
+pub fn Cell.is_in(self, strip: Strip) -> Bool { @rising == strip or @falling == strip }
+
+pub type Lattice {
+  pub readonly strip_count: Size,
+  pub readonly cells: List<Cell>,
+  // The dents in the rim, each between two slats. They hold no brace, but they hinge as cells do.
+  pub readonly half_cells: List<Cell>,
+}
+  claim every cell in @cells { cell.rising < cell.falling < @strip_count }
+  claim every cell in @half_cells { cell.rising < cell.falling < @strip_count }
+
+pub fn Lattice.of(strip_count: Size, cells: [Cell]) -> Lattice? {
+  if not cells.all(cell => cell.rising < cell.falling < strip_count) { return none }
+  Lattice { strip_count, cells, half_cells: dents(strip_count, cells) }
+}
+
+// A dent is a missing cell that has a neighbor along each of its two strips.
+fn dents(strip_count: Size, cells: [Cell]) -> List<Cell> {
+  var found = List<Cell>()
+  for rising in 0..strip_count {
+    for falling in rising + 1..strip_count {
+      place = Cell { rising, falling }
+      if not cells.has(place) and cells.count(cell => are_neighbors(cell, place)) >= 2 {
+        found.push(place)
+      }
+    }
+  }
+
+  found
+}
+
+fn are_neighbors(one: Cell, other: Cell) -> Bool {
+  (one.rising - other.rising).abs() + (one.falling - other.falling).abs() == 1
+}
+
+// Returns the strips that have to swing when `strip` does.
+pub fn linked_strips(braces: [Cell], strip: Strip) -> List<Strip> {
+  claim result.size > 0 and result[0] == strip
+
+  // None is missing, since no brace leads out of the result.
+  claim every brace in braces { result.has(brace.rising) == result.has(brace.falling) }
+
+  // None is extra, since each is braced to an earlier one, and so by a chain to the first.
+  claim every later in 1..result.size {
+    any earlier in 0..later { are_braced(braces, result[earlier], result[later]) }
+  }
+
+  var found: List<Strip> = [strip]
+  while braces.first_where(b => found.has(b.rising) != found.has(b.falling)) is some(brace) {
+    found.push(if found.has(brace.rising) { brace.falling } else { brace.rising })
+  }
+
+  found
+}
+
+spec fn are_braced(braces: [Cell], one: Strip, other: Strip) -> Bool {
+  braces.has(Cell { rising: one, falling: other })
+    or braces.has(Cell { rising: other, falling: one })
+}
