@@ -46,6 +46,7 @@ fn are_neighbors(one: Cell, other: Cell) -> Bool {
 
 // Returns the strips that have to swing when `strip` does.
 pub fn linked_strips(braces: [Cell], strip: Strip) -> List<Strip> {
+  claim terminates
   claim result.size > 0 and result[0] == strip
 
   // None is missing, since no brace leads out of the result.
@@ -58,6 +59,8 @@ pub fn linked_strips(braces: [Cell], strip: Strip) -> List<Strip> {
 
   var found: List<Strip> = [strip]
   while braces.first_where(b => found.has(b.rising) != found.has(b.falling)) is some(brace) {
+    decreases braces.count(b => not found.has(b.rising) or not found.has(b.falling))
+
     found.push(if found.has(brace.rising) { brace.falling } else { brace.rising })
   }
 

@@ -85,6 +85,14 @@ pub fn Wall.move_brace(edit self, brace: Size, to: Cell) {
   @braces[brace] = to
 }
 
+// The wall can't cheat by passing through a flat diamond on its way to a sound one. This is the
+// opening when a swing has gone `part` of the `whole` way.
+pub proof fn stays_open_on_the_way(from: Wall, to: Wall, cell: Cell, part: Size, whole: Size) {
+  require from.lattice == to.lattice and 0 < whole and part <= whole
+  require from.lattice.cells.has(cell) or from.lattice.half_cells.has(cell)
+  claim 0 < from.opening(cell) * (whole - part) + to.opening(cell) * part < 12 * whole
+}
+
 fn Wall.angles_after(self, strip: Strip, turn: Int) -> List<Int> {
   linked = @linked_to(strip)
   List.filled_by(@angles.size, other => @angles[other] + (if linked.has(other) { turn } else { 0 }))
