@@ -3,7 +3,7 @@ import ./wall { Refusal }
 
 // The strips are 0 to 2 and 3 to 5. The braces join 1 to 3 and 1 to 4.
 fn small_game() -> Game {
-  wall = wall_from("X o\n X\no o", [-3, -3, -3], [3, 3, 3]) else panic("The sketch is unsound.")
+  wall = wall_from("X o\n X\no o", [-3, -3, -3, 3, 3, 3]) else panic("The sketch is unsound.")
   Game.of(wall, [-4, -2, -3, 4, 4, 3]) else panic("The goal is unsound.")
 }
 

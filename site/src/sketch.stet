@@ -9,24 +9,24 @@ import ./wall { Wall }
 // A diamond's place in the sketch, counted along the two diagonals.
 data Mark { rising: Int, falling: Int, is_braced: Bool }
 
-// The angles are those of the rising strips and the falling strips, each from the left.
-pub fn wall_from(sketch: Str, rising: [Int], falling: [Int]) -> Wall? {
+// The angles are those of the rising strips and then the falling ones, each from the left.
+pub fn wall_from(sketch: Str, angles: [Int]) -> Wall? {
   marks = marks_in(sketch)
   first_rising = try marks.map(mark => mark.rising).min()
   first_falling = try marks.map(mark => mark.falling).min()
+  rising_count = (try marks.map(mark => mark.rising - first_rising).max()) / 2 + 1
   var cells = List<Cell>(), braces = List<Cell>()
   for mark in marks {
     cell = Cell {
       rising: (mark.rising - first_rising) / 2,
-      falling: (mark.falling - first_falling) / 2 + rising.size,
+      falling: (mark.falling - first_falling) / 2 + rising_count,
     }
 
     cells.push(cell)
     if mark.is_braced { braces.push(cell) }
   }
 
-  if not cells.all(cell => cell.rising < rising.size) { return none }
-  Wall.of(try Lattice.of(rising.size + falling.size, cells), rising + falling, braces)
+  Wall.of(try Lattice.of(angles.size, cells), angles, braces)
 }
 
 fn marks_in(sketch: Str) -> List<Mark> {

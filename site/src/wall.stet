@@ -50,6 +50,15 @@ pub fn Wall.obstacle(self, strip: Strip, turn: Int) -> Refusal? {
   none
 }
 
+// The furthest that a strip can swing in a direction, which is 1 for clockwise or -1 for the other.
+pub fn Wall.reach(self, strip: Strip, direction: Int) -> Int {
+  require direction == 1 or direction == -1
+
+  var turn = 0
+  while @obstacle(strip, turn + direction) is none { turn += direction }
+  turn
+}
+
 pub fn Wall.swing(edit self, strip: Strip, turn: Int) {
   spec before = old self
 

@@ -2,7 +2,7 @@ import ./sketch { wall_from }
 
 // The strips are 0 to 2 and 3 to 5. The braces join 1 to 3 and 1 to 4.
 fn small_wall() -> Wall {
-  wall_from("X o\n X\no o", [-3, -3, -3], [3, 3, 3]) else panic("The sketch is unsound.")
+  wall_from("X o\n X\no o", [-3, -3, -3, 3, 3, 3]) else panic("The sketch is unsound.")
 }
 
 fn at(rising: Strip, falling: Strip) -> Cell { Cell { rising, falling } }
@@ -15,9 +15,9 @@ test "a sketch gives the cells, the dents in the rim and the braces" {
 }
 
 test "a sketch that's empty, short of angles or inside out makes no wall" {
-  expect wall_from("", [], []) is none
-  expect wall_from("o o\n o", [-3], [3, 3]) is none
-  expect wall_from("o", [3], [-3]) is none
+  expect wall_from("", []) is none
+  expect wall_from("o o\n o", [-3, 3, 3]) is none
+  expect wall_from("o", [3, -3]) is none
 }
 
 test "a swing carries along a chain of braces, and no further" {
@@ -43,7 +43,7 @@ test "two diamonds can't be swung through each other at the rim" {
 }
 
 test "a rigid wall turns as a whole, as far as the end stop" {
-  var wall = wall_from("X", [-3], [3]) else panic("The sketch is unsound.")
+  var wall = wall_from("X", [-3, 3]) else panic("The sketch is unsound.")
   wall.swing(0, 8)
   expect wall.angles == [5, 11]
   expect wall.swing(0, 1) fails Refusal.end_stop
@@ -56,4 +56,9 @@ test "a brace moves only to a whole diamond that's free" {
   wall.move_brace(0, at(2, 4))
   expect wall.linked_to(2).sorted() == [1, 2, 4]
   expect wall.linked_to(3) == [3]
+}
+
+test "a strip's reach ends at the last notch that's allowed" {
+  wall = small_wall()
+  expect (wall.reach(5, -1), wall.reach(5, 1)) == (-5, 5)
 }
