@@ -1,0 +1,19 @@
+path, circle { stroke-linecap: round; stroke-linejoin: round }
+
+.shadow { fill: #000; opacity: 0.14 }
+.timber { fill: none; stroke: #6b4226; stroke-width: 8 }
+.spoke { stroke: #8a5a33; stroke-width: 4 }
+.bed { fill: #2f6690; stroke: #1d3f5a; stroke-width: 2 }
+.trim { stroke: #f6d37a; stroke-width: 4; stroke-dasharray: 0 11 }
+
+.yak { fill: #3d2c26 }
+.yak-legs { stroke: #2b1e1a; stroke-width: 11 }
+.blanket { fill: #d9622b }
+.horn { fill: #f4ead2 }
+.muzzle { fill: #a8917f }
+
+.door-frame { fill: #8f3a1a }
+.firelight { fill: #ffd985 }
+.door-wood { fill: #e57a2e }
+.door-panel { fill: #2f6690 }
+.door-paint { fill: none; stroke: #f6d37a; stroke-width: 1.8 }
