@@ -4,6 +4,6 @@ with test_tabs
 
 test "the first level shows its slats, its braces and its outline" {
   tab = open_tab("/")
-  expect tab.count(css(".wood")) == 16 and tab.count(css(".brace")) == 3
-  expect tab.count(css(".outline line")) == 12
+  expect tab.count(css(".wood")) == 22 and tab.count(css(".brace")) == 4
+  expect tab.count(css(".outline line")) == 16
 }

@@ -16,7 +16,8 @@ test "a diamond stands on the floor, in the middle" {
 }
 
 test "five diamonds have sixteen slats and twelve pins, with twelve slats on the rim" {
-  lattice = Level.first_fold.new_game().wall.lattice
+  wall = wall_from("o o\n o\no o", [-3, -3, -3, 3, 3, 3]) else panic("The sketch is unsound.")
+  lattice = wall.lattice
   expect [0, 1, 2, 3, 4, 5].map(strip => strip_slats(lattice, strip).size) == [2, 4, 2, 2, 4, 2]
   expect all_pins(lattice).size == 12 and rim_slats(lattice).size == 12
 }

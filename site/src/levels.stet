@@ -7,7 +7,7 @@ pub type Errand = cart | doorway
 
 // Par is the length of the shortest solution that we know.
 pub table Level   | title: Str         | season: Season | errand: Errand | par: Size {
-  first_fold      | "First fold"       | :spring        | :cart          | 3
+  first_fold      | "First fold"       | :spring        | :cart          | 4
   lambs_door      | "The lambs' door"  | :spring        | :doorway       | 3
   handcart        | "The handcart"     | :spring        | :cart          | 5
   summer_house    | "The summer house" | :summer        | :doorway       | 5
@@ -53,12 +53,11 @@ fn puzzle_for(level: Level) -> Puzzle {
   match level {
     :first_fold => Puzzle {
       sketch: """
-        X o
-         X
-        X o
+         X o X
+        X o o X
         """,
-      start: [-6, -6, -1, 2, 2, 1],
-      goal: [-4, -4, -4, 4, 4, 4],
+      start: [-2, -2, -2, -6, 6, 2, 2, 2],
+      goal: [-4, -4, -4, -4, 4, 4, 4, 4],
     }
     :lambs_door => Puzzle {
       sketch: """
