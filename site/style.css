@@ -9,6 +9,7 @@
   --ink: #33241a;
   --brace: #b8372b;
   --gold: #ffc933;
+  --lit: #35a4ff;
 }
 
 /* The scene spills out of the stage, to fill the window behind the header and the tray. */

@@ -1,5 +1,6 @@
 import ./play
 import ./stage { Stage }
+import ./tray { Tray }
 
 view Page() {
   <main class="light {play.level.season.name}">
@@ -7,5 +8,6 @@ view Page() {
       <h1>"Fold the Lattice Wall"</h1>
     </header>
     <Stage/>
+    <Tray/>
   </main>
 }

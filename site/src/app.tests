@@ -1,9 +1,77 @@
-import test_tabs { css, open_tab }
+import test_tabs { css, open_tab, wait }
+import ./helpers { drawn_angles, lit_strips, message, pull, swing_by_keys, tag }
 
 with test_tabs
 
-test "the first level shows its slats, its braces and its outline" {
+// In the first level, braces link strips 0, 1 and 4, and strips 3, 6 and 7.
+const first_angles: List<Int> = [-30, -30, -30, -90, 90, 30, 30, 30]
+
+test "the first level shows its slats, its braces, its outline and how far each strip has to go" {
   tab = open_tab("/")
   expect tab.count(css(".wood")) == 22 and tab.count(css(".brace")) == 4
   expect tab.count(css(".outline line")) == 16
+  expect drawn_angles(tab) == first_angles
+  expect tab.texts(css(".tag text")) == List.filled(8, "2")
+  expect tab.attribute(tag(1), "aria-label") == "Strip B, needs 2 notches left, linked to A, E"
+  expect tab.attribute(tag(5), "aria-label") == "Strip F, needs 2 notches right"
+}
+
+test "the strips that light up beforehand are the ones that a drag moves" {
+  tab = open_tab("/")
+  expect lit_strips(tab).is_empty() and tab.is_disabled("Swing left")
+  tab.hover(tag(2))
+  expect lit_strips(tab) == [2] and tab.is_visible("1 strip swings alone")
+  tab.hover(tag(4))
+  expect lit_strips(tab) == [0, 1, 4] and tab.is_visible("3 strips swing together")
+  pull(tab, 4, -2)
+  tab.pointer_up()
+  wait(1s)
+  expect drawn_angles(tab) == [-60, -60, -30, -90, 60, 30, 30, 30]
+  expect tab.count(css(".tag.done")) == 3
+}
+
+test "a drag stops short of flattening a diamond, and shows which one" {
+  tab = open_tab("/")
+  pull(tab, 2, 9)
+  wait(1s)
+  expect drawn_angles(tab)[2] == 15
+  expect message(tab).starts_with("No further: the striped diamond")
+  expect tab.count(css(".jam")) == 1
+  tab.pointer_up()
+  expect tab.count(css(".jam")) == 0
+}
+
+test "the buttons swing a notch at a time, and the ruler shows the room that's left" {
+  tab = open_tab("/")
+  swing_by_keys(tab, 2, 1)
+  expect tab.attribute(css(".ruler .here"), "data-notch") == "-1"
+  expect tab.attribute(css(".ruler .goal"), "data-notch") == "-4"
+
+  // Strip 4 is at 6 and strip 5 is at 2, so strip 2 is free from -5 to 1.
+  expect tab.count(css(".ruler .free")) == 7
+  swing_by_keys(tab, 2, 3)
+  wait(1s)
+  expect drawn_angles(tab)[2] == 15 and tab.count(css(".jam")) == 1
+}
+
+test "slats keep their length and braces their angle while the wall is moving" {
+  tab = open_tab("/")
+  swing_by_keys(tab, 0, -3)
+  wait(60ms)
+  angles = drawn_angles(tab)
+  expect -75 < angles[0] < -30
+  expect angles[4] - angles[0] == 120 and angles[4] - angles[1] == 120
+}
+
+test "an interrupted touch puts the wall back, and a second finger does nothing" {
+  tab = open_tab("/")
+  tab.finger_down(tag(2), 25, 25)
+  tab.finger_down(tag(4), 25, 25, finger: 2)
+  tab.finger_move(tag(4), -60, 25, finger: 2)
+  tab.finger_move(tag(2), -27, 25)
+  wait(1s)
+  expect drawn_angles(tab) == [-30, -30, -60, -90, 90, 30, 30, 30]
+  tab.cancel_touch()
+  wait(1s)
+  expect drawn_angles(tab) == first_angles
 }

@@ -23,9 +23,6 @@ pub fn Game.move_count(self) -> Size { @steps.size }
 // The braces may end up anywhere.
 pub fn Game.is_solved(self) -> Bool { @wall.angles == @goal.angles }
 
-// How many notches a strip still has to turn, clockwise.
-pub fn Game.turn_left(self, strip: Strip) -> Int { @goal.angles[strip] - @wall.angles[strip] }
-
 // Adjusting the last move is free, so a swing costs the same by keys as by one drag.
 pub fn Game.play(edit self, move: Move) {
   claim if fails { identical(self, old self) }

@@ -10,7 +10,7 @@ fn small_game() -> Game {
 test "a game is solved when every strip has its angle" {
   var game = small_game()
   game.play(:swing(4, 1))
-  expect not game.is_solved() and game.turn_left(0) == -1 and game.turn_left(1) == 0
+  expect not game.is_solved()
   game.play(:swing(0, -1))
   expect game.is_solved() and game.move_count() == 2
 }

@@ -1,11 +1,15 @@
-// The level that's being played.
-import ./framing { camera_for }
-import ./geometry { pose_of }
+// The level that's being played, and what the page has to say about the last thing that was tried.
+import ./game { Move }
 import ./levels { Level }
+import ./wall { Refusal }
 
 pub var level = Level.first_fold
 pub var game = Level.first_fold.new_game()
+pub var refusal: Refusal? = none
 
-pub live pose = pose_of(@game.wall)
-pub live goal_pose = pose_of(@game.goal)
-pub live camera = camera_for(@level.errand, [@pose.extent, @goal_pose.extent])
+pub fn make(move: Move) {
+  @refusal = none
+  @game.play(move) catch refusal { @refusal = refusal }
+}
+
+pub fn show_refusal(refusal: Refusal?) { @refusal = refusal }

@@ -1,12 +1,14 @@
 // The scene: the steppe, the cart or the door, and the wall.
 import ./framing { door_under, ground_level }
 import ./landscape { Landscape }
+import ./hand
+import ./motion
 import ./play
 import ./props { Cart, Doorway }
 import ./wall_view { Outline, WallView }
 
 pub view Stage() {
-  live camera = play.camera
+  live camera = motion.camera
   live goal = play.game.goal
 
   <svg
@@ -14,12 +16,15 @@ pub view Stage() {
     viewBox="{@camera.left} {@camera.top} {@camera.width} {@camera.height}"
     role="group"
     aria-label="The wall"
+    on.pointermove={hand.drag(event)}
+    on.pointerup={hand.release(event)}
+    on.pointercancel={hand.let_go()}
   >
     <Landscape ground={ground_level(play.level.errand)}/>
     <g key={play.level}>
       <Outline/>
       match play.level.errand {
-        :cart => <Cart load={play.goal_pose.extent}/>
+        :cart => <Cart load={motion.goal_pose.extent}/>
         :doorway => <Doorway door={door_under(@goal)}/>
       }
       <WallView/>

@@ -8,3 +8,15 @@ line { stroke-linecap: round }
 .edge { stroke: #4a2c17; stroke-width: 14 }
 .wood { stroke: #dfa862; stroke-width: 10 }
 .pin { fill: #4a2c17; pointer-events: none }
+
+.cell { fill: var(--lit); fill-opacity: 0; transition: fill-opacity 120ms; pointer-events: none }
+.cell.lit { fill-opacity: 0.2 }
+
+/* The wide border keeps the stripes in sight when the diamond is almost flat. */
+.jam { fill: url(#stripes); stroke: url(#stripes); stroke-width: 36; stroke-linejoin: round; pointer-events: none }
+
+.slats { cursor: ew-resize }
+.reach { stroke: transparent; stroke-width: 26 }
+.wood, .edge { transition: stroke 120ms }
+.lit .wood { stroke: var(--lit) }
+.lit .edge { stroke: #0c2f5e }

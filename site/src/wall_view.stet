@@ -1,14 +1,17 @@
 // Draws the wall, and the outline that it has to reach.
 import ./geometry { Point, Pose, Slat, all_pins, rim_slats, strip_slats }
 import ./lattice { Cell, Strip }
+import ./hand
+import ./motion
 import ./play
+import ./tags { Tag }
 
 live lattice = play.game.goal.lattice
 
 pub view Outline() {
   <g class="outline" aria-hidden="true">
-    for cell in @lattice.cells key cell { <polygon points={diamond(play.goal_pose, cell)}/> }
-    for slat in rim_slats(@lattice) key slat { <SlatLine pose={play.goal_pose} slat={slat}/> }
+    for cell in @lattice.cells key cell { <polygon points={diamond(motion.goal_pose, cell)}/> }
+    for slat in rim_slats(@lattice) key slat { <SlatLine pose={motion.goal_pose} slat={slat}/> }
   </g>
 }
 
@@ -16,24 +19,50 @@ pub view WallView() {
   live pins = all_pins(@lattice)
 
   <g class="wall">
-    for cell in play.game.wall.braces key cell {
-      <polygon class="brace" points={diamond(play.pose, cell)}/>
+    for cell in @lattice.cells key cell {
+      <polygon
+        class="cell"
+        class.lit={hand.lit.any(strip => cell.is_in(strip))}
+        points={diamond(motion.pose, cell)}
+      />
     }
+    for cell in play.game.wall.braces key cell {
+      <polygon class="brace" points={diamond(motion.pose, cell)}/>
+    }
+    if play.refusal is some(:inside_out(cell)) { <Jam cell={cell}/> }
     for strip in 0..@lattice.strip_count { <Slats strip={strip}/> }
     for pin in @pins key pin {
-      point = play.pose.at(pin)
+      point = motion.pose.at(pin)
       <circle class="pin" cx={point.x} cy={point.y} r="3.6"/>
     }
+    for strip in 0..@lattice.strip_count { <Tag strip={strip}/> }
   </g>
+}
+
+// Marks the diamond that stopped a swing.
+view Jam(cell: Cell) {
+  <pattern id="stripes" width="12" height="12" patternUnits="userSpaceOnUse">
+    <rect width="12" height="12" fill="#fff"/>
+    <path d="M-3 3l6-6M0 12L12 0M9 15l6-6" stroke="#e0102f" stroke-width="4.5"/>
+  </pattern>
+  <polygon class="jam" points={diamond(motion.pose, cell)}/>
 }
 
 view Slats(strip: Strip) {
   live slats = strip_slats(@lattice, strip)
 
-  <g class="slats" data-strip={strip}>
+  <g
+    class="slats"
+    class.lit={hand.lit.has(strip)}
+    data-strip={strip}
+    on.pointerdown={hand.grab_strip(strip, event)}
+    on.pointermove={hand.hover(strip, event)}
+    on.pointerleave={hand.stop_hovering()}
+  >
     for slat in @slats key slat {
-      <SlatLine class="edge" pose={play.pose} slat={slat}/>
-      <SlatLine class="wood" pose={play.pose} slat={slat}/>
+      <SlatLine class="reach" pose={motion.pose} slat={slat}/>
+      <SlatLine class="edge" pose={motion.pose} slat={slat}/>
+      <SlatLine class="wood" pose={motion.pose} slat={slat}/>
     }
   </g>
 }

@@ -1,0 +1,53 @@
+// Steps and questions that the page tests share.
+import test_tabs { BrowserTab, css }
+
+pub fn tag(strip: Int) -> Text { css("#strip-{strip}") }
+
+// Presses a strip's tag and pulls it sideways, without letting go.
+pub fn pull(tab: BrowserTab, strip: Int, notches: Int) {
+  box = tab.bounding_box(tag(strip))
+  (x, y) = (box.x + box.width / 2, box.y + box.height / 2)
+  tab.point_at(css("main"), x, y)
+  tab.pointer_down()
+  tab.point_at(css("main"), x + 26 * F64(notches), y)
+}
+
+pub fn swing_by_keys(tab: BrowserTab, strip: Int, notches: Int) {
+  tab.focus(tag(strip))
+  for _ in 0..notches.abs() {
+    tab.click(if notches < 0 { "Swing left" } else { "Swing right" })
+  }
+}
+
+pub fn number_at(tab: BrowserTab, target: Str, name: Str) -> F64 {
+  tab.attribute(target, name)?.to_float() else panic("{target} has no number for {name}.")
+}
+
+// Measures each strip's slats as they're drawn, in degrees. On the way, it checks that every slat
+// has its full length and is parallel to the others in its strip.
+pub fn drawn_angles(tab: BrowserTab) -> List<Int> {
+  var angles = List<Int>()
+  for strip in 0..tab.count(css(".slats")) {
+    wood = ".slats[data-strip='{strip}'] .wood"
+    var degrees = Set<Int>()
+    for slat in 1..=tab.count(css(wood)) {
+      line = css("{wood}:nth-child({3 * slat})")
+      across = number_at(tab, line, "x2") - number_at(tab, line, "x1")
+      down = number_at(tab, line, "y2") - number_at(tab, line, "y1")
+      expect across.hypot(down).is_near(100, 1e-6)
+      degrees.add(down.atan2(across).to_degrees().round().to_int_clamped())
+    }
+
+    expect degrees.size == 1
+    for angle in degrees { angles.push(angle) }
+  }
+
+  angles
+}
+
+pub fn lit_strips(tab: BrowserTab) -> List<Int> {
+  strips = List.filled_by(tab.count(css(".slats")), strip => strip)
+  strips.filter(strip => tab.count(css(".slats.lit[data-strip='{strip}']")) == 1)
+}
+
+pub fn message(tab: BrowserTab) -> Text { tab.texts(css(".message")).join("") }

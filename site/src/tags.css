@@ -1,0 +1,22 @@
+.tag { cursor: ew-resize; outline: none; color: var(--ink) }
+.face { transition: scale 150ms }
+.disc { fill: var(--paper); stroke: #4a2c17; stroke-width: 2.5 }
+.ring { fill: transparent; stroke-width: 4 }
+.tag:focus-visible .ring { stroke: var(--gold) }
+
+text { fill: currentColor; font-size: 20px; font-weight: 700; text-anchor: middle }
+text.long { font-size: 15px; translate: 0 -2px }
+.arrow { fill: currentColor }
+.tick { fill: none; stroke: currentColor; stroke-width: 4; stroke-linecap: round; stroke-linejoin: round }
+
+.done { color: #fff }
+.done .disc { fill: #3b7d3f }
+.done .face { scale: 0.75 }
+
+.lit { color: #fff }
+.lit .disc { fill: #1259b8; stroke: #fff }
+
+@media (width < 40rem) {
+  .face { scale: 1.2 }
+  .done .face { scale: 0.9 }
+}

@@ -1,0 +1,49 @@
+// Each strip has a tag on its top slat. It's the strip's handle, and says how far it has to swing.
+import ./geometry { strip_slats }
+import ./hand
+import ./lattice { Strip }
+import ./motion
+import ./play
+import ./words
+
+// Tags are off center, so that those on two slats that fold together pass each other.
+const place_on_slat = 0.68
+
+pub view Tag(strip: Strip) {
+  live slat = strip_slats(play.game.goal.lattice, strip)[0]
+  live center = motion.pose.along(@slat, place_on_slat)
+  live turn = hand.turn_left(strip)
+  live linked = play.game.wall.linked_to(strip)
+
+  <g
+    id="strip-{strip}"
+    class="tag"
+    class.lit={hand.lit.has(strip)}
+    class.done={@turn == 0}
+    transform="translate({@center.x} {@center.y})"
+    role="button"
+    tabindex="0"
+    aria-label={words.describe_strip(strip, @turn, @linked)}
+    on.focus={hand.select(strip)}
+    on.pointerdown={hand.grab_strip(strip, event)}
+    on.pointermove={hand.hover(strip, event)}
+    on.pointerleave={hand.stop_hovering()}
+  >
+    <g class="face">
+      <circle class="ring" r="23"/>
+      <circle class="disc" r="18"/>
+      <Reading turn={@turn}/>
+    </g>
+  </g>
+}
+
+view Reading(turn: Int) {
+  if turn == 0 {
+    <path class="tick" d="M-7 0l5 6 9-11"/>
+  } else {
+    <path class="arrow" d={if turn < 0 { "M-14 0l8-7v14z" } else { "M14 0l-8-7v14z" }}/>
+    <text x={if turn < 0 { 4 } else { -4 }} y="7" class.long={turn.abs() > 9}>
+      {turn.abs()}
+    </text>
+  }
+}

@@ -1,0 +1,60 @@
+// The panel under the scene, with a line of advice and the controls.
+import icons { Icon }
+import ./hand
+import ./lattice { Strip }
+import ./levels { advice }
+import ./play
+import ./wall { end_stop }
+import ./words
+
+pub view Tray() {
+  <section class="tray" aria-label="Controls">
+    <p class="message" class.refused={play.refusal is not none} role="status">
+      if play.refusal is some(refusal) { {words.explain(refusal)} } else { {advice(play.level)} }
+    </p>
+    <div class="swinger">
+      <button
+        class="icon"
+        aria-label="Swing left"
+        disabled={hand.strip is none}
+        on.click={hand.nudge(-1)}
+      >
+        <Icon name={icons.chevron_left}/>
+      </button>
+      <div class="gauge">
+        if hand.strip is some(strip) {
+          <Ruler strip={strip}/>
+          <small>{words.describe_swing(hand.lit.size)}</small>
+        } else {
+          <small>"Pick a slat to see what swings with it"</small>
+        }
+      </div>
+      <button
+        class="icon"
+        aria-label="Swing right"
+        disabled={hand.strip is none}
+        on.click={hand.nudge(1)}
+      >
+        <Icon name={icons.chevron_right}/>
+      </button>
+    </div>
+  </section>
+}
+
+// Shows the notch that a strip is at, the ones that it can reach, and the one that it needs.
+view Ruler(strip: Strip) {
+  live angle = hand.wall.angles[strip]
+  live least = @angle + hand.wall.reach(strip, -1)
+  live most = @angle + hand.wall.reach(strip, 1)
+
+  <div class="ruler" aria-hidden="true">
+    for notch in -end_stop..=end_stop {
+      <span
+        data-notch={notch}
+        class.free={@least <= notch <= @most}
+        class.here={notch == @angle}
+        class.goal={notch == play.game.goal.angles[strip]}
+      ></span>
+    }
+  </div>
+}

@@ -1,0 +1,28 @@
+// The page's sentences, for things that need more than a fixed label.
+import ./lattice { Strip }
+import ./wall { Refusal }
+
+// Strips have letters so that a screen reader can tell them apart.
+pub fn letter(strip: Strip) -> Text { "{Char(u8('A' + strip))}" }
+
+pub fn notches(turn: Int) -> Text {
+  "{turn.abs().with_noun("notch", "notches")} {if turn < 0 { "left" } else { "right" }}"
+}
+
+pub fn describe_strip(strip: Strip, turn_left: Int, linked: [Strip]) -> Text {
+  need = if turn_left == 0 { "in place" } else { "needs {notches(turn_left)}" }
+  others = linked.filter(other => other != strip).sorted().map(letter)
+  if others.is_empty() { return "Strip {letter(strip)}, {need}" }
+  "Strip {letter(strip)}, {need}, linked to {others.join(", ")}"
+}
+
+pub fn describe_swing(linked_count: Size) -> Text {
+  if linked_count == 1 { "1 strip swings alone" } else { "{linked_count} strips swing together" }
+}
+
+pub table explain(refusal: Refusal) -> Str {
+  :inside_out(_) => "No further: the striped diamond would go flat and turn inside out."
+  :end_stop      => "No further: these slats have turned as far as they go."
+  :cell_taken    => "That diamond already has a brace."
+  :no_such_place => "A brace can't be set down. It has to go in another diamond."
+}
