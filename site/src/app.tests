@@ -1,5 +1,7 @@
 import test_tabs { css, open_tab, wait }
-import ./helpers { drawn_angles, lit_strips, message, pull, swing_by_keys, tag }
+import ./helpers {
+  braces, carry, drawn_angles, lit_strips, message, middle_of, pull, swing_by_keys, tag,
+}
 
 with test_tabs
 
@@ -74,4 +76,50 @@ test "an interrupted touch puts the wall back, and a second finger does nothing"
   tab.cancel_touch()
   wait(1s)
   expect drawn_angles(tab) == first_angles
+}
+
+const first_braces: List<Text> = ["BE", "DG", "AE", "DH"]
+
+test "a brace that's clicked into another diamond links other strips" {
+  tab = open_tab("/")
+  expect braces(tab) == first_braces
+  tab.click("Brace at B and E")
+  expect tab.count(css(".place")) == 3
+  tab.hover("Move the brace to C and G")
+  expect lit_strips(tab) == [2, 3, 6, 7]
+  tab.click("Move the brace to C and G")
+  expect braces(tab) == ["CG", "DG", "AE", "DH"] and tab.count(css(".place")) == 0
+  swing_by_keys(tab, 2, -1)
+  wait(1s)
+  expect drawn_angles(tab) == [-30, -30, -45, -105, 90, 30, 15, 15]
+}
+
+test "a brace can be dragged to a free diamond, but not set down or doubled up" {
+  tab = open_tab("/")
+  carry(tab, "Brace at B and E", (60, 600))
+  tab.pointer_up()
+  expect braces(tab) == first_braces and message(tab).starts_with("A brace can't be set down.")
+  carry(tab, "Brace at B and E", middle_of(tab, "Brace at D and H"))
+  tab.pointer_up()
+  expect braces(tab) == first_braces and message(tab) == "That diamond already has a brace."
+  carry(tab, "Brace at B and E", middle_of(tab, css(".cell:nth-child(2)")))
+  tab.pointer_up()
+  expect braces(tab) == ["CF", "DG", "AE", "DH"] and tab.count(css(".place")) == 0
+}
+
+test "a brace that's picked up and then forgotten goes on holding its strips" {
+  tab = open_tab("/")
+  tab.press_in("Brace at B and E", "enter")
+  tab.focus("Move the brace to C and F")
+  swing_by_keys(tab, 1, -1)
+  wait(1s)
+  expect braces(tab) == first_braces and tab.count(css(".place")) == 0
+  expect drawn_angles(tab) == [-45, -45, -30, -90, 75, 30, 30, 30]
+}
+
+test "the keyboard moves a brace, and the focus goes with it" {
+  tab = open_tab("/")
+  tab.press_in("Brace at A and E", "enter")
+  tab.press_in("Move the brace to B and F", "enter")
+  expect braces(tab) == ["BE", "DG", "BF", "DH"] and tab.is_focused("Brace at B and F")
 }

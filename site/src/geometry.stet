@@ -100,6 +100,17 @@ pub fn Pose.along(self, slat: Slat, part: F64) -> Point {
   @at(slat.from).toward(@at(slat.to), part)
 }
 
+pub fn Pose.center(self, cell: Cell) -> Point {
+  corners = @corners(cell)
+  corners[0].toward(corners[2], 0.5)
+}
+
+// A thin diamond is hard to hit, so a point that's close to its center counts as inside.
+pub fn Pose.cell_at(self, lattice: Lattice, point: Point) -> Cell? {
+  if lattice.cells.first_where(cell => @covers(cell, point)) is some(cell) { return cell }
+  lattice.cells.first_where(cell => @center(cell).distance_to(point) < slat_length / 3)
+}
+
 pub fn Pose.covers(self, cell: Cell, point: Point) -> Bool {
   corners = @corners(cell)
   [0, 1, 2, 3].all(side => {

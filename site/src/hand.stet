@@ -1,86 +1,168 @@
 // What the player is pointing at, and holding. A drag is only a preview until it's let go.
-import ./game { wall_after }
-import ./lattice { Strip }
+import ./game { Move, wall_after }
+import ./geometry { Point }
+import ./lattice { Cell, Strip }
 import ./play
 
 const pixels_per_notch = 26.0
 
-data Pull { pointer: Int, strip: Strip, start_x: F64, turn: Int = 0 }
+// A press on a brace that wanders less than this many pixels is a click.
+const drag_threshold = 6.0
 
-var pull: Pull? = none
-var selected: Strip? = none
+// Only one thing is held at a time, and only by the pointer that took hold of it.
+data Grip { pointer: Int, start: Point, held: Held }
+type Held = strip(Strip, turn: Int) | brace(Size, dragged_to: Point?)
+
+// This is what was last clicked. A chosen brace stays in its cell until it's given another.
+type Choice = nothing | strip(Strip) | brace(Size)
+
+var grip: Grip? = none
+var choice = Choice.nothing
 var hovered: Strip? = none
 
-// This is the strip that a drag, a key or a button would swing, and `lit` has all that would move.
-pub live strip: Strip? = if @pull is some(pull) {
-  pull.strip
-} else if @hovered is none {
-  @selected
-} else {
-  @hovered
+// The cell that the brace in hand is over.
+var aim: Cell? = none
+
+// The strip that a drag, a key or a button would swing.
+pub live strip: Strip? = match (@grip?.held, @choice) {
+  (some(:strip(strip, _)), _) => strip
+  (some(:brace(_, _)), _) | (none, :brace(_)) => none
+  (none, :strip(strip)) => @hovered else strip
+  (none, :nothing) => @hovered
 }
 
-pub live lit: List<Strip> = if @strip is some(strip) { play.game.wall.linked_to(strip) } else { [] }
+pub live brace: Size? = match (@grip?.held, @choice) {
+  (some(:brace(brace, _)), _) | (none, :brace(brace)) => brace
+  else => none
+}
 
-// The wall as it would be if the player let go now.
-pub live wall = match @pull {
-  some(pull) => wall_after(play.game.wall, :swing(pull.strip, pull.turn)) catch _ {
-    panic("A drag went past its strip's reach.")
-  }
+pub live dragged_brace: Point? = if @grip?.held is some(:brace(_, point)) { point } else { none }
+
+live preview: Move? = match (@grip?.held, @brace, @aim) {
+  (some(:strip(strip, turn)), _, _) => :swing(strip, turn)
+  (_, some(brace), some(cell)) => :shift(brace, cell)
+  else => none
+}
+
+// The wall as it would be if the player let go now. A refused move would leave it as it is.
+pub live wall = match @preview {
+  some(move) => wall_after(play.game.wall, move) catch _ { play.game.wall }
   none => play.game.wall
+}
+
+// The strips that would swing, or that the brace in hand would tie together.
+pub live lit: List<Strip> = match (@strip, @brace) {
+  (some(strip), _) => @wall.linked_to(strip)
+  (_, some(brace)) => @wall.linked_to(@wall.braces[brace].rising)
+  else => []
 }
 
 pub fn turn_left(strip: Strip) -> Int { play.game.goal.angles[strip] - @wall.angles[strip] }
 
 pub fn hover(strip: Strip, event: PointerEvent) {
-  if not event.touch and @pull is none { @hovered = strip }
+  if not event.touch and @grip is none { @hovered = strip }
 }
 
 pub fn stop_hovering() { @hovered = none }
 
-pub fn select(strip: Strip) {
-  if @pull is not none { return }
-  @selected = strip
+// Drops whatever is held, without making a move.
+pub fn let_go() {
+  @grip = none
+  choose(:nothing)
+  play.show_refusal(none)
+}
+
+fn choose(choice: Choice) {
+  @choice = choice
   @hovered = none
+  @aim = none
+}
+
+pub fn choose_strip(strip: Strip) {
+  if @grip is none { choose(:strip(strip)) }
 }
 
 pub fn nudge(direction: Int) {
-  if @pull is not none { return }
+  if @grip is not none { return }
   chosen = @strip else return
-  select(chosen)
+  choose(:strip(chosen))
   play.make(:swing(chosen, direction))
 }
 
-pub fn grab_strip(strip: Strip, event: PointerEvent) {
-  if event.button != 0 or @pull is not none { return }
-  select(strip)
+pub fn toggle_brace(brace: Size) {
+  if @grip is not none { return }
+  choose(if @choice == :brace(brace) { :nothing } else { :brace(brace) })
   play.show_refusal(none)
-  @pull = Pull { pointer: event.id, strip, start_x: event.client_x }
 }
 
-// The strip follows the pointer as far as it may, and stays there if it's pulled further.
-pub fn drag(event: PointerEvent) {
-  held = @pull else return
-  if held.pointer != event.id { return }
+pub fn aim_at(cell: Cell?) {
+  if @grip is none { @aim = cell }
+}
+
+pub fn place_brace(cell: Cell) {
+  if @grip is not none { return }
+  :brace(chosen) = @choice else return
+  choose(:nothing)
+  play.make(:shift(chosen, cell))
+}
+
+pub fn grab_strip(strip: Strip, event: PointerEvent) {
+  if grab(:strip(strip, 0), event) { choose(:strip(strip)) }
+}
+
+pub fn grab_brace(brace: Size, event: PointerEvent) {
+  if grab(:brace(brace, none), event) { @aim = none }
+}
+
+fn grab(held: Held, event: PointerEvent) -> Bool {
+  if event.button != 0 or @grip is not none { return false }
+  @grip = Grip { pointer: event.id, start: Point { x: event.client_x, y: event.client_y }, held }
+  play.show_refusal(none)
+  true
+}
+
+// `point` is where the pointer is in the scene, and `cell` is the diamond there.
+pub fn drag(event: PointerEvent, point: Point, cell: Cell?) {
+  current = @grip else return
+  if current.pointer != event.id { return }
+  pixel = Point { x: event.client_x, y: event.client_y }
+  match current.held {
+    :strip(strip, _) => {
+      @grip = Grip { ..current, held: :strip(strip, pull(strip, pixel.x - current.start.x)) }
+    }
+    :brace(_, none) if pixel.distance_to(current.start) < drag_threshold => return
+    :brace(brace, _) => {
+      @grip = Grip { ..current, held: :brace(brace, point) }
+      @aim = cell
+    }
+  }
+}
+
+// A strip follows the pointer as far as it may, and stays there if it's pulled further.
+fn pull(strip: Strip, pixels: F64) -> Int {
   before = play.game.wall
-  wanted = ((event.client_x - held.start_x) / pixels_per_notch).round().to_int_clamped(-99, 99)
-  turn = wanted.clamp(before.reach(held.strip, -1), before.reach(held.strip, 1))
+  wanted = (pixels / pixels_per_notch).round().to_int_clamped(-99, 99)
+  turn = wanted.clamp(before.reach(strip, -1), before.reach(strip, 1))
   next_notch = turn + (wanted - turn).clamp(-1, 1)
-  play.show_refusal(before.obstacle(held.strip, next_notch))
-  @pull = Pull { ..held, turn }
+  play.show_refusal(before.obstacle(strip, next_notch))
+  turn
 }
 
 pub fn release(event: PointerEvent) {
-  held = @pull else return
-  if held.pointer != event.id { return }
-  @pull = none
-  if held.turn != 0 { play.make(:swing(held.strip, held.turn)) }
+  current = @grip else return
+  if current.pointer != event.id { return }
+  @grip = none
+  match current.held {
+    :strip(strip, turn) => if turn != 0 { play.make(:swing(strip, turn)) }
+    :brace(brace, none) => toggle_brace(brace)
+    :brace(brace, some(_)) => drop_brace(brace, @aim)
+  }
 }
 
-// Drops whatever is held, without making a move.
-pub fn let_go() {
-  @pull = none
-  @selected = none
-  @hovered = none
-  play.show_refusal(none)
+fn drop_brace(brace: Size, cell: Cell?) {
+  choose(:nothing)
+  match cell {
+    none => play.show_refusal(:no_such_place)
+    some(to) => if to != play.game.wall.braces[brace] { play.make(:shift(brace, to)) }
+  }
 }

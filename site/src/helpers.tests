@@ -3,10 +3,21 @@ import test_tabs { BrowserTab, css }
 
 pub fn tag(strip: Int) -> Text { css("#strip-{strip}") }
 
+pub fn middle_of(tab: BrowserTab, target: Str) -> (F64, F64) {
+  box = tab.bounding_box(target)
+  (box.x + box.width / 2, box.y + box.height / 2)
+}
+
+// Presses on a brace and drags it to a pixel, without letting go.
+pub fn carry(tab: BrowserTab, brace: Str, to: (F64, F64)) {
+  tab.hover(brace)
+  tab.pointer_down()
+  tab.point_at(css("main"), to.0, to.1)
+}
+
 // Presses a strip's tag and pulls it sideways, without letting go.
 pub fn pull(tab: BrowserTab, strip: Int, notches: Int) {
-  box = tab.bounding_box(tag(strip))
-  (x, y) = (box.x + box.width / 2, box.y + box.height / 2)
+  (x, y) = middle_of(tab, tag(strip))
   tab.point_at(css("main"), x, y)
   tab.pointer_down()
   tab.point_at(css("main"), x + 26 * F64(notches), y)
@@ -51,3 +62,10 @@ pub fn lit_strips(tab: BrowserTab) -> List<Int> {
 }
 
 pub fn message(tab: BrowserTab) -> Text { tab.texts(css(".message")).join("") }
+
+pub fn braces(tab: BrowserTab) -> List<Text> {
+  List.filled_by(tab.count(css(".stud")), brace => {
+    label = tab.attribute(css("#brace-{brace}"), "aria-label") else panic("A brace has no label.")
+    label.replace("Brace at ", "").replace(" and ", "")
+  })
+}

@@ -69,9 +69,7 @@ fn legal_swings(wall: Wall) -> List<Move> {
 fn legal_shifts(wall: Wall) -> List<Move> {
   var moves = List<Move>()
   for brace in 0..wall.braces.size {
-    for cell in wall.lattice.cells {
-      if not wall.braces.has(cell) { moves.push(:shift(brace, cell)) }
-    }
+    for cell in wall.free_cells() { moves.push(:shift(brace, cell)) }
   }
 
   moves

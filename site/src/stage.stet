@@ -1,6 +1,7 @@
 // The scene: the steppe, the cart or the door, and the wall.
 import ./framing { door_under, ground_level }
 import ./landscape { Landscape }
+import ./geometry { Extent, Point }
 import ./hand
 import ./motion
 import ./play
@@ -16,7 +17,7 @@ pub view Stage() {
     viewBox="{@camera.left} {@camera.top} {@camera.width} {@camera.height}"
     role="group"
     aria-label="The wall"
-    on.pointermove={hand.drag(event)}
+    on.pointermove={drag(event)}
     on.pointerup={hand.release(event)}
     on.pointercancel={hand.let_go()}
   >
@@ -30,4 +31,10 @@ pub view Stage() {
       <WallView/>
     </g>
   </svg>
+}
+
+fn drag(event: PointerEvent) {
+  screen = Extent { width: event.width, height: event.height }
+  point = motion.camera.point_at(Point { x: event.x, y: event.y }, screen)
+  hand.drag(event, point, motion.pose.cell_at(play.game.wall.lattice, point))
 }

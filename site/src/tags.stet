@@ -24,7 +24,7 @@ pub view Tag(strip: Strip) {
     role="button"
     tabindex="0"
     aria-label={words.describe_strip(strip, @turn, @linked)}
-    on.focus={hand.select(strip)}
+    on.focus={hand.choose_strip(strip)}
     on.pointerdown={hand.grab_strip(strip, event)}
     on.pointermove={hand.hover(strip, event)}
     on.pointerleave={hand.stop_hovering()}

@@ -25,6 +25,8 @@ pub view Tray() {
         if hand.strip is some(strip) {
           <Ruler strip={strip}/>
           <small>{words.describe_swing(hand.lit.size)}</small>
+        } else if hand.brace is not none {
+          <small>"Choose another diamond for this brace"</small>
         } else {
           <small>"Pick a slat to see what swings with it"</small>
         }

@@ -41,6 +41,8 @@ pub fn Wall.opening(self, cell: Cell) -> Int { @angles[cell.falling] - @angles[c
 
 pub fn Wall.linked_to(self, strip: Strip) -> List<Strip> { linked_strips(@braces, strip) }
 
+pub fn Wall.free_cells(self) -> List<Cell> { @lattice.cells.filter(cell => not @braces.has(cell)) }
+
 // Says why a swing would be refused, or gives none if it's allowed.
 pub fn Wall.obstacle(self, strip: Strip, turn: Int) -> Refusal? {
   if strip >= @angles.size { return :no_such_place }

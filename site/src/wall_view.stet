@@ -1,4 +1,5 @@
 // Draws the wall, and the outline that it has to reach.
+import ./braces { Panels, Places, Studs }
 import ./geometry { Point, Pose, Slat, all_pins, rim_slats, strip_slats }
 import ./lattice { Cell, Strip }
 import ./hand
@@ -26,9 +27,7 @@ pub view WallView() {
         points={diamond(motion.pose, cell)}
       />
     }
-    for cell in play.game.wall.braces key cell {
-      <polygon class="brace" points={diamond(motion.pose, cell)}/>
-    }
+    <Panels/>
     if play.refusal is some(:inside_out(cell)) { <Jam cell={cell}/> }
     for strip in 0..@lattice.strip_count { <Slats strip={strip}/> }
     for pin in @pins key pin {
@@ -36,6 +35,8 @@ pub view WallView() {
       <circle class="pin" cx={point.x} cy={point.y} r="3.6"/>
     }
     for strip in 0..@lattice.strip_count { <Tag strip={strip}/> }
+    <Studs/>
+    if hand.brace is some(brace) { <Places brace={brace}/> }
   </g>
 }
 

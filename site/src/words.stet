@@ -1,9 +1,11 @@
 // The page's sentences, for things that need more than a fixed label.
-import ./lattice { Strip }
+import ./lattice { Cell, Strip }
 import ./wall { Refusal }
 
 // Strips have letters so that a screen reader can tell them apart.
 pub fn letter(strip: Strip) -> Text { "{Char(u8('A' + strip))}" }
+
+pub fn crossing(cell: Cell) -> Text { "{letter(cell.rising)} and {letter(cell.falling)}" }
 
 pub fn notches(turn: Int) -> Text {
   "{turn.abs().with_noun("notch", "notches")} {if turn < 0 { "left" } else { "right" }}"

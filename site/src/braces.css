@@ -1,0 +1,16 @@
+.brace, .stud { cursor: grab; outline: none }
+.panel { fill: var(--brace); transition: fill 120ms }
+.lifted .panel { fill: #f0702f }
+.scroll { fill: none; stroke: #f6d37a; stroke-width: 2.5; stroke-linejoin: round }
+
+.brass { fill: var(--gold); stroke: #6d1a12; stroke-width: 2.5 }
+.ring { fill: transparent; stroke-width: 4 }
+.stud:focus-visible .ring { stroke: #fff }
+
+.place { cursor: pointer; outline: none }
+.place rect { fill: transparent }
+.place circle { fill: #fff9; stroke: var(--brace); stroke-width: 3; stroke-dasharray: 5 3.17 }
+.place:focus-visible circle { stroke: #fff; stroke-dasharray: none }
+
+.tether { pointer-events: none }
+.tether line { stroke: #6d1a12; stroke-width: 3; stroke-dasharray: 6 5 }
