@@ -1,12 +1,11 @@
+import ./header { Header }
 import ./play
 import ./stage { Stage }
 import ./tray { Tray }
 
 view Page() {
   <main class="light {play.level.season.name}">
-    <header>
-      <h1>"Fold the Lattice Wall"</h1>
-    </header>
+    <Header/>
     <Stage/>
     <Tray/>
   </main>

@@ -1,6 +1,7 @@
 import test_tabs { css, open_tab, wait }
 import ./helpers {
-  braces, carry, drawn_angles, lit_strips, message, middle_of, pull, swing_by_keys, tag,
+  braces, carry, drawn_angles, lit_strips, message, middle_of, moves, number_at, pull,
+  solve_first_level, swing_by_keys, tag,
 }
 
 with test_tabs
@@ -122,4 +123,59 @@ test "the keyboard moves a brace, and the focus goes with it" {
   tab.press_in("Brace at A and E", "enter")
   tab.press_in("Move the brace to B and F", "enter")
   expect braces(tab) == ["BE", "DG", "BF", "DH"] and tab.is_focused("Brace at B and F")
+}
+
+test "the wall ends on its outline, and par earns three stars and leads on" {
+  tab = open_tab("/")
+  solve_first_level(tab)
+  wait(1s)
+  expect drawn_angles(tab) == [-60, -60, -60, -60, 60, 60, 60, 60]
+  for cell in 1..=7 {
+    drawn = tab.attribute(css(".cell:nth-child({cell})"), "points")
+    expect drawn == tab.attribute(css(".outline polygon:nth-child({cell})"), "points")
+  }
+
+  expect message(tab) == "On the cart in 4 moves. That's par. No herder does it better."
+  expect tab.count(css(".result .earned")) == 3 and tab.count(css(".tag")) == 0
+  expect tab.is_focused("Next level")
+  tab.click("Next level")
+  expect tab.texts(css("header h2")) == ["2. The lambs' door"]
+  expect moves(tab) == "0" and tab.texts(css("#par")) == ["3"]
+  expect drawn_angles(tab) == [-45, -45, -45, 45, 45, 45] and lit_strips(tab).is_empty()
+}
+
+test "a longer way earns fewer stars" {
+  tab = open_tab("/")
+  swing_by_keys(tab, 2, -1)
+  for (strip, notches) in [(0, -2), (2, -1), (3, 2), (5, 2)] { swing_by_keys(tab, strip, notches) }
+  expect message(tab) == "On the cart in 5 moves. It can be done in 4."
+  expect tab.count(css(".result .earned")) == 2
+  tab.click("Play again")
+  wait(1s)
+  expect moves(tab) == "0" and drawn_angles(tab) == first_angles
+}
+
+test "undo takes back one move at a time, and restart takes back all" {
+  tab = open_tab("/")
+  expect tab.is_disabled("Undo") and tab.is_disabled("Restart")
+  swing_by_keys(tab, 2, -2)
+  tab.click("Brace at B and E")
+  tab.click("Move the brace to C and F")
+  swing_by_keys(tab, 5, 1)
+  expect moves(tab) == "3"
+  tab.click("Undo")
+  wait(1s)
+  expect moves(tab) == "2" and drawn_angles(tab) == [-30, -30, -60, -90, 90, 30, 30, 30]
+  expect braces(tab) == ["CF", "DG", "AE", "DH"]
+  tab.click("Restart")
+  wait(1s)
+  expect moves(tab) == "0" and drawn_angles(tab) == first_angles and braces(tab) == first_braces
+}
+
+test "a brace that's put in a diamond that's still moving holds it at once" {
+  tab = open_tab("/")
+  swing_by_keys(tab, 2, -2)
+  tab.press_in("Brace at B and E", "enter")
+  tab.press_in("Move the brace to C and F", "enter")
+  expect drawn_angles(tab) == [-30, -30, -60, -90, 90, 30, 30, 30]
 }

@@ -25,6 +25,7 @@ var aim: Cell? = none
 
 // The strip that a drag, a key or a button would swing.
 pub live strip: Strip? = match (@grip?.held, @choice) {
+  _ if play.is_solved => none
   (some(:strip(strip, _)), _) => strip
   (some(:brace(_, _)), _) | (none, :brace(_)) => none
   (none, :strip(strip)) => @hovered else strip
@@ -115,7 +116,7 @@ pub fn grab_brace(brace: Size, event: PointerEvent) {
 }
 
 fn grab(held: Held, event: PointerEvent) -> Bool {
-  if event.button != 0 or @grip is not none { return false }
+  if event.button != 0 or @grip is not none or play.is_solved { return false }
   @grip = Grip { pointer: event.id, start: Point { x: event.client_x, y: event.client_y }, held }
   play.show_refusal(none)
   true

@@ -69,3 +69,9 @@ pub fn braces(tab: BrowserTab) -> List<Text> {
     label.replace("Brace at ", "").replace(" and ", "")
   })
 }
+
+pub fn moves(tab: BrowserTab) -> Text { tab.texts(css("#moves")).join("") }
+
+pub fn solve_first_level(tab: BrowserTab) {
+  for (strip, notches) in [(0, -2), (2, -2), (3, 2), (5, 2)] { swing_by_keys(tab, strip, notches) }
+}

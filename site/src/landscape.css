@@ -10,3 +10,10 @@
 .felt { fill: #f7f0e0 }
 .rope { stroke: #b9a988; stroke-width: 1.5 }
 .far-door { fill: #d9622b }
+
+/* Once the cart is loaded, the grass goes by at the speed of its wheel. */
+@media (prefers-reduced-motion: no-preference) {
+  :global(.solved.cart) .passing { animation: pass 28.8s 600ms linear infinite }
+}
+
+@keyframes pass { to { translate: -1900px 0 } }

@@ -18,11 +18,9 @@ pub view Landscape(ground: F64) {
     <FarHouse x={-470} y={-44} size={0.9}/>
     <FarHouse x={-560} y={-50} size={0.65}/>
     <FarHouse x={560} y={-50} size={0.7}/>
-    for tuft in 0..44 {
-      // The odd multipliers scatter the tufts, the same way each time.
-      place = "translate({tuft * 397 % 1900 - 950} {tuft * 61 % 190 - 26})"
-      <path class="tuft" transform={place} d="M0 0l-6-9M2 0l1-13M5 0l7-8"/>
-    }
+    <g class="passing">
+      for repeat in -1..=2 { <g transform="translate({repeat * 1900} 0)"><Tufts/></g> }
+    </g>
   </g>
 }
 
@@ -52,4 +50,13 @@ view FarHouse(x: F64, y: F64, size: F64) {
     <path class="rope" d="M-40-21h80M-40-10h80"/>
     <rect class="far-door" x="-7" y="-16" width="14" height="20"/>
   </g>
+}
+
+// The odd multipliers scatter the tufts, the same way each time.
+view Tufts() {
+  live strokes = List.filled_by(44, tuft => {
+    "M{tuft * 397 % 1900 - 950} {tuft * 61 % 190 - 26}l-6-9m8 9l1-13m2 13l7-8"
+  })
+
+  <path class="tuft" d={@strokes.join("")}/>
 }

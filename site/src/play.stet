@@ -7,7 +7,17 @@ pub var level = Level.first_fold
 pub var game = Level.first_fold.new_game()
 pub var refusal: Refusal? = none
 
+pub live is_solved = @game.is_solved()
+
+pub fn start(level: Level) {
+  @level = level
+  @game = level.new_game()
+}
+
+pub fn undo() { @game.undo() }
+
 pub fn make(move: Move) {
+  if @is_solved { return }
   @refusal = none
   @game.play(move) catch refusal { @refusal = refusal }
 }

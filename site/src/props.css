@@ -17,3 +17,18 @@ path, circle { stroke-linecap: round; stroke-linejoin: round }
 .door-wood { fill: #e57a2e }
 .door-panel { fill: #2f6690 }
 .door-paint { fill: none; stroke: #f6d37a; stroke-width: 1.8 }
+
+.door-leaf { transform-origin: -29px 0 }
+:global(.solved) .door-leaf { scale: 0.2 1; transition: scale 900ms 500ms }
+
+@media (prefers-reduced-motion: no-preference) {
+  :global(.solved) .wheel { animation: roll 4s 600ms linear infinite }
+  :global(.solved) .yak-head { animation: nod 500ms 600ms ease-in-out infinite alternate }
+  :global(.solved) .yak-legs { animation: stride 500ms 600ms ease-in-out infinite alternate }
+  :global(.solved) .other-pair { animation-direction: alternate-reverse }
+}
+
+.yak-legs { transform-origin: 0 -36px }
+@keyframes roll { to { rotate: 1turn } }
+@keyframes nod { to { translate: 0 3px } }
+@keyframes stride { from { transform: skewX(-18deg) } to { transform: skewX(18deg) } }

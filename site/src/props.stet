@@ -34,7 +34,8 @@ view Wheel() {
 }
 
 view Yak() {
-  <path class="yak-legs" d="M-42-30V-5M-24-30V-5M26-30V-5M44-30V-5"/>
+  <path class="yak-legs" d="M-42-30V-5M44-30V-5"/>
+  <path class="yak-legs other-pair" d="M-24-30V-5M26-30V-5"/>
   <path class="yak" d="M-58-84q-22 8-20 52q14-8 20-30z"/>
   <path
     class="yak"

@@ -13,7 +13,8 @@ pub view Stage() {
   live goal = play.game.goal
 
   <svg
-    class="stage"
+    class="stage {play.level.errand.name}"
+    class.solved={play.is_solved}
     viewBox="{@camera.left} {@camera.top} {@camera.width} {@camera.height}"
     role="group"
     aria-label="The wall"

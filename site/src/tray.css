@@ -18,14 +18,14 @@
 .message { grid-column: 1 / -1; margin: 0; text-align: center; line-height: 1.3 }
 .message.refused { color: #b00d26; font-weight: 600 }
 
-.swinger { display: flex; align-items: center; gap: 0.5rem }
-.swinger button { width: 2.75rem; height: 2.75rem; border-radius: 50% }
-.gauge { flex: 1; width: 15rem; text-align: center; line-height: 1.1 }
+.buttons { display: flex; justify-content: center; gap: 0.5rem }
+.buttons button { min-height: 2.75rem }
 
-.ruler { display: flex; height: 1.5rem; margin-bottom: 0.15rem }
-.ruler span { display: grid; flex: 1; min-width: 0; place-content: center; place-items: center }
-.ruler span::before, .ruler span::after { grid-area: 1 / 1; border-radius: 1rem }
-.ruler span::before { content: ""; width: 2px; height: 3px; background: #cdbfa6 }
-.ruler .free::before { height: 12px; background: #7a6650 }
-.ruler .here::before { width: 7px; height: 22px; background: #1259b8 }
-.ruler .goal::after { content: ""; width: 13px; height: 13px; border: 3px solid #3b7d3f; background: var(--paper) }
+.result { display: flex; justify-content: center; font-size: 2.5rem; animation: pop 500ms ease-out }
+@keyframes pop { 0% { scale: 0 } 70% { scale: 1.2 } }
+
+@media (width < 44rem) {
+  .tray { grid-template: 1fr 2.75rem 2.75rem / 1fr; height: 11.25rem; margin-bottom: 0.5rem }
+  .message { font-size: 0.9rem }
+  .buttons button { flex: 1 }
+}

@@ -1,62 +1,50 @@
-// The panel under the scene, with a line of advice and the controls.
+// The panel under the scene. It has a line of advice and the controls, and at the end, the result.
 import icons { Icon }
-import ./hand
-import ./lattice { Strip }
+import ./commands
+import ./game { stars_for }
 import ./levels { advice }
 import ./play
-import ./wall { end_stop }
+import ./stars { Stars }
+import ./swinger { Swinger }
 import ./words
 
 pub view Tray() {
   <section class="tray" aria-label="Controls">
-    <p class="message" class.refused={play.refusal is not none} role="status">
-      if play.refusal is some(refusal) { {words.explain(refusal)} } else { {advice(play.level)} }
-    </p>
-    <div class="swinger">
-      <button
-        class="icon"
-        aria-label="Swing left"
-        disabled={hand.strip is none}
-        on.click={hand.nudge(-1)}
-      >
-        <Icon name={icons.chevron_left}/>
-      </button>
-      <div class="gauge">
-        if hand.strip is some(strip) {
-          <Ruler strip={strip}/>
-          <small>{words.describe_swing(hand.lit.size)}</small>
-        } else if hand.brace is not none {
-          <small>"Choose another diamond for this brace"</small>
-        } else {
-          <small>"Pick a slat to see what swings with it"</small>
-        }
-      </div>
-      <button
-        class="icon"
-        aria-label="Swing right"
-        disabled={hand.strip is none}
-        on.click={hand.nudge(1)}
-      >
-        <Icon name={icons.chevron_right}/>
-      </button>
-    </div>
+    <p class="message" class.refused={play.refusal is not none} role="status">{@message}</p>
+    if play.is_solved { <Result/> } else { <Controls/> }
   </section>
 }
 
-// Shows the notch that a strip is at, the ones that it can reach, and the one that it needs.
-view Ruler(strip: Strip) {
-  live angle = hand.wall.angles[strip]
-  live least = @angle + hand.wall.reach(strip, -1)
-  live most = @angle + hand.wall.reach(strip, 1)
+live message: Text = if play.is_solved {
+  words.praise(play.level, play.game.move_count())
+} else if play.refusal is some(refusal) {
+  words.explain(refusal)
+} else {
+  advice(play.level)
+}
 
-  <div class="ruler" aria-hidden="true">
-    for notch in -end_stop..=end_stop {
-      <span
-        data-notch={notch}
-        class.free={@least <= notch <= @most}
-        class.here={notch == @angle}
-        class.goal={notch == play.game.goal.angles[strip]}
-      ></span>
+view Controls() {
+  live is_fresh = play.game.move_count() == 0
+
+  <Swinger/>
+  <div class="buttons">
+    <button disabled={@is_fresh} on.click={commands.undo()}>
+      <Icon name={icons.undo_2}/>"Undo"
+    </button>
+    <button disabled={@is_fresh} on.click={commands.restart()}>
+      <Icon name={icons.rotate_ccw}/>"Restart"
+    </button>
+  </div>
+}
+
+view Result() {
+  <div class="result"><Stars earned={stars_for(play.game.move_count(), play.level.par)}/></div>
+  <div class="buttons">
+    <button on.click={commands.restart()}><Icon name={icons.rotate_ccw}/>"Play again"</button>
+    if play.level.next() is some(next) {
+      <button class="primary" autofocus on.click={commands.open(next)}>
+        "Next level"<Icon name={icons.arrow_right}/>
+      </button>
     }
   </div>
 }

@@ -34,8 +34,10 @@ pub view WallView() {
       point = motion.pose.at(pin)
       <circle class="pin" cx={point.x} cy={point.y} r="3.6"/>
     }
-    for strip in 0..@lattice.strip_count { <Tag strip={strip}/> }
-    <Studs/>
+    if not play.is_solved {
+      for strip in 0..@lattice.strip_count { <Tag strip={strip}/> }
+      <Studs/>
+    }
     if hand.brace is some(brace) { <Places brace={brace}/> }
   </g>
 }

@@ -1,5 +1,6 @@
 // The page's sentences, for things that need more than a fixed label.
 import ./lattice { Cell, Strip }
+import ./levels { Errand, Level }
 import ./wall { Refusal }
 
 // Strips have letters so that a screen reader can tell them apart.
@@ -27,4 +28,22 @@ pub table explain(refusal: Refusal) -> Str {
   :end_stop      => "No further: these slats have turned as far as they go."
   :cell_taken    => "That diamond already has a brace."
   :no_such_place => "A brace can't be set down. It has to go in another diamond."
+}
+
+pub table task(errand: Errand) -> Str {
+  :cart    => "Fold it into the outline on the cart."
+  :doorway => "Bend it into the outline round the door."
+}
+
+pub fn praise(level: Level, moves: Size) -> Text {
+  deed = if level.errand == :cart { "On the cart" } else { "Round the door" }
+  verdict = if moves < level.par {
+    "That beats the best way we know!"
+  } else if moves == level.par {
+    "That's par. No herder does it better."
+  } else {
+    "It can be done in {level.par}."
+  }
+
+  "{deed} in {moves} moves. {verdict}"
 }

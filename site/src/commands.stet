@@ -1,0 +1,16 @@
+// The things that buttons do. Each first drops what's in hand, which may not outlast the change.
+import ./hand
+import ./levels { Level }
+import ./play
+
+pub fn undo() {
+  hand.let_go()
+  play.undo()
+}
+
+pub fn open(level: Level) {
+  hand.let_go()
+  play.start(level)
+}
+
+pub fn restart() { open(play.level) }

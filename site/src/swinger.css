@@ -1,0 +1,11 @@
+.swinger { display: flex; align-items: center; gap: 0.5rem }
+.swinger button { width: 2.75rem; height: 2.75rem; border-radius: 50% }
+.gauge { flex: 1; width: 15rem; text-align: center; line-height: 1.1 }
+
+.ruler { display: flex; height: 1.5rem; margin-bottom: 0.15rem }
+.ruler span { display: grid; flex: 1; min-width: 0; place-content: center; place-items: center }
+.ruler span::before, .ruler span::after { grid-area: 1 / 1; border-radius: 1rem }
+.ruler span::before { content: ""; width: 2px; height: 3px; background: #cdbfa6 }
+.ruler .free::before { height: 12px; background: #7a6650 }
+.ruler .here::before { width: 7px; height: 22px; background: #1259b8 }
+.ruler .goal::after { content: ""; width: 13px; height: 13px; border: 3px solid #3b7d3f; background: var(--paper) }

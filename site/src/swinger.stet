@@ -1,0 +1,56 @@
+// The buttons that swing the lit strips a notch at a time, and the ruler between them.
+import icons { Icon }
+import ./hand
+import ./lattice { Strip }
+import ./play
+import ./wall { end_stop }
+import ./words
+
+pub view Swinger() {
+  <div class="swinger">
+    <button
+      class="icon"
+      aria-label="Swing left"
+      disabled={hand.strip is none}
+      on.click={hand.nudge(-1)}
+    >
+      <Icon name={icons.chevron_left}/>
+    </button>
+    <div class="gauge">
+      if hand.strip is some(strip) {
+        <Ruler strip={strip}/>
+        <small>{words.describe_swing(hand.lit.size)}</small>
+      } else if hand.brace is not none {
+        <small>"Choose another diamond for this brace"</small>
+      } else {
+        <small>"Pick a slat to see what swings with it"</small>
+      }
+    </div>
+    <button
+      class="icon"
+      aria-label="Swing right"
+      disabled={hand.strip is none}
+      on.click={hand.nudge(1)}
+    >
+      <Icon name={icons.chevron_right}/>
+    </button>
+  </div>
+}
+
+// Shows the notch that a strip is at, the ones that it can reach, and the one that it needs.
+view Ruler(strip: Strip) {
+  live angle = hand.wall.angles[strip]
+  live least = @angle + hand.wall.reach(strip, -1)
+  live most = @angle + hand.wall.reach(strip, 1)
+
+  <div class="ruler" aria-hidden="true">
+    for notch in -end_stop..=end_stop {
+      <span
+        data-notch={notch}
+        class.free={@least <= notch <= @most}
+        class.here={notch == @angle}
+        class.goal={notch == play.game.goal.angles[strip]}
+      ></span>
+    }
+  </div>
+}
