@@ -1,4 +1,7 @@
+import widgets/tooltips
+import ./commands
 import ./header { Header }
+import ./level_map { LevelMap }
 import ./play
 import ./stage { Stage }
 import ./tray { Tray }
@@ -8,5 +11,7 @@ view Page() {
     <Header/>
     <Stage/>
     <Tray/>
+    if commands.overlay == :level_map { <LevelMap on.close={commands.show(none)}/> }
+    <tooltips.Tooltips/>
   </main>
 }

@@ -3,6 +3,15 @@ import ./hand
 import ./levels { Level }
 import ./play
 
+pub type Overlay = level_map
+
+pub var overlay: Overlay? = none
+
+pub fn show(overlay: Overlay?) {
+  hand.let_go()
+  @overlay = overlay
+}
+
 pub fn undo() {
   hand.let_go()
   play.undo()

@@ -18,6 +18,10 @@ dt { font-size: 0.7rem; line-height: 1.3; letter-spacing: 0.06em; text-transform
 dd { font: 700 1.5rem/1.1 var(--font-heading); font-variant-numeric: lining-nums tabular-nums }
 .over dd { color: var(--brace) }
 
+nav { display: flex; gap: 0.4rem; pointer-events: auto }
+nav button { width: 3.15rem; height: 3.15rem; border-radius: 1rem; background: var(--paper); font-size: 1.15rem }
+nav button:hover { background: #fff }
+
 /* A wide window has room for the scene between the two corners. */
 @media (aspect-ratio > 3 / 2) and (width > 60rem) {
   header { height: 2.5rem }

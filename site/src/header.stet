@@ -1,4 +1,6 @@
 // The bar over the scene, with the level's name and the count of moves.
+import icons { Icon }
+import ./commands
 import ./play
 import ./words
 
@@ -16,5 +18,15 @@ pub view Header() {
       </div>
       <div><dt>"Par"</dt><dd id="par">{play.level.par}</dd></div>
     </dl>
+    <nav aria-label="Game">
+      <button
+        class="icon"
+        aria-label="Levels"
+        data-tip="Levels"
+        on.click={commands.show(:level_map)}
+      >
+        <Icon name={icons.map}/>
+      </button>
+    </nav>
   </header>
 }

@@ -1,10 +1,15 @@
 // The level that's being played, and what the page has to say about the last thing that was tried.
+import storage
 import ./game { Move }
 import ./levels { Level }
+import ./progress { Progress }
 import ./wall { Refusal }
 
-pub var level = Level.first_fold
-pub var game = Level.first_fold.new_game()
+live saved = storage.slot("lattice-wall", Progress {})
+pub live progress = @saved.value
+
+pub var level = @progress.level()
+pub var game = @level.new_game()
 pub var refusal: Refusal? = none
 
 pub live is_solved = @game.is_solved()
@@ -12,6 +17,7 @@ pub live is_solved = @game.is_solved()
 pub fn start(level: Level) {
   @level = level
   @game = level.new_game()
+  @saved.change(it => it.last_level = level.name)
 }
 
 pub fn undo() { @game.undo() }
@@ -20,6 +26,9 @@ pub fn make(move: Move) {
   if @is_solved { return }
   @refusal = none
   @game.play(move) catch refusal { @refusal = refusal }
+  if @is_solved { save_result(@level, @game.move_count()) }
 }
+
+fn save_result(level: Level, moves: Size) { @saved.change(it => it.record(level, moves)) }
 
 pub fn show_refusal(refusal: Refusal?) { @refusal = refusal }

@@ -45,6 +45,10 @@ view Result() {
       <button class="primary" autofocus on.click={commands.open(next)}>
         "Next level"<Icon name={icons.arrow_right}/>
       </button>
+    } else {
+      <button class="primary" autofocus on.click={commands.show(:level_map)}>
+        "See your year"
+      </button>
     }
   </div>
 }

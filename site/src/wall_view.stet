@@ -77,6 +77,6 @@ view SlatLine(pose: Pose, slat: Slat, ...line) {
   <line x1={@from.x} y1={@from.y} x2={@to.x} y2={@to.y} .../>
 }
 
-fn diamond(pose: Pose, cell: Cell) -> Text {
+pub fn diamond(pose: Pose, cell: Cell) -> Text {
   pose.corners(cell).map(corner => "{corner.x.to_fixed(2)},{corner.y.to_fixed(2)}").join(" ")
 }

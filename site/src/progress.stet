@@ -1,0 +1,26 @@
+// What's kept between visits. Levels are saved by name, so that they can be reordered or added to.
+import json { Json }
+import ./game { stars_for }
+import ./levels { Level }
+
+pub data Progress { last_level: Text = "", fewest_moves: Map<Text, Size> = Map() }
+Progress is Json
+
+pub fn Progress.level(self) -> Level { Level.from_name(@last_level) else :first_fold }
+
+pub fn Progress.best(self, level: Level) -> Size? { @fewest_moves.get(level.name) }
+
+pub fn Progress.stars(self, level: Level) -> Int {
+  if @best(level) is some(moves) { stars_for(moves, level.par) } else { 0 }
+}
+
+pub fn Progress.total_stars(self) -> Int { Level.all.sum(level => @stars(level)) }
+
+pub fn Progress.record(edit self, level: Level, moves: Size) {
+  claim @best(level) == min(moves, (old self).best(level) else moves)
+
+  // Playing again never costs a star, on this level or any other.
+  claim every other: Level { @stars(other) >= (old self).stars(other) }
+
+  @fewest_moves[level.name] = min(moves, @best(level) else moves)
+}
