@@ -1,3 +1,4 @@
+import widgets/toasts
 import widgets/tooltips
 import ./commands
 import ./header { Header }
@@ -12,6 +13,7 @@ view Page() {
     <Stage/>
     <Tray/>
     if commands.overlay == :level_map { <LevelMap on.close={commands.show(none)}/> }
+    <toasts.ToastList/>
     <tooltips.Tooltips/>
   </main>
 }

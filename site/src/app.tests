@@ -1,6 +1,6 @@
 import test_tabs { css, open_tab, wait }
 import ./helpers {
-  braces, carry, drawn_angles, lit_strips, message, middle_of, moves, number_at, pull,
+  braces, carry, drawn_angles, follow_hint, lit_strips, message, middle_of, moves, number_at, pull,
   solve_first_level, swing_by_keys, tag,
 }
 
@@ -232,4 +232,29 @@ test "a save that's damaged or from other levels opens the first level" {
     tab.click("Levels")
     expect tab.texts(css("#total")) == ["0 of 36 stars"]
   }
+}
+
+test "following the hints plays the whole year at par" {
+  set_time_limit(120s)
+  tab = open_tab("/")
+  for number, par in [4, 3, 5, 5, 6, 7, 9, 7, 8, 7, 9, 9] {
+    for _ in 0..par { follow_hint(tab) }
+    expect moves(tab) == "{par}" and tab.count(css(".result .earned")) == 3
+    tab.click(if number < 11 { "Next level" } else { "See your year" })
+  }
+
+  expect tab.texts(css("#total")) == ["36 of 36 stars"]
+}
+
+test "a hint rings its tag, counts down as it's followed, and goes at any other move" {
+  tab = open_tab("/")
+  tab.click("Hint")
+  expect message(tab) == "Hint: swing the ringed tag 2 notches left."
+  expect tab.attribute(css(".beacon"), "transform") == tab.attribute(tag(0), "transform")
+  tab.click("Swing left")
+  expect message(tab) == "Hint: swing the ringed tag 1 notch left."
+  swing_by_keys(tab, 5, 1)
+  expect tab.count(css(".beacon")) == 0 and message(tab).starts_with("Drag a tag")
+  tab.click("Hint")
+  expect tab.count(css(".beacon")) == 1
 }

@@ -1,5 +1,7 @@
 // The things that buttons do. Each first drops what's in hand, which may not outlast the change.
+import widgets/toasts
 import ./hand
+import ./hints
 import ./levels { Level }
 import ./play
 
@@ -14,12 +16,25 @@ pub fn show(overlay: Overlay?) {
 
 pub fn undo() {
   hand.let_go()
+  hints.forget()
   play.undo()
 }
 
 pub fn open(level: Level) {
   hand.let_go()
+  hints.forget()
   play.start(level)
 }
 
 pub fn restart() { open(play.level) }
+
+// The hinted strip or brace is put in hand, ready for a key or a click.
+pub fn hint() {
+  hand.let_go()
+  hints.ask()
+  match hints.hint {
+    some(:swing(strip, _)) => hand.choose_strip(strip)
+    some(:shift(brace, _)) => hand.toggle_brace(brace)
+    none => toasts.show("There's no hint from here. Try undoing a few moves.")
+  }
+}

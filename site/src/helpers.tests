@@ -75,3 +75,18 @@ pub fn moves(tab: BrowserTab) -> Text { tab.texts(css("#moves")).join("") }
 pub fn solve_first_level(tab: BrowserTab) {
   for (strip, notches) in [(0, -2), (2, -2), (3, 2), (5, 2)] { swing_by_keys(tab, strip, notches) }
 }
+
+// Asks for a hint, and does what its words say.
+pub fn follow_hint(tab: BrowserTab) {
+  tab.click("Hint")
+  hint = message(tab)
+  if hint.cut_text("That's at ").1 is some(place) {
+    tab.press_in("Move the brace to {place.replace(".", "")}", "enter")
+    return
+  }
+
+  notches = hint.words().list().filter_map(word => word.to_int())[0]
+  for _ in 0..notches {
+    tab.click(if hint.ends_with("left.") { "Swing left" } else { "Swing right" })
+  }
+}

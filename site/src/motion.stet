@@ -27,7 +27,11 @@ pub live camera = camera_for(play.level.errand, [@start_extent, @goal_pose.exten
 task follow_the_wall {
   run while @last_frame != @at_rest
 
-  if Window.matches_media("(prefers-reduced-motion: reduce)") { @last_frame = @at_rest }
+  if Window.matches_media("(prefers-reduced-motion: reduce)") {
+    @last_frame = @at_rest
+    return
+  }
+
   var then = await Window.next_frame()
   loop {
     now = await Window.next_frame()

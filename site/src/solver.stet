@@ -50,7 +50,7 @@ fn candidates(trails: [Trail], goal: Wall) -> List<Candidate> {
   found
 }
 
-fn moved(wall: Wall, move: Move) -> Wall {
+pub fn moved(wall: Wall, move: Move) -> Wall {
   wall_after(wall, move) catch _ { panic("The solver tried a move that isn't legal.") }
 }
 

@@ -1,5 +1,5 @@
 // Each strip has a tag on its top slat. It's the strip's handle, and says how far it has to swing.
-import ./geometry { strip_slats }
+import ./geometry { Point, strip_slats }
 import ./hand
 import ./lattice { Strip }
 import ./motion
@@ -9,9 +9,13 @@ import ./words
 // Tags are off center, so that those on two slats that fold together pass each other.
 const place_on_slat = 0.68
 
+live top_slats = List.filled_by(@lattice.strip_count, strip => strip_slats(@lattice, strip)[0])
+live lattice = play.game.goal.lattice
+
+pub fn tag_center(strip: Strip) -> Point { motion.pose.along(@top_slats[strip], place_on_slat) }
+
 pub view Tag(strip: Strip) {
-  live slat = strip_slats(play.game.goal.lattice, strip)[0]
-  live center = motion.pose.along(@slat, place_on_slat)
+  live center = tag_center(strip)
   live turn = hand.turn_left(strip)
   live linked = play.game.wall.linked_to(strip)
 

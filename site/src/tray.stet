@@ -2,6 +2,7 @@
 import icons { Icon }
 import ./commands
 import ./game { stars_for }
+import ./hints
 import ./levels { advice }
 import ./play
 import ./stars { Stars }
@@ -10,7 +11,12 @@ import ./words
 
 pub view Tray() {
   <section class="tray" aria-label="Controls">
-    <p class="message" class.refused={play.refusal is not none} role="status">{@message}</p>
+    <p class="message" class.refused={play.refusal is not none} role="status">
+      {@message}
+      if hints.hint is some(:shift(_, to)) {
+        <span class="sr-only">" That's at {words.crossing(to)}."</span>
+      }
+    </p>
     if play.is_solved { <Result/> } else { <Controls/> }
   </section>
 }
@@ -19,6 +25,8 @@ live message: Text = if play.is_solved {
   words.praise(play.level, play.game.move_count())
 } else if play.refusal is some(refusal) {
   words.explain(refusal)
+} else if hints.hint is some(hint) {
+  words.suggest(hint)
 } else {
   advice(play.level)
 }
@@ -34,6 +42,7 @@ view Controls() {
     <button disabled={@is_fresh} on.click={commands.restart()}>
       <Icon name={icons.rotate_ccw}/>"Restart"
     </button>
+    <button on.click={commands.hint()}><Icon name={icons.lightbulb}/>"Hint"</button>
   </div>
 }
 

@@ -1,6 +1,8 @@
 // Draws the wall, and the outline that it has to reach.
+import ./beacons { Beacons }
 import ./braces { Panels, Places, Studs }
 import ./geometry { Point, Pose, Slat, all_pins, rim_slats, strip_slats }
+import ./hints
 import ./lattice { Cell, Strip }
 import ./hand
 import ./motion
@@ -38,6 +40,7 @@ pub view WallView() {
       for strip in 0..@lattice.strip_count { <Tag strip={strip}/> }
       <Studs/>
     }
+    if hints.hint is some(hint) { <Beacons hint={hint}/> }
     if hand.brace is some(brace) { <Places brace={brace}/> }
   </g>
 }

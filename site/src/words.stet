@@ -1,4 +1,5 @@
 // The page's sentences, for things that need more than a fixed label.
+import ./game { Move }
 import ./lattice { Cell, Strip }
 import ./levels { Errand, Level }
 import ./wall { Refusal }
@@ -46,4 +47,11 @@ pub fn praise(level: Level, moves: Size) -> Text {
   }
 
   "{deed} in {moves} moves. {verdict}"
+}
+
+pub fn suggest(move: Move) -> Text {
+  match move {
+    :swing(_, turn) => "Hint: swing the ringed tag {notches(turn)}."
+    :shift(_, _) => "Hint: move the ringed brace to the other ring."
+  }
 }

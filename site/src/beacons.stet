@@ -1,0 +1,25 @@
+// Gold rings that point out a hint on the wall.
+import ./game { Move }
+import ./geometry { Point }
+import ./motion
+import ./play
+import ./tags { tag_center }
+
+pub view Beacons(hint: Move) {
+  <g class="beacons" aria-hidden="true">
+    match hint {
+      :swing(strip, _) => <Ring center={tag_center(strip)}/>
+      :shift(brace, to) => {
+        <Ring center={motion.pose.center(play.game.wall.braces[brace])}/>
+        <Ring center={motion.pose.center(to)}/>
+      }
+    }
+  </g>
+}
+
+view Ring(center: Point) {
+  <g class="beacon" transform="translate({center.x} {center.y})">
+    <circle r="27" stroke="#4a2c17" stroke-width="9"/>
+    <circle class="gold" r="27" stroke-width="5"/>
+  </g>
+}

@@ -1,0 +1,24 @@
+// The hint that's showing, and the route that it came from.
+import ./game { Move }
+import ./play
+import ./route { Leg, route }
+
+var legs: List<Leg> = []
+var asked: Leg? = none
+
+// A hint goes when it has been followed, or when some other move is made.
+pub live hint: Move? = if @asked is some(leg) { leg.move_from(play.game.wall) } else { none }
+
+pub fn ask() {
+  if next_leg() is none { @legs = route(play.game.wall, play.game.goal) }
+  @asked = next_leg()
+}
+
+pub fn forget() {
+  @legs = []
+  @asked = none
+}
+
+fn next_leg() -> Leg? {
+  @legs.last_where(leg => leg.move_from(play.game.wall) is not none)
+}
