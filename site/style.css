@@ -34,6 +34,12 @@ main {
   -webkit-user-select: none;
 }
 
+h2, h3 { font-family: var(--font-heading) }
+
+dialog { background: var(--paper) }
+dialog header { display: flex; justify-content: space-between; align-items: start; gap: 1rem }
+dialog header h2 { margin: 0; font-size: 1.5rem }
+
 .spring {
   --sky: #9ccbe6; --horizon: #f8ecd6; --sun: #fff8dc; --peaks: #b3bfd6; --hills: #a9c6a4;
   --grass: #b4cf85; --near-grass: #9dbf72; --tuft: #7da357;

@@ -2,17 +2,20 @@ import widgets/toasts
 import widgets/tooltips
 import ./commands
 import ./header { Header }
+import ./help { Help }
+import ./keys
 import ./level_map { LevelMap }
 import ./play
 import ./stage { Stage }
 import ./tray { Tray }
 
 view Page() {
-  <main class="light {play.level.season.name}">
+  <main class="light {play.level.season.name}" on.keydown={keys.press(event)}>
     <Header/>
     <Stage/>
     <Tray/>
     if commands.overlay == :level_map { <LevelMap on.close={commands.show(none)}/> }
+    if commands.overlay == :help { <Help on.close={commands.show(none)}/> }
     <toasts.ToastList/>
     <tooltips.Tooltips/>
   </main>

@@ -5,7 +5,7 @@ import ./hints
 import ./levels { Level }
 import ./play
 
-pub type Overlay = level_map
+pub type Overlay = level_map | help
 
 pub var overlay: Overlay? = none
 
@@ -30,6 +30,7 @@ pub fn restart() { open(play.level) }
 
 // The hinted strip or brace is put in hand, ready for a key or a click.
 pub fn hint() {
+  if play.is_solved { return }
   hand.let_go()
   hints.ask()
   match hints.hint {

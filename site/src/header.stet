@@ -27,6 +27,14 @@ pub view Header() {
       >
         <Icon name={icons.map}/>
       </button>
+      <button
+        class="icon"
+        aria-label="How to play"
+        data-tip="How to play"
+        on.click={commands.show(:help)}
+      >
+        <Icon name={icons.circle_question_mark}/>
+      </button>
     </nav>
   </header>
 }

@@ -1,7 +1,4 @@
-.map { width: min(52rem, 100vw - 1rem); max-width: none; background: var(--paper) }
-header { display: flex; justify-content: space-between; align-items: start; gap: 1rem }
-h2, p { margin: 0 }
-h2 { font-size: 1.5rem }
+.map { width: min(52rem, 100vw - 1rem); max-width: none }
 
 .year { display: grid; grid-template-columns: repeat(4, 1fr); gap: 0.5rem }
 
