@@ -17,7 +17,7 @@ main {
   display: grid;
   grid-template: auto minmax(0, 1fr) auto / minmax(0, 1fr);
   height: 100dvh;
-  min-height: 22rem;
+  min-height: 18rem;
   overflow: clip;
   color: var(--ink);
   background: linear-gradient(var(--sky), var(--horizon) 62%);
@@ -56,6 +56,6 @@ dialog header h2 { margin: 0; font-size: 1.5rem }
 }
 
 .winter {
-  --sky: #6d7fb8; --horizon: #f0d3d6; --sun: #fdfbf2; --peaks: #9ba3cb; --hills: #c3c9e4;
+  --sky: #93a3d6; --horizon: #f0d3d6; --sun: #fdfbf2; --peaks: #9ba3cb; --hills: #c3c9e4;
   --grass: #eef1f9; --near-grass: #dde3f2; --tuft: #aab3cf; --cloud-opacity: 0.35;
 }

@@ -307,3 +307,46 @@ test "keys don't reach the wall while the help is open" {
   tab.press("escape")
   expect moves(tab) == "1" and tab.count(css("dialog")) == 0
 }
+
+test "a click away from the wall doesn't set a brace down" {
+  tab = open_tab("/")
+  tab.click("Brace at B and E")
+  tab.point_at(css("main"), 60, 600)
+  tab.pointer_down()
+  tab.pointer_up()
+  expect message(tab).starts_with("A brace can't be set down.")
+  expect braces(tab) == first_braces and tab.count(css(".place")) == 0 and moves(tab) == "0"
+}
+
+test "a dent in the rim that stops a swing is marked by its three corners" {
+  tab = open_tab("/")
+  swing_by_keys(tab, 2, -4)
+  expect message(tab).starts_with("No further: the striped half diamond")
+  expect tab.attribute(css(".jam"), "points")?.words().list().size == 3
+}
+
+test "a phone fits everything, and a finger can swing a strip and move a brace" {
+  tab = open_tab("/")
+  for (width, height) in [(667, 375), (360, 640)] {
+    tab.resize(width, height)
+    tray = tab.bounding_box(css(".tray"))
+    expect not tab.overflows_horizontally(css("html"))
+      and not tab.overflows_horizontally(css(".tray"))
+    expect tray.y + tray.height <= F64(height) and not tab.bounding_box(css(".wall")).overlaps(tray)
+  }
+
+  tab.finger_down(tag(2), 15, 15)
+  tab.finger_move(tag(2), -37, 15)
+  tab.finger_up()
+  wait(1s)
+  tab.tap("Brace at B and E")
+  tab.tap("Move the brace to C and F")
+  expect moves(tab) == "2" and braces(tab) == ["CF", "DG", "AE", "DH"]
+  expect drawn_angles(tab) == [-30, -30, -60, -90, 90, 30, 30, 30]
+}
+
+test "clicking at random breaks nothing" {
+  set_time_limit(120s)
+  tab = open_tab("/")
+  tab.run_random_steps(80)
+}

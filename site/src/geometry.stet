@@ -20,7 +20,7 @@ pub data Pin { rising: Size, falling: Size }
 pub data Slat { strip: Strip, from: Pin, to: Pin }
 
 // These are a cell's left, top, right and bottom pins.
-fn pins_of(cell: Cell) -> List<Pin> {
+pub fn pins_of(cell: Cell) -> List<Pin> {
   [(0, 0), (1, 0), (1, 1), (0, 1)].map(((up, down)) => {
     Pin { rising: cell.rising + up, falling: cell.falling + down }
   })

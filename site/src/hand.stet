@@ -73,6 +73,27 @@ pub fn let_go() {
   play.show_refusal(none)
 }
 
+// The browser took the pointer away before it was released, so its drag comes to nothing.
+pub fn interrupt(event: PointerEvent) {
+  if @grip?.pointer == event.id { let_go() }
+}
+
+// A button that's released in another window may never be reported.
+task let_go_on_leaving {
+  run while @grip is not none
+
+  await Window.wait_for(["blur"])
+  let_go()
+}
+
+// A click away from the wall lets go, but it can't leave a brace there.
+pub fn click_away() {
+  if @grip is not none { return }
+  had_brace = @brace is not none
+  let_go()
+  if had_brace { play.show_refusal(:no_such_place) }
+}
+
 fn choose(choice: Choice) {
   @choice = choice
   @hovered = none

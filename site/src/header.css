@@ -22,14 +22,27 @@ nav { display: flex; gap: 0.4rem; pointer-events: auto }
 nav button { width: 3.15rem; height: 3.15rem; border-radius: 1rem; background: var(--paper); font-size: 1.15rem }
 nav button:hover { background: #fff }
 
+nav :global(svg) { width: 1.35rem; height: 1.35rem }
+
 /* A wide window has room for the scene between the two corners. */
 @media (aspect-ratio > 3 / 2) and (width > 60rem) {
   header { height: 2.5rem }
 }
 
-@media (width < 40rem) {
-  header { padding: 0.75rem 0.75rem 0 }
+@media (width < 44rem) {
+  header { flex-wrap: wrap; justify-content: space-between; padding: 0.6rem 0.6rem 0 }
+  hgroup { flex-basis: 100%; order: 1; text-align: center }
   h1 { font-size: 0.65rem }
-  h2 { font-size: 1.35rem }
+  h2 { font-size: 1.4rem }
   p { font-size: 0.85rem }
+}
+
+/* A phone on its side needs all its height for the wall. */
+@media (height < 30rem) {
+  header { flex-flow: row; height: 0.5rem; padding: 0.5rem 0.5rem 0 }
+  hgroup { flex-basis: 0; order: 0; text-align: start }
+  h1 { font-size: 0.6rem }
+  h2 { font-size: 1.1rem }
+  p { display: none }
+  nav { flex-direction: column }
 }

@@ -3,8 +3,8 @@
 
 pub view Landscape(ground: F64) {
   <g transform="translate(0 {ground})" aria-hidden="true">
-    <circle class="halo" cx="-400" cy="-330" r="74"/>
-    <circle class="sun" cx="-400" cy="-330" r="44"/>
+    <circle class="halo" cx="-340" cy="-290" r="74"/>
+    <circle class="sun" cx="-340" cy="-290" r="44"/>
     <g class="clouds">
       <Cloud x={-640} y={-400}/>
       <Cloud x={330} y={-350}/>

@@ -20,7 +20,8 @@ pub view Stage() {
     aria-label="The wall"
     on.pointermove={drag(event)}
     on.pointerup={hand.release(event)}
-    on.pointercancel={hand.let_go()}
+    on.pointercancel={hand.interrupt(event)}
+    on.lostpointercapture={hand.interrupt(event)}
   >
     <Landscape ground={ground_level(play.level.errand)}/>
     <g key={play.level}>
@@ -29,6 +30,15 @@ pub view Stage() {
         :cart => <Cart load={motion.goal_pose.extent}/>
         :doorway => <Doorway door={door_under(@goal)}/>
       }
+      <rect
+        class="backdrop"
+        x="-4000"
+        y="-4000"
+        width="8000"
+        height="8000"
+        fill="transparent"
+        on.click={hand.click_away()}
+      />
       <WallView/>
     </g>
   </svg>

@@ -1,6 +1,6 @@
 .swinger { display: flex; align-items: center; gap: 0.5rem }
 .swinger button { width: 2.75rem; height: 2.75rem; border-radius: 50% }
-.gauge { flex: 1; width: 15rem; text-align: center; line-height: 1.1 }
+.gauge { flex: 1; min-width: 0; text-align: center; line-height: 1.1 }
 
 .ruler { display: flex; height: 1.5rem; margin-bottom: 0.15rem }
 .ruler span { display: grid; flex: 1; min-width: 0; place-content: center; place-items: center }

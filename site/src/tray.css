@@ -1,7 +1,7 @@
 .tray {
   z-index: 1;
   display: grid;
-  grid-template-columns: auto auto;
+  grid-template-columns: minmax(0, 22rem) auto;
   justify-content: space-between;
   align-items: center;
   gap: 0.5rem 1.5rem;
@@ -24,8 +24,14 @@
 .result { display: flex; justify-content: center; font-size: 2.5rem; animation: pop 500ms ease-out }
 @keyframes pop { 0% { scale: 0 } 70% { scale: 1.2 } }
 
-@media (width < 44rem) {
+@media (width < 44rem) and (height >= 30rem) {
   .tray { grid-template: 1fr 2.75rem 2.75rem / 1fr; height: 11.25rem; margin-bottom: 0.5rem }
   .message { font-size: 0.9rem }
   .buttons button { flex: 1 }
+}
+
+@media (height < 30rem) {
+  .tray { gap: 0 0.5rem; height: 4.75rem; margin-bottom: 0.25rem; padding: 0.25rem 0.5rem }
+  .message { font-size: 0.8rem }
+  .buttons button { min-height: 2.25rem; padding-inline: 0.5rem }
 }

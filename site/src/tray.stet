@@ -24,7 +24,7 @@ pub view Tray() {
 live message: Text = if play.is_solved {
   words.praise(play.level, play.game.move_count())
 } else if play.refusal is some(refusal) {
-  words.explain(refusal)
+  words.explain(refusal, play.game.wall.lattice)
 } else if hints.hint is some(hint) {
   words.suggest(hint)
 } else {

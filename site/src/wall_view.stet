@@ -1,7 +1,7 @@
 // Draws the wall, and the outline that it has to reach.
 import ./beacons { Beacons }
 import ./braces { Panels, Places, Studs }
-import ./geometry { Point, Pose, Slat, all_pins, rim_slats, strip_slats }
+import ./geometry { Point, Pose, Slat, all_pins, pins_of, rim_slats, strip_slats }
 import ./hints
 import ./lattice { Cell, Strip }
 import ./hand
@@ -10,6 +10,7 @@ import ./play
 import ./tags { Tag }
 
 live lattice = play.game.goal.lattice
+live pins = all_pins(@lattice)
 
 pub view Outline() {
   <g class="outline" aria-hidden="true">
@@ -19,8 +20,6 @@ pub view Outline() {
 }
 
 pub view WallView() {
-  live pins = all_pins(@lattice)
-
   <g class="wall">
     for cell in @lattice.cells key cell {
       <polygon
@@ -45,13 +44,15 @@ pub view WallView() {
   </g>
 }
 
-// Marks the diamond that stopped a swing.
+// Marks the diamond that stopped a swing. A dent in the rim has only three of its corners.
 view Jam(cell: Cell) {
+  live corners = pins_of(cell).filter(pin => @pins.has(pin)).map(pin => motion.pose.at(pin))
+
   <pattern id="stripes" width="12" height="12" patternUnits="userSpaceOnUse">
     <rect width="12" height="12" fill="#fff"/>
     <path d="M-3 3l6-6M0 12L12 0M9 15l6-6" stroke="#e0102f" stroke-width="4.5"/>
   </pattern>
-  <polygon class="jam" points={diamond(motion.pose, cell)}/>
+  <polygon class="jam" points={points(@corners)}/>
 }
 
 view Slats(strip: Strip) {
@@ -80,6 +81,8 @@ view SlatLine(pose: Pose, slat: Slat, ...line) {
   <line x1={@from.x} y1={@from.y} x2={@to.x} y2={@to.y} .../>
 }
 
-pub fn diamond(pose: Pose, cell: Cell) -> Text {
-  pose.corners(cell).map(corner => "{corner.x.to_fixed(2)},{corner.y.to_fixed(2)}").join(" ")
+pub fn diamond(pose: Pose, cell: Cell) -> Text { points(pose.corners(cell)) }
+
+fn points(corners: [Point]) -> Text {
+  corners.map(corner => "{corner.x.to_fixed(2)},{corner.y.to_fixed(2)}").join(" ")
 }

@@ -1,6 +1,6 @@
 // The page's sentences, for things that need more than a fixed label.
 import ./game { Move }
-import ./lattice { Cell, Strip }
+import ./lattice { Cell, Lattice, Strip }
 import ./levels { Errand, Level }
 import ./wall { Refusal }
 
@@ -24,11 +24,16 @@ pub fn describe_swing(linked_count: Size) -> Text {
   if linked_count == 1 { "1 strip swings alone" } else { "{linked_count} strips swing together" }
 }
 
-pub table explain(refusal: Refusal) -> Str {
-  :inside_out(_) => "No further: the striped diamond would go flat and turn inside out."
-  :end_stop      => "No further: these slats have turned as far as they go."
-  :cell_taken    => "That diamond already has a brace."
-  :no_such_place => "A brace can't be set down. It has to go in another diamond."
+pub fn explain(refusal: Refusal, lattice: Lattice) -> Text {
+  match refusal {
+    :inside_out(cell) => {
+      shape = if lattice.cells.has(cell) { "diamond" } else { "half diamond" }
+      "No further: the striped {shape} would go flat and turn inside out."
+    }
+    :end_stop => "No further: these slats have turned as far as they go."
+    :cell_taken => "That diamond already has a brace."
+    :no_such_place => "A brace can't be set down. It has to go in another diamond."
+  }
 }
 
 pub table task(errand: Errand) -> Str {
