@@ -350,3 +350,10 @@ test "clicking at random breaks nothing" {
   tab = open_tab("/")
   tab.run_random_steps(80)
 }
+
+test "sound stays off after a reload" {
+  tab = open_tab("/")
+  tab.click("Turn sound off")
+  tab.reload()
+  expect tab.is_visible("Turn sound on")
+}

@@ -3,6 +3,7 @@ import ./game { Move, wall_after }
 import ./geometry { Point }
 import ./lattice { Cell, Strip }
 import ./play
+import ./sound
 
 const pixels_per_notch = 26.0
 
@@ -149,8 +150,10 @@ pub fn drag(event: PointerEvent, point: Point, cell: Cell?) {
   if current.pointer != event.id { return }
   pixel = Point { x: event.client_x, y: event.client_y }
   match current.held {
-    :strip(strip, _) => {
-      @grip = Grip { ..current, held: :strip(strip, pull(strip, pixel.x - current.start.x)) }
+    :strip(strip, last_turn) => {
+      turn = pull(strip, pixel.x - current.start.x)
+      if turn != last_turn { sound.notch(play.game.wall.angles[strip] + turn) }
+      @grip = Grip { ..current, held: :strip(strip, turn) }
     }
     :brace(_, none) if pixel.distance_to(current.start) < drag_threshold => return
     :brace(brace, _) => {

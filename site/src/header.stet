@@ -2,6 +2,7 @@
 import icons { Icon }
 import ./commands
 import ./play
+import ./sound
 import ./words
 
 pub view Header() {
@@ -19,22 +20,20 @@ pub view Header() {
       <div><dt>"Par"</dt><dd id="par">{play.level.par}</dd></div>
     </dl>
     <nav aria-label="Game">
-      <button
-        class="icon"
-        aria-label="Levels"
-        data-tip="Levels"
-        on.click={commands.show(:level_map)}
+      <Tool label="Levels" on.click={commands.show(:level_map)}><Icon name={icons.map}/></Tool>
+      <Tool
+        label={if sound.is_muted { "Turn sound on" } else { "Turn sound off" }}
+        on.click={sound.toggle()}
       >
-        <Icon name={icons.map}/>
-      </button>
-      <button
-        class="icon"
-        aria-label="How to play"
-        data-tip="How to play"
-        on.click={commands.show(:help)}
-      >
+        <Icon name={if sound.is_muted { icons.volume_x } else { icons.volume_2 }}/>
+      </Tool>
+      <Tool label="How to play" on.click={commands.show(:help)}>
         <Icon name={icons.circle_question_mark}/>
-      </button>
+      </Tool>
     </nav>
   </header>
+}
+
+view Tool(label: Str, children: view(), ...button) {
+  <button class="icon" aria-label={label} data-tip={label} ...>children()</button>
 }

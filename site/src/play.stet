@@ -3,6 +3,7 @@ import storage
 import ./game { Move }
 import ./levels { Level }
 import ./progress { Progress }
+import ./sound
 import ./wall { Refusal }
 
 live saved = storage.slot("lattice-wall", Progress {})
@@ -25,10 +26,25 @@ pub fn undo() { @game.undo() }
 pub fn make(move: Move) {
   if @is_solved { return }
   @refusal = none
-  @game.play(move) catch refusal { @refusal = refusal }
-  if @is_solved { save_result(@level, @game.move_count()) }
+  @game.play(move) catch refusal {
+    show_refusal(refusal)
+    return
+  }
+
+  match move {
+    :swing(strip, _) => sound.notch(@game.wall.angles[strip])
+    :shift(_, _) => sound.brace()
+  }
+
+  if @is_solved { finish(@level, @game.move_count()) }
 }
 
-fn save_result(level: Level, moves: Size) { @saved.change(it => it.record(level, moves)) }
+fn finish(level: Level, moves: Size) {
+  @saved.change(it => it.record(level, moves))
+  sound.finish()
+}
 
-pub fn show_refusal(refusal: Refusal?) { @refusal = refusal }
+pub fn show_refusal(refusal: Refusal?) {
+  if refusal is not none and refusal != @refusal { sound.refusal() }
+  @refusal = refusal
+}
