@@ -1,5 +1,16 @@
 // Steps and questions that the page tests share.
-import test_tabs { BrowserTab, css }
+import test_tabs { BrowserTab, css, open_tab }
+
+// In the first level, braces link strips 0, 1 and 4, and strips 3, 6 and 7.
+pub const first_angles: List<Int> = [-30, -30, -30, -90, 90, 30, 30, 30]
+pub const first_braces: List<Text> = ["BE", "DG", "AE", "DH"]
+
+// Sound needs a real browser, which is slower than the simulated one.
+pub fn open_muted() -> BrowserTab {
+  tab = open_tab("/")
+  if tab.count(css("[aria-label='Turn sound off']")) == 1 { tab.click("Turn sound off") }
+  tab
+}
 
 pub fn tag(strip: Int) -> Text { css("#strip-{strip}") }
 
@@ -16,7 +27,7 @@ pub fn carry(tab: BrowserTab, brace: Str, to: (F64, F64)) {
 }
 
 // Presses a strip's tag and pulls it sideways, without letting go.
-pub fn pull(tab: BrowserTab, strip: Int, notches: Int) {
+pub fn pull_tag(tab: BrowserTab, strip: Int, notches: Int) {
   (x, y) = middle_of(tab, tag(strip))
   tab.point_at(css("main"), x, y)
   tab.pointer_down()
@@ -63,7 +74,7 @@ pub fn lit_strips(tab: BrowserTab) -> List<Int> {
 
 pub fn message(tab: BrowserTab) -> Text { tab.texts(css(".message")).join("") }
 
-pub fn braces(tab: BrowserTab) -> List<Text> {
+pub fn braced_cells(tab: BrowserTab) -> List<Text> {
   List.filled_by(tab.count(css(".stud")), brace => {
     label = tab.attribute(css("#brace-{brace}"), "aria-label") else panic("A brace has no label.")
     label.replace("Brace at ", "").replace(" and ", "")

@@ -50,7 +50,7 @@ fn candidates(trails: [Trail], goal: Wall) -> List<Candidate> {
   found
 }
 
-pub fn moved(wall: Wall, move: Move) -> Wall {
+pub fn moved(take wall: Wall, move: Move) -> Wall {
   wall_after(wall, move) catch _ { panic("The solver tried a move that isn't legal.") }
 }
 

@@ -31,7 +31,7 @@ pub view Stage() {
         :doorway => <Doorway door={door_under(@goal)}/>
       }
       <rect
-        class="backdrop"
+        role="presentation"
         x="-4000"
         y="-4000"
         width="8000"

@@ -1,0 +1,70 @@
+import test_tabs { css, wait }
+import ./helpers {
+  braced_cells, carry, drawn_angles, first_braces, lit_strips, message, middle_of, moves,
+  open_muted, swing_by_keys,
+}
+
+with test_tabs
+
+test "a brace that's clicked into another diamond links other strips" {
+  tab = open_muted()
+  expect braced_cells(tab) == first_braces
+  tab.click("Brace at B and E")
+  expect tab.count(css(".place")) == 3
+  tab.hover("Move the brace to C and G")
+  expect lit_strips(tab) == [2, 3, 6, 7]
+  tab.click("Move the brace to C and G")
+  expect braced_cells(tab) == ["CG", "DG", "AE", "DH"] and tab.count(css(".place")) == 0
+  swing_by_keys(tab, 2, -1)
+  wait(1s)
+  expect drawn_angles(tab) == [-30, -30, -45, -105, 90, 30, 15, 15]
+}
+
+test "a brace can be dragged to a free diamond, but not set down or doubled up" {
+  tab = open_muted()
+  carry(tab, "Brace at B and E", (60, 600))
+  tab.pointer_up()
+  expect braced_cells(tab) == first_braces
+    and message(tab).starts_with("A brace can't be set down.")
+  carry(tab, "Brace at B and E", middle_of(tab, "Brace at D and H"))
+  tab.pointer_up()
+  expect braced_cells(tab) == first_braces and message(tab) == "That diamond already has a brace."
+  carry(tab, "Brace at B and E", middle_of(tab, css(".cell:nth-child(2)")))
+  tab.pointer_up()
+  expect braced_cells(tab) == ["CF", "DG", "AE", "DH"] and tab.count(css(".place")) == 0
+}
+
+test "a brace that's picked up and then forgotten goes on holding its strips" {
+  tab = open_muted()
+  tab.press_in("Brace at B and E", "enter")
+  tab.focus("Move the brace to C and F")
+  swing_by_keys(tab, 1, -1)
+  wait(1s)
+  expect braced_cells(tab) == first_braces and tab.count(css(".place")) == 0
+  expect drawn_angles(tab) == [-45, -45, -30, -90, 75, 30, 30, 30]
+}
+
+test "the keyboard moves a brace, and the focus goes with it" {
+  tab = open_muted()
+  tab.press_in("Brace at A and E", "enter")
+  tab.press_in("Move the brace to B and F", "enter")
+  expect braced_cells(tab) == ["BE", "DG", "BF", "DH"] and tab.is_focused("Brace at B and F")
+}
+
+test "a brace that's put in a diamond that's still moving holds it at once" {
+  tab = open_muted()
+  swing_by_keys(tab, 2, -2)
+  tab.press_in("Brace at B and E", "enter")
+  tab.press_in("Move the brace to C and F", "enter")
+  expect drawn_angles(tab) == [-30, -30, -60, -90, 90, 30, 30, 30]
+}
+
+test "a click away from the wall doesn't set a brace down" {
+  tab = open_muted()
+  tab.click("Brace at B and E")
+  tab.point_at(css("main"), 60, 600)
+  tab.pointer_down()
+  tab.pointer_up()
+  expect message(tab).starts_with("A brace can't be set down.")
+  expect braced_cells(tab) == first_braces and tab.count(css(".place")) == 0 and moves(tab) == "0"
+}

@@ -1,0 +1,85 @@
+import test_tabs { css, wait }
+import ./helpers {
+  drawn_angles, first_angles, lit_strips, message, moves, open_muted, pull_tag, swing_by_keys, tag,
+}
+
+with test_tabs
+
+test "the strips that light up beforehand are the ones that a drag moves" {
+  tab = open_muted()
+  expect lit_strips(tab).is_empty() and tab.is_disabled("Swing left")
+  tab.hover(tag(2))
+  expect lit_strips(tab) == [2] and tab.is_visible("1 strip swings alone")
+  tab.hover(tag(4))
+  expect lit_strips(tab) == [0, 1, 4] and tab.is_visible("3 strips swing together")
+  pull_tag(tab, 4, -2)
+  tab.pointer_up()
+  wait(1s)
+  expect drawn_angles(tab) == [-60, -60, -30, -90, 60, 30, 30, 30]
+  expect tab.count(css(".tag.done")) == 3
+}
+
+test "a drag stops short of flattening a diamond, and shows which one" {
+  tab = open_muted()
+  pull_tag(tab, 2, 9)
+  wait(1s)
+  expect drawn_angles(tab)[2] == 15
+  expect message(tab).starts_with("No further: the striped diamond")
+  expect tab.count(css(".jam")) == 1
+  tab.pointer_up()
+  expect tab.count(css(".jam")) == 0
+}
+
+test "the buttons swing a notch at a time, and the ruler shows the room that's left" {
+  tab = open_muted()
+  swing_by_keys(tab, 2, 1)
+  expect tab.attribute(css(".ruler .here"), "data-notch") == "-1"
+  expect tab.attribute(css(".ruler .goal"), "data-notch") == "-4"
+
+  // Strip 4 is at 6 and strip 5 is at 2, so strip 2 is free from -5 to 1.
+  expect tab.count(css(".ruler .free")) == 7
+  swing_by_keys(tab, 2, 3)
+  wait(1s)
+  expect drawn_angles(tab)[2] == 15 and tab.count(css(".jam")) == 1
+}
+
+test "slats keep their length and braces their angle while the wall is moving" {
+  tab = open_muted()
+  swing_by_keys(tab, 0, -3)
+  wait(60ms)
+  angles = drawn_angles(tab)
+  expect -75 < angles[0] < -30
+  expect angles[4] - angles[0] == 120 and angles[4] - angles[1] == 120
+}
+
+test "an interrupted touch puts the wall back, and a second finger does nothing" {
+  tab = open_muted()
+  tab.finger_down(tag(2), 25, 25)
+  tab.finger_down(tag(4), 25, 25, finger: 2)
+  tab.finger_move(tag(4), -60, 25, finger: 2)
+  tab.finger_move(tag(2), -27, 25)
+  wait(1s)
+  expect drawn_angles(tab) == [-30, -30, -60, -90, 90, 30, 30, 30]
+  tab.cancel_touch()
+  wait(1s)
+  expect drawn_angles(tab) == first_angles
+}
+
+test "escape, undo or restart in the middle of a drag leaves no move behind" {
+  for key in ["escape", "z", "r"] {
+    tab = open_muted()
+    pull_tag(tab, 4, -2)
+    tab.press(key)
+    tab.pointer_up()
+    wait(1s)
+    expect moves(tab) == "0" and drawn_angles(tab) == first_angles
+    tab.close()
+  }
+}
+
+test "a dent in the rim that stops a swing is marked by its three corners" {
+  tab = open_muted()
+  swing_by_keys(tab, 2, -4)
+  expect message(tab).starts_with("No further: the striped half diamond")
+  expect tab.attribute(css(".jam"), "points")?.words().list().size == 3
+}

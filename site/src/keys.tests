@@ -1,0 +1,41 @@
+import test_tabs { css, wait }
+import ./helpers { drawn_angles, lit_strips, moves, open_muted, swing_by_keys, tag }
+
+with test_tabs
+
+test "a level can be played with the keys alone" {
+  tab = open_muted()
+  for key in ["down", "left", "left", "down", "down", "left", "left", "down", "right", "right"] {
+    tab.press(key)
+  }
+
+  expect moves(tab) == "3" and tab.is_focused(tag(3))
+  for key in ["down", "down", "right", "right"] { tab.press(key) }
+  expect tab.is_visible("Next level")
+
+  // Keys that are still going when the level ends don't spoil it.
+  for key in ["right", "down", "h"] { tab.press(key) }
+  expect moves(tab) == "4" and tab.is_visible("Next level")
+  tab.press("enter")
+  expect tab.texts(css("header h2")) == ["2. The lambs' door"]
+}
+
+test "an arrow key swings the strip that's lit, even if another was picked before" {
+  tab = open_muted()
+  tab.focus(tag(2))
+  tab.hover(tag(5))
+  expect lit_strips(tab) == [5]
+  tab.press("right")
+  wait(1s)
+  expect drawn_angles(tab) == [-30, -30, -30, -90, 90, 45, 30, 30]
+}
+
+test "keys don't reach the wall while the help is open" {
+  tab = open_muted()
+  swing_by_keys(tab, 2, -1)
+  tab.press("?")
+  expect tab.is_visible("Pick the next strip")
+  tab.press("z")
+  tab.press("escape")
+  expect moves(tab) == "1" and tab.count(css("dialog")) == 0
+}

@@ -1,0 +1,60 @@
+import test_tabs { css }
+import ./helpers {
+  drawn_angles, first_angles, moves, open_muted, solve_first_level, swing_by_keys, tag,
+}
+
+with test_tabs
+
+test "the best result and the level are kept after a reload, and a worse try changes nothing" {
+  tab = open_muted()
+  solve_first_level(tab)
+  tab.click("Play again")
+  swing_by_keys(tab, 2, -1)
+  for (strip, notches) in [(0, -2), (2, -1), (3, 2), (5, 2)] { swing_by_keys(tab, strip, notches) }
+  tab.click("Next level")
+  tab.reload()
+  expect tab.texts(css("header h2")) == ["2. The lambs' door"]
+  tab.click("Levels")
+  expect tab.texts(css("#total")) == ["3 of 36 stars"]
+  expect tab.texts(css(".tile small"))[..3] == ["Best 4, par 4", "Par 3", "Par 5"]
+  expect tab.count(css("#level-1 .earned")) == 3 and tab.count(css("#level-2 .earned")) == 0
+}
+
+test "the map opens any level, but doesn't restart the one that's under way" {
+  tab = open_muted()
+  swing_by_keys(tab, 7, 1)
+  tab.click("Levels")
+  tab.click(css("#level-1"))
+  expect moves(tab) == "1" and tab.count(css("dialog")) == 0
+
+  // The strip that's chosen here doesn't exist in the next wall.
+  tab.focus(tag(7))
+  tab.click("Levels")
+  tab.click(css("#level-3"))
+  expect moves(tab) == "0" and drawn_angles(tab) == [-30, -30, 30, 30]
+}
+
+test "two tabs keep each other's results" {
+  (one, other) = (open_muted(), open_muted())
+  other.click("Levels")
+  other.click(css("#level-2"))
+  solve_first_level(one)
+  other.click("Brace at B and D")
+  other.click("Move the brace to A and D")
+  swing_by_keys(other, 0, -2)
+  swing_by_keys(other, 2, 2)
+  one.click("Levels")
+  expect one.texts(css("#total")) == ["6 of 36 stars"]
+  expect one.texts(css("main > header h2")) == ["1. First fold"]
+}
+
+test "a save that's damaged or from other levels opens the first level" {
+  for text in ["not JSON", `{"last_level":"gone","fewest_moves":{"gone":1}}`] {
+    tab = open_muted()
+    tab.store(:local, "lattice-wall", text)
+    tab.reload()
+    expect drawn_angles(tab) == first_angles
+    tab.click("Levels")
+    expect tab.texts(css("#total")) == ["0 of 36 stars"]
+  }
+}
