@@ -1,6 +1,7 @@
-import test_tabs { css, open_tab, wait }
+import random
+import test_tabs { BrowserTab, css, open_tab, wait }
 import ./helpers {
-  braced_cells, drawn_angles, first_angles, first_braces, lit_strips, message, moves,
+  braced_cells, drawn_angles, first_angles, first_braces, lit_strips, open_muted, message, moves,
   solve_first_level, swing_by_keys, tag,
 }
 
@@ -13,6 +14,8 @@ test "the first level shows its slats, its braces, its outline and how far each 
   expect drawn_angles(tab) == first_angles
   expect tab.texts(css(".tag text")) == List.filled(8, "2")
   expect tab.attribute(tag(1), "aria-label") == "Strip B, needs 2 notches left, linked to A, E"
+  expect tab.attribute(css("#strip-1 .arrow"), "d") == "M-14 0l8-7v14z"
+  expect tab.attribute(css("#strip-5 .arrow"), "d") == "M14 0l-8-7v14z"
   expect tab.attribute(tag(5), "aria-label") == "Strip F, needs 2 notches right"
 }
 
@@ -96,4 +99,54 @@ test "sound stays off after a reload" {
   tab.click("Turn sound off")
   tab.reload()
   expect tab.is_visible("Turn sound on")
+}
+
+// Works out from the braces' labels which strips are linked, by spreading out from one of them.
+fn linked_by_labels(tab: BrowserTab, strip: Int) -> List<Int> {
+  pairs = braced_cells(tab).map(name => (Int(name[0] - 'A'), Int(name[1] - 'A')))
+  var linked = Set.of([strip])
+  for _ in pairs {
+    for (one, other) in pairs {
+      if linked.has(one) or linked.has(other) {
+        linked.add(one)
+        linked.add(other)
+      }
+    }
+  }
+
+  List.filled_by(12, other => other).filter(other => linked.has(other))
+}
+
+test "in random play on every level, a swing moves all of the lit strips or is refused" {
+  set_time_limit(180s)
+  var dice = random.new(3), refusals = 0
+  tab = open_muted()
+  tab.set_frame_rate(4)
+  for level in 1..=12 {
+    tab.click("Levels")
+    tab.click(css("#level-{level}"))
+    wait(1s)
+    var before = drawn_angles(tab)
+    for _ in 0..4 {
+      tab.press_in(css("#brace-{dice.below(tab.count(css(".stud")))}"), "enter")
+      tab.press_in(css(".place:nth-last-child({dice.below(3) + 1})"), "enter")
+      strip = dice.below(before.size)
+      (key, degrees) = if dice.below(2) == 0 { ("left", -15) } else { ("right", 15) }
+      tab.focus(tag(strip))
+      lit = lit_strips(tab)
+      expect lit == linked_by_labels(tab, strip)
+      for _ in 0..3 {
+        tab.press(key)
+        wait(1s)
+        is_refused = message(tab).starts_with("No further")
+        refusals += Int(is_refused)
+        turn = if is_refused { 0 } else { degrees }
+        after = drawn_angles(tab)
+        expect after == List.filled_by(before.size, s => before[s] + turn * Int(lit.has(s)))
+        before = after
+      }
+    }
+  }
+
+  expect 0 < refusals < 72
 }

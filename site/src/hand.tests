@@ -16,7 +16,7 @@ test "the strips that light up beforehand are the ones that a drag moves" {
   tab.pointer_up()
   wait(1s)
   expect drawn_angles(tab) == [-60, -60, -30, -90, 60, 30, 30, 30]
-  expect tab.count(css(".tag.done")) == 3
+  expect tab.count(css(".tag.done")) == 3 and moves(tab) == "1"
 }
 
 test "a drag stops short of flattening a diamond, and shows which one" {
