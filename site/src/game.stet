@@ -27,6 +27,7 @@ pub fn Game.is_solved(self) -> Bool { @wall.angles == @goal.angles }
 pub fn Game.play(edit self, move: Move) {
   claim if fails { identical(self, old self) }
   claim @move_count() <= old @move_count() + 1
+  claim @goal == old @goal
 
   before = @wall
   after = wall_after(before, move)
