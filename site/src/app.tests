@@ -1,8 +1,8 @@
 import random
 import test_tabs { BrowserTab, css, open_tab, wait }
 import ./helpers {
-  braced_cells, drawn_angles, first_angles, first_braces, lit_strips, open_muted, message, moves,
-  solve_first_level, swing_by_keys, tag,
+  braced_cells, drawn_angles, first_angles, first_braces, lit_strips, number_at, open_muted,
+  message, moves, solve_first_level, swing_by_keys, tag,
 }
 
 with test_tabs
@@ -12,6 +12,9 @@ test "the first level shows its slats, its braces, its outline and how far each 
   expect tab.count(css(".wood")) == 22 and tab.count(css(".brace")) == 4
   expect tab.count(css(".outline line")) == 16
   expect drawn_angles(tab) == first_angles
+
+  // The outline is four slats wide, and the cart's bed is 30 more at each end.
+  expect number_at(tab, css("rect.bed"), "width").is_near(460, 0.01)
   expect tab.texts(css(".tag text")) == List.filled(8, "2")
   expect tab.attribute(tag(1), "aria-label") == "Strip B, needs 2 notches left, linked to A, E"
   expect tab.attribute(css("#strip-1 .arrow"), "d") == "M-14 0l8-7v14z"

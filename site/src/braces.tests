@@ -68,3 +68,13 @@ test "a click away from the wall doesn't set a brace down" {
   expect message(tab).starts_with("A brace can't be set down.")
   expect braced_cells(tab) == first_braces and tab.count(css(".place")) == 0 and moves(tab) == "0"
 }
+
+test "a brace that's dragged back to where it was costs nothing, and isn't scolded" {
+  tab = open_muted()
+  home = middle_of(tab, "Brace at B and E")
+  carry(tab, "Brace at B and E", middle_of(tab, css(".cell:nth-child(2)")))
+  tab.point_at(css("main"), home.0, home.1)
+  tab.pointer_up()
+  expect braced_cells(tab) == first_braces and moves(tab) == "0"
+  expect message(tab).starts_with("Drag a tag")
+}

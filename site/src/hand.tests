@@ -13,6 +13,9 @@ test "the strips that light up beforehand are the ones that a drag moves" {
   tab.hover(tag(4))
   expect lit_strips(tab) == [0, 1, 4] and tab.is_visible("3 strips swing together")
   pull_tag(tab, 4, -2)
+
+  // The tags count down during the drag, but it isn't a move until it's let go.
+  expect tab.count(css(".tag.done")) == 3 and moves(tab) == "0"
   tab.pointer_up()
   wait(1s)
   expect drawn_angles(tab) == [-60, -60, -30, -90, 60, 30, 30, 30]
@@ -56,8 +59,9 @@ test "an interrupted touch puts the wall back, and a second finger does nothing"
   tab = open_muted()
   tab.finger_down(tag(2), 25, 25)
   tab.finger_down(tag(4), 25, 25, finger: 2)
-  tab.finger_move(tag(4), -60, 25, finger: 2)
   tab.finger_move(tag(2), -27, 25)
+  tab.finger_move(tag(4), -60, 25, finger: 2)
+  tab.finger_up(finger: 2)
   wait(1s)
   expect drawn_angles(tab) == [-30, -30, -60, -90, 90, 30, 30, 30]
   tab.cancel_touch()

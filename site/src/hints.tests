@@ -1,5 +1,5 @@
 import test_tabs { css }
-import ./helpers { follow_hint, message, moves, open_muted, swing_by_keys, tag }
+import ./helpers { follow_hint, message, moves, open_muted, solve_first_level, swing_by_keys, tag }
 
 with test_tabs
 
@@ -26,4 +26,18 @@ test "a hint rings its tag, counts down as it's followed, and goes at any other 
   expect tab.count(css(".beacon")) == 0 and message(tab).starts_with("Drag a tag")
   tab.click("Hint")
   expect tab.count(css(".beacon")) == 1
+}
+
+test "a hint rings a brace and the diamond that it should go to, until the level is restarted" {
+  tab = open_muted()
+  solve_first_level(tab)
+  tab.click("Next level")
+  tab.click("Hint")
+  expect message(tab).ends_with("That's at A and D.")
+  rings = [1, 2].map(ring => tab.attribute(css(".beacon:nth-child({ring})"), "transform"))
+  expect rings[0] == tab.attribute("Brace at B and D", "transform")
+  tab.press("r")
+  expect tab.count(css(".beacon")) == 0
+  follow_hint(tab)
+  expect rings[1] == tab.attribute("Brace at A and D", "transform")
 }

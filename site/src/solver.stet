@@ -42,7 +42,7 @@ fn candidates(trails: [Trail], goal: Wall) -> List<Candidate> {
       found.push(Candidate {
         trail: index,
         move,
-        distance: distance(moved(trail.wall, move), goal),
+        distance: distance(moved(copy trail.wall, move), goal),
       })
     }
   }

@@ -76,6 +76,7 @@ pub fn Wall.swing(edit self, strip: Strip, turn: Int) {
   // A braced cell keeps its exact angle.
   claim every brace in @braces { @opening(brace) == before.opening(brace) }
   claim @braces == before.braces and @lattice == before.lattice
+
   // No swing is a trap, since there's always room to swing back.
   claim if succeeds { has_room(self, strip, -turn) }
 
