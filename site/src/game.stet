@@ -43,6 +43,7 @@ pub fn Game.play(edit self, move: Move) {
 
 pub fn Game.undo(edit self) {
   claim @move_count() == max(old @move_count() - 1, 0)
+  claim @goal == old @goal
 
   if @steps.pop() is some(step) { @wall = step.before }
 }
