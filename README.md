@@ -40,7 +40,7 @@ It's written in Stet, whose pages are experimental. It has only been tried in Ch
 - The strips that light up are the ones that move, and the page's drags, taps and keys make the moves that they should, even when they're interrupted.
 - Reading a level's diamonds and half diamonds from its sketch.
 - The count of moves is honest: that many single moves do lead there.
-- Every level can be solved in par by following the hints, and every doorway's outline clears its door. From elsewhere a hint may not be the shortest way, and the page says so if it finds none.
+- Every level can be solved in par by following the hints, and every doorway's outline clears its door. Hints also untangle randomly scrambled walls, though not always by the shortest way.
 - Saving, and fitting a phone. No test listens to the sounds.
 
 ## The code

@@ -1,6 +1,7 @@
 import test_tabs { css, wait }
 import ./helpers {
-  drawn_angles, first_angles, lit_strips, message, moves, open_muted, pull_tag, swing_by_keys, tag,
+  drawn_angles, first_angles, lit_strips, message, middle_of, moves, open_muted, pull_tag,
+  swing_by_keys, tag,
 }
 
 with test_tabs
@@ -86,4 +87,22 @@ test "a dent in the rim that stops a swing is marked by its three corners" {
   swing_by_keys(tab, 2, -4)
   expect message(tab).starts_with("No further: the striped half diamond")
   expect tab.attribute(css(".jam"), "points")?.words().list().size == 3
+}
+
+test "a bare slat is a handle too, for a mouse or a finger" {
+  tab = open_muted()
+  lowest_slat = css(".slats[data-strip='2'] .wood:last-child")
+  (x, y) = middle_of(tab, lowest_slat)
+  tab.point_at(css("main"), x, y)
+  tab.pointer_down()
+  tab.point_at(css("main"), x - 26, y)
+  tab.pointer_up()
+  wait(1s)
+  expect drawn_angles(tab) == [-30, -30, -45, -90, 90, 30, 30, 30]
+  (next_x, next_y) = middle_of(tab, lowest_slat)
+  tab.finger_down(css("main"), next_x, next_y)
+  tab.finger_move(css("main"), next_x - 26, next_y)
+  tab.finger_up()
+  wait(1s)
+  expect drawn_angles(tab) == [-30, -30, -60, -90, 90, 30, 30, 30] and moves(tab) == "1"
 }

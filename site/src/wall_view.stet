@@ -2,9 +2,9 @@
 import ./beacons { Beacons }
 import ./braces { Panels, Places, Studs }
 import ./geometry { Point, Pose, Slat, all_pins, pins_of, rim_slats, strip_slats }
+import ./hand
 import ./hints
 import ./lattice { Cell, Strip }
-import ./hand
 import ./motion
 import ./play
 import ./tags { Tag }
