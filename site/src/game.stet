@@ -1,6 +1,6 @@
 // One try at a level: the wall, the outline that it has to reach, and the moves so far.
 import ./lattice { Cell, Strip }
-import ./wall { Wall }
+import ./wall { Wall, has_room, swung }
 
 pub type Move = swing(strip: Strip, turn: Int) | shift(brace: Size, to: Cell)
 
@@ -15,6 +15,10 @@ pub type Game { pub readonly wall: Wall, pub readonly goal: Wall, steps: List<St
 
 // Returns none if the goal's angles don't suit this wall.
 pub fn Game.of(wall: Wall, goal_angles: [Int]) -> Game? {
+  claim if result is some(game) {
+    game.wall == wall and game.goal.angles == goal_angles and game.move_count() == 0
+  }
+
   Game { wall, goal: try Wall.of(wall.lattice, goal_angles, wall.braces), steps: [] }
 }
 
@@ -25,9 +29,17 @@ pub fn Game.is_solved(self) -> Bool { @wall.angles == @goal.angles }
 
 // Adjusting the last move is free, so a swing costs the same by keys as by one drag.
 pub fn Game.play(edit self, move: Move) {
-  claim if fails { identical(self, old self) }
+  claim succeeds == is_allowed(old @wall, move)
+  claim if fails { identical(self, old self) } else { leads_to(old @wall, move, @wall) }
   claim @move_count() <= old @move_count() + 1
   claim @goal == old @goal
+
+  // No move of either kind bends a brace, wherever that was or now is.
+  claim every brace in old @wall.braces { @wall.opening(brace) == (old @wall).opening(brace) }
+  claim every brace in @wall.braces { @wall.opening(brace) == (old @wall).opening(brace) }
+
+  // A move that's counted is the one that undo takes back.
+  claim if @move_count() > old @move_count() { undone(self) == old self }
 
   before = @wall
   after = wall_after(before, move)
@@ -44,11 +56,26 @@ pub fn Game.play(edit self, move: Move) {
 pub fn Game.undo(edit self) {
   claim @move_count() == max(old @move_count() - 1, 0)
   claim @goal == old @goal
+  claim if (old @steps).last() is some(last) {
+    @wall == last.before and @steps + [last] == old @steps
+  } else {
+    identical(self, old self)
+  }
 
   if @steps.pop() is some(step) { @wall = step.before }
 }
 
+// A claim can't call a method that edits, so it undoes a copy.
+fn undone(take game: Game) -> Game {
+  game.undo()
+  game
+}
+
+// A drag's preview and the hints use this too, so they follow the same rules as a move.
 pub fn wall_after(take wall: Wall, move: Move) -> Wall {
+  claim succeeds == is_allowed(old wall, move)
+  claim if succeeds { leads_to(old wall, move, result) }
+
   match move {
     :swing(strip, turn) => wall.swing(strip, turn)
     :shift(brace, to) => wall.move_brace(brace, to)
@@ -68,4 +95,36 @@ fn adjusts(move: Move, last: Step) -> Bool {
 // Par earns three stars, up to three moves more earn two, and any finish earns one.
 pub fn stars_for(moves: Size, par: Size) -> Int {
   if moves <= par { 3 } else if moves <= par + 3 { 2 } else { 1 }
+}
+
+spec fn is_allowed(wall: Wall, move: Move) -> Bool {
+  match move {
+    :swing(strip, turn) => strip < wall.angles.size and has_room(wall, strip, turn)
+    :shift(brace, to) =>
+      brace < wall.braces.size and wall.lattice.cells.has(to) and not wall.braces.has(to)
+  }
+}
+
+spec fn leads_to(before: Wall, move: Move, after: Wall) -> Bool {
+  match move {
+    :swing(strip, turn) => is_swing(before, strip, turn, after)
+    :shift(brace, to) => is_shift(before, brace, to, after)
+  }
+}
+
+// The linked strips have turned, and nothing else has changed.
+spec fn is_swing(before: Wall, strip: Strip, turn: Int, after: Wall) -> Bool {
+  after.lattice == before.lattice
+    and after.braces == before.braces
+    and every other, angle in after.angles { angle == swung(before, strip, turn, other) }
+}
+
+// One brace has gone to another diamond, and nothing else has changed.
+spec fn is_shift(before: Wall, brace: Size, to: Cell, after: Wall) -> Bool {
+  after.lattice == before.lattice
+    and after.angles == before.angles
+    and after.braces.size == before.braces.size
+    and every other, cell in after.braces {
+      cell == (if other == brace { to } else { before.braces[other] })
+    }
 }

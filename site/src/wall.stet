@@ -29,6 +29,10 @@ pub type Wall {
 
 // Returns none unless the parts make a sound wall.
 pub fn Wall.of(lattice: Lattice, angles: [Int], braces: [Cell]) -> Wall? {
+  claim if result is some(wall) {
+    wall.lattice == lattice and wall.angles == angles and wall.braces == braces
+  }
+
   if angles.size != lattice.strip_count or not is_within_stops(angles) { return none }
   if first_collapsed(lattice, angles) is not none { return none }
   if not braces.all(brace => lattice.cells.has(brace)) { return none }
@@ -132,7 +136,7 @@ fn are_distinct(cells: [Cell]) -> Bool {
 }
 
 // The angle that `other` should have once `strip` has swung.
-spec fn swung(wall: Wall, strip: Strip, turn: Int, other: Strip) -> Int {
+pub spec fn swung(wall: Wall, strip: Strip, turn: Int, other: Strip) -> Int {
   if linked_strips(wall.braces, strip).has(other) {
     wall.angles[other] + turn
   } else {
@@ -144,7 +148,7 @@ spec fn stays_open(wall: Wall, strip: Strip, turn: Int, cell: Cell) -> Bool {
   0 < swung(wall, strip, turn, cell.falling) - swung(wall, strip, turn, cell.rising) < 12
 }
 
-spec fn has_room(wall: Wall, strip: Strip, turn: Int) -> Bool {
+pub spec fn has_room(wall: Wall, strip: Strip, turn: Int) -> Bool {
   (every cell in wall.lattice.cells { stays_open(wall, strip, turn, cell) })
     and (every cell in wall.lattice.half_cells { stays_open(wall, strip, turn, cell) })
     and (every other in 0..wall.angles.size { -11 <= swung(wall, strip, turn, other) <= 11 })
