@@ -1,5 +1,5 @@
 // One try at a level: the wall, the outline that it has to reach, and the moves so far.
-import ./lattice { Cell, Strip }
+import ./lattice { Cell, Strip, links_are_shared }
 import ./wall { Wall, has_room, swung }
 
 pub type Move = swing(strip: Strip, turn: Int) | shift(brace: Size, to: Cell)
@@ -12,6 +12,9 @@ pub type Game { pub readonly wall: Wall, pub readonly goal: Wall, steps: List<St
   // No move or undo ever loses a brace, or finds a new one.
   claim @wall.braces.size == @goal.braces.size
   claim every step in @steps { step.before.braces.size == @wall.braces.size }
+  // The count is honest: each step is one real move, however often it was adjusted.
+  claim every at in 1..@steps.size { is_one_move(@steps[at - 1], @steps[at].before) }
+  claim if @steps.last() is some(last) { is_one_move(last, @wall) }
 
 // Returns none if the goal's angles don't suit this wall.
 pub fn Game.of(wall: Wall, goal_angles: [Int]) -> Game? {
@@ -32,7 +35,7 @@ pub fn Game.play(edit self, move: Move) {
   claim succeeds == is_allowed(old @wall, move)
   claim if fails { identical(self, old self) } else { leads_to(old @wall, move, @wall) }
   claim @move_count() <= old @move_count() + 1
-  claim @goal == old @goal
+  claim @goal == old @goal and start_of(self) == start_of(old self)
 
   // No move of either kind bends a brace, wherever that was or now is.
   claim every brace in old @wall.braces { @wall.opening(brace) == (old @wall).opening(brace) }
@@ -45,6 +48,10 @@ pub fn Game.play(edit self, move: Move) {
   after = wall_after(before, move)
   if after == before { return }
   if @steps.last() is some(last) and adjusts(move, last) {
+    if (last.move, move) is (:swing(first, _), :swing(second, _)) {
+      proof links_are_shared(before.braces, first, second)
+    }
+
     if after == last.before { _ = @steps.pop() }
   } else {
     @steps.push(Step { before, move })
@@ -55,7 +62,7 @@ pub fn Game.play(edit self, move: Move) {
 
 pub fn Game.undo(edit self) {
   claim @move_count() == max(old @move_count() - 1, 0)
-  claim @goal == old @goal
+  claim @goal == old @goal and start_of(self) == start_of(old self)
   claim if (old @steps).last() is some(last) {
     @wall == last.before and @steps + [last] == old @steps
   } else {
@@ -127,4 +134,20 @@ spec fn is_shift(before: Wall, brace: Size, to: Cell, after: Wall) -> Bool {
     and every other, cell in after.braces {
       cell == (if other == brace { to } else { before.braces[other] })
     }
+}
+
+// A step keeps the move that began it, so this leaves open how far that went in the end.
+spec fn is_one_move(step: Step, after: Wall) -> Bool {
+  before = step.before
+  after != before and match step.move {
+    :swing(strip, _) => strip < before.angles.size
+      and strip < after.angles.size
+      and is_swing(before, strip, after.angles[strip] - before.angles[strip], after)
+    :shift(brace, _) =>
+      brace < after.braces.size and is_shift(before, brace, after.braces[brace], after)
+  }
+}
+
+spec fn start_of(game: Game) -> Wall {
+  if game.steps.first() is some(first) { first.before } else { game.wall }
 }

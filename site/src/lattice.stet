@@ -67,6 +67,30 @@ pub fn linked_strips(braces: [Cell], strip: Strip) -> List<Strip> {
   found
 }
 
+// Linked strips swing as one, whichever of them is pulled.
+pub proof fn links_are_shared(braces: [Cell], one: Strip, other: Strip) {
+  require linked_strips(braces, one).has(other)
+  claim every strip: Strip {
+    linked_strips(braces, one).has(strip) == linked_strips(braces, other).has(strip)
+  }
+
+  all_or_none_linked(braces, one, other, linked_strips(braces, other).size)
+  all_or_none_linked(braces, other, one, linked_strips(braces, one).size)
+}
+
+// No brace leads out of one strip's links, so they hold all of another strip's chain, or none of
+// it.
+proof fn all_or_none_linked(braces: [Cell], one: Strip, other: Strip, count: Size) {
+  spec links = linked_strips(braces, one)
+  spec chain = linked_strips(braces, other)
+
+  require count <= chain.size
+
+  claim every at in 0..count { links.has(chain[at]) == links.has(other) }
+
+  if count > 1 { all_or_none_linked(braces, one, other, count - 1) }
+}
+
 spec fn are_braced(braces: [Cell], one: Strip, other: Strip) -> Bool {
   braces.has(Cell { rising: one, falling: other })
     or braces.has(Cell { rising: other, falling: one })
