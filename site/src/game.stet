@@ -1,6 +1,6 @@
 // One try at a level: the wall, the outline that it has to reach, and the moves so far.
 import ./lattice { Cell, Strip, links_are_shared }
-import ./wall { Wall, has_room, swung }
+import ./wall { Refusal, Wall, has_room, stops_brace, stops_swing, swung }
 
 pub type Move = swing(strip: Strip, turn: Int) | shift(brace: Size, to: Cell)
 
@@ -34,6 +34,7 @@ pub fn Game.is_solved(self) -> Bool { @wall.angles == @goal.angles }
 pub fn Game.play(edit self, move: Move) {
   claim succeeds == is_allowed(old @wall, move)
   claim if fails { identical(self, old self) } else { leads_to(old @wall, move, @wall) }
+  claim if fails refusal { stops(refusal, old @wall, move) }
   claim @move_count() <= old @move_count() + 1
   claim @goal == old @goal and start_of(self) == start_of(old self)
 
@@ -82,6 +83,7 @@ fn undone(take game: Game) -> Game {
 pub fn wall_after(take wall: Wall, move: Move) -> Wall {
   claim succeeds == is_allowed(old wall, move)
   claim if succeeds { leads_to(old wall, move, result) }
+  claim if fails refusal { stops(refusal, old wall, move) }
 
   match move {
     :swing(strip, turn) => wall.swing(strip, turn)
@@ -109,6 +111,13 @@ spec fn is_allowed(wall: Wall, move: Move) -> Bool {
     :swing(strip, turn) => strip < wall.angles.size and has_room(wall, strip, turn)
     :shift(brace, to) =>
       brace < wall.braces.size and wall.lattice.cells.has(to) and not wall.braces.has(to)
+  }
+}
+
+spec fn stops(refusal: Refusal, wall: Wall, move: Move) -> Bool {
+  match move {
+    :swing(strip, turn) => stops_swing(refusal, wall, strip, turn)
+    :shift(brace, to) => stops_brace(refusal, wall, brace, to)
   }
 }
 

@@ -1,5 +1,4 @@
 import ./sketch { wall_from }
-import ./wall { Refusal }
 
 // The strips are 0 to 2 and 3 to 5. The braces join 1 to 3 and 1 to 4.
 fn small_game() -> Game {

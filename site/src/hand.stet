@@ -165,11 +165,9 @@ pub fn drag(event: PointerEvent, point: Point, cell: Cell?) {
 
 // A strip follows the pointer as far as it may, and stays there if it's pulled further.
 fn pull(strip: Strip, pixels: F64) -> Int {
-  before = play.game.wall
   wanted = (pixels / pixels_per_notch).round().to_int_clamped(-99, 99)
-  turn = wanted.clamp(before.reach(strip, -1), before.reach(strip, 1))
-  next_notch = turn + (wanted - turn).clamp(-1, 1)
-  play.show_refusal(before.obstacle(strip, next_notch))
+  (turn, refusal) = play.game.wall.pulled(strip, wanted)
+  play.show_refusal(refusal)
   turn
 }
 

@@ -49,6 +49,9 @@ pub fn Wall.free_cells(self) -> List<Cell> { @lattice.cells.filter(cell => not @
 
 // Says why a swing would be refused, or gives none if it's allowed.
 pub fn Wall.obstacle(self, strip: Strip, turn: Int) -> Refusal? {
+  claim (result is none) == (strip < @angles.size and has_room(self, strip, turn))
+  claim if result is some(refusal) { stops_swing(refusal, self, strip, turn) }
+
   if strip >= @angles.size { return :no_such_place }
   angles = @angles_after(strip, turn)
   if first_collapsed(@lattice, angles) is some(cell) { return :inside_out(cell) }
@@ -59,10 +62,39 @@ pub fn Wall.obstacle(self, strip: Strip, turn: Int) -> Refusal? {
 // The furthest that a strip can swing in a direction, which is 1 for clockwise or -1 for the other.
 pub fn Wall.reach(self, strip: Strip, direction: Int) -> Int {
   require direction == 1 or direction == -1
+  require strip < @angles.size
+  claim terminates
+
+  // Every swing up to there is allowed, and none that goes further.
+  claim result * direction >= 0
+  claim every turn: Int {
+    if turn * direction >= 0 { has_room(self, strip, turn) == (turn.abs() <= result.abs()) }
+  }
 
   var turn = 0
-  while @obstacle(strip, turn + direction) is none { turn += direction }
+  while @obstacle(strip, turn + direction) is none {
+    decreases end_stop - (@angles[strip] + turn) * direction
+
+    turn += direction
+  }
+
   turn
+}
+
+// How far a strip goes when it's pulled by `wanted` notches, and what stops it going further.
+pub fn Wall.pulled(self, strip: Strip, wanted: Int) -> (Int, Refusal?) {
+  require strip < @angles.size
+  spec turn = result.0
+  spec next_notch = if wanted < 0 { turn - 1 } else { turn + 1 }
+  claim has_room(self, strip, turn) and min(wanted, 0) <= turn <= max(wanted, 0)
+  claim if has_room(self, strip, wanted) {
+    result == (wanted, none)
+  } else {
+    result.1 is some(refusal) and stops_swing(refusal, self, strip, next_notch)
+  }
+
+  allowed = wanted.clamp(@reach(strip, -1), @reach(strip, 1))
+  (allowed, @obstacle(strip, allowed + (wanted - allowed).clamp(-1, 1)))
 }
 
 pub fn Wall.swing(edit self, strip: Strip, turn: Int) {
@@ -71,6 +103,7 @@ pub fn Wall.swing(edit self, strip: Strip, turn: Int) {
   // A swing is refused when it has to be, and only then.
   claim succeeds == (strip < before.angles.size and has_room(before, strip, turn))
   claim if fails { identical(self, before) }
+  claim if fails refusal { stops_swing(refusal, before, strip, turn) }
 
   // The linked strips all turn by the same amount, and the others stay.
   claim if succeeds {
@@ -94,6 +127,7 @@ pub fn Wall.move_brace(edit self, brace: Size, to: Cell) {
   claim succeeds
     == (brace < before.braces.size and @lattice.cells.has(to) and not before.braces.has(to))
   claim if fails { identical(self, before) } else { @braces[brace] == to }
+  claim if fails refusal { stops_brace(refusal, before, brace, to) }
   claim @braces.size == before.braces.size
   claim every other in 0..@braces.size { other == brace or @braces[other] == before.braces[other] }
   claim @angles == before.angles and @lattice == before.lattice
@@ -152,4 +186,24 @@ pub spec fn has_room(wall: Wall, strip: Strip, turn: Int) -> Bool {
   (every cell in wall.lattice.cells { stays_open(wall, strip, turn, cell) })
     and (every cell in wall.lattice.half_cells { stays_open(wall, strip, turn, cell) })
     and (every other in 0..wall.angles.size { -11 <= swung(wall, strip, turn, other) <= 11 })
+}
+
+// The reason that's given is a true one. The end stop is blamed only if no diamond is in the way.
+pub spec fn stops_swing(refusal: Refusal, wall: Wall, strip: Strip, turn: Int) -> Bool {
+  if strip >= wall.angles.size { return refusal == :no_such_place }
+  hinges = wall.lattice.cells + wall.lattice.half_cells
+  match refusal {
+    :inside_out(cell) => hinges.has(cell) and not stays_open(wall, strip, turn, cell)
+    :end_stop => (every cell in hinges { stays_open(wall, strip, turn, cell) })
+      and any other in 0..wall.angles.size { not (-11 <= swung(wall, strip, turn, other) <= 11) }
+    :cell_taken | :no_such_place => false
+  }
+}
+
+pub spec fn stops_brace(refusal: Refusal, wall: Wall, brace: Size, to: Cell) -> Bool {
+  match refusal {
+    :cell_taken => wall.braces.has(to)
+    :no_such_place => brace >= wall.braces.size or not wall.lattice.cells.has(to)
+    :inside_out(_) | :end_stop => false
+  }
 }

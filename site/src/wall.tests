@@ -62,3 +62,24 @@ test "a strip's reach ends at the last notch that's allowed" {
   wall = small_wall()
   expect (wall.reach(5, -1), wall.reach(5, 1)) == (-5, 5)
 }
+
+test "a rigid wall reaches from one end stop to the other" {
+  wall = wall_from("X", [-11, -10]) else panic("The sketch is unsound.")
+  expect (wall.reach(0, -1), wall.reach(0, 1)) == (0, 21)
+  expect wall.pulled(0, 21) == (21, none)
+  expect wall.pulled(0, 99) == (21, :end_stop) and wall.pulled(0, -1) == (0, :end_stop)
+}
+
+test "a pull that goes too far blames the diamond that it meets first" {
+  var wall = small_wall()
+  wall.swing(5, -4)
+  expect wall.pulled(2, 99) == (1, :inside_out(at(2, 5)))
+}
+
+test "a wall can't be made past the end stop, or with a brace that's doubled or adrift" {
+  Wall { lattice, angles, .. } = take small_wall()
+  expect Wall.of(lattice, angles, [at(1, 3)]) is not none
+  expect Wall.of(lattice, angles.map(angle => angle + 9), []) is none
+  expect Wall.of(lattice, angles, [at(1, 3), at(1, 3)]) is none
+  expect Wall.of(lattice, angles, [at(0, 3)]) is none
+}
