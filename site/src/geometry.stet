@@ -80,9 +80,7 @@ pub fn Pose.new(lattice: Lattice, angles: [F64]) -> Pose {
   Pose { offsets, origin, extent: Extent { width: right - left, height: bottom - top } }
 }
 
-pub fn pose_of(wall: Wall) -> Pose { Pose(wall.lattice, exact_angles(wall)) }
-
-pub fn exact_angles(wall: Wall) -> List<F64> { wall.angles.map(angle => F64(angle)) }
+pub fn pose_of(wall: Wall) -> Pose { Pose(wall.lattice, wall.angles.map(angle => F64(angle))) }
 
 fn slat_at(angle: F64) -> Point {
   radians = angle * pi / F64(notches_in_half_turn)

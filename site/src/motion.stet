@@ -1,23 +1,23 @@
 // Where things are on the screen in this frame.
 import ./framing { camera_for }
-import ./geometry { Pose, exact_angles, pose_of }
-import ./glide { can_glide, glided }
+import ./geometry { Pose, pose_of }
+import ./glide { Stance }
 import ./hand
 import ./levels { Level }
 import ./play
 
-data Frame { level: Level, angles: List<F64> }
+data Frame { level: Level, stance: Stance }
 
 var last_frame: Frame? = none
 
-live at_rest = Frame { level: play.level, angles: exact_angles(hand.wall) }
+live at_rest = Frame { level: play.level, stance: Stance.of(hand.wall) }
 
-live angles = match @last_frame {
-  some(frame) if frame.level == play.level and can_glide(frame.angles, hand.wall) => frame.angles
-  else => @at_rest.angles
+live stance = match @last_frame {
+  some(frame) if frame.level == play.level => frame.stance.fitted_to(hand.wall)
+  else => @at_rest.stance
 }
 
-pub live pose = Pose(hand.wall.lattice, @angles)
+pub live pose = Pose(@stance.lattice, @stance.angles())
 pub live goal_pose = pose_of(play.game.goal)
 
 // The start is kept in view too, so that the scene doesn't zoom in as the wall folds.
@@ -35,7 +35,7 @@ task follow_the_wall {
   var then = await Window.next_frame()
   loop {
     now = await Window.next_frame()
-    @last_frame = Frame { level: play.level, angles: glided(@angles, hand.wall, now - then) }
+    @last_frame = Frame { level: play.level, stance: @stance.glided(hand.wall, now - then) }
     then = now
   }
 }
