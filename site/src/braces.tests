@@ -1,7 +1,7 @@
 import test_tabs { css, wait }
 import ./helpers {
   braced_cells, carry, drawn_angles, first_braces, lit_strips, message, middle_of, moves,
-  open_muted, swing_by_keys,
+  open_muted, swing_by_keys, panel_cells, drawn_slats, shape_name, skewed_corners,
 }
 
 with test_tabs
@@ -77,4 +77,29 @@ test "a brace that's dragged back to where it was costs nothing, and isn't scold
   tab.pointer_up()
   expect braced_cells(tab) == first_braces and moves(tab) == "0"
   expect message(tab).starts_with("Drag a tag")
+}
+
+test "a panel goes with its brace in a drag, an undo and a swing that's still moving" {
+  tab = open_muted()
+  carry(tab, "Brace at B and E", middle_of(tab, css(".cell:nth-child(2)")))
+  expect panel_cells(tab) == ["CF", "DG", "AE", "DH"] and moves(tab) == "0"
+  tab.pointer_up()
+  swing_by_keys(tab, 2, -2)
+  wait(60ms)
+  angles = drawn_angles(tab)
+  expect -60 < angles[2] < -30 and angles[5] - angles[2] == 60
+  expect panel_cells(tab) == ["CF", "DG", "AE", "DH"]
+  tab.click("Undo")
+  tab.click("Undo")
+  expect panel_cells(tab) == first_braces
+}
+
+test "each place for a brace is drawn over the free diamond that it names" {
+  tab = open_muted()
+  tab.click("Brace at B and E")
+  slats = drawn_slats(tab)
+  for (rising, falling) in [("C", "F"), ("B", "F"), ("C", "G")] {
+    place = css(".place[aria-label='Move the brace to {rising} and {falling}'] rect")
+    expect shape_name(slats, skewed_corners(tab, place, place)) == "{rising}{falling}"
+  }
 }
