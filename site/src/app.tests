@@ -1,8 +1,8 @@
 import random
 import test_tabs { BrowserTab, css, open_tab, wait }
 import ./helpers {
-  braced_cells, drawn_angles, first_angles, first_braces, lit_strips, number_at, open_muted,
-  message, moves, solve_first_level, swing_by_keys, tag,
+  braced_cells, drawn_angles, first_angles, first_braces, linked_by, lit_strips, number_at,
+  open_muted, message, moves, solve_first_level, swing_by_keys, tag,
 }
 
 with test_tabs
@@ -104,22 +104,6 @@ test "sound stays off after a reload" {
   expect tab.is_visible("Turn sound on")
 }
 
-// Works out from the braces' labels which strips are linked, by spreading out from one of them.
-fn linked_by_labels(tab: BrowserTab, strip: Int) -> List<Int> {
-  pairs = braced_cells(tab).map(name => (Int(name[0] - 'A'), Int(name[1] - 'A')))
-  var linked = Set.of([strip])
-  for _ in pairs {
-    for (one, other) in pairs {
-      if linked.has(one) or linked.has(other) {
-        linked.add(one)
-        linked.add(other)
-      }
-    }
-  }
-
-  List.filled_by(12, other => other).filter(other => linked.has(other))
-}
-
 test "in random play on every level, a swing moves all of the lit strips or is refused" {
   set_time_limit(180s)
   var dice = random.new(3), refusals = 0
@@ -137,7 +121,7 @@ test "in random play on every level, a swing moves all of the lit strips or is r
       (key, degrees) = if dice.below(2) == 0 { ("left", -15) } else { ("right", 15) }
       tab.focus(tag(strip))
       lit = lit_strips(tab)
-      expect lit == linked_by_labels(tab, strip)
+      expect lit == linked_by(braced_cells(tab), strip)
       for _ in 0..3 {
         tab.press(key)
         wait(1s)

@@ -130,9 +130,12 @@ pub fn drawn_angles(tab: BrowserTab) -> List<Int> {
   angles
 }
 
+// The strips whose slats are lit. On the way, it checks that their tags are, and no others.
 pub fn lit_strips(tab: BrowserTab) -> List<Int> {
   strips = List.filled_by(tab.count(css(".slats")), strip => strip)
-  strips.filter(strip => tab.count(css(".slats.lit[data-strip='{strip}']")) == 1)
+  lit = strips.filter(strip => tab.count(css(".slats.lit[data-strip='{strip}']")) == 1)
+  expect strips.filter(strip => tab.count(css("#strip-{strip}.lit")) == 1) == lit
+  lit
 }
 
 pub fn message(tab: BrowserTab) -> Text { tab.texts(css(".message")).join("") }
@@ -161,6 +164,22 @@ pub fn braced_cells(tab: BrowserTab) -> List<Text> {
 
   expect panel_cells(tab) == names
   names
+}
+
+// Works out from the braces' names which strips are linked, by spreading out from one of them.
+pub fn linked_by(braces: [Text], strip: Int) -> List<Int> {
+  pairs = braces.map(name => (Int(name[0] - 'A'), Int(name[1] - 'A')))
+  var linked = Set.of([strip])
+  for _ in pairs {
+    for (one, other) in pairs {
+      if linked.has(one) or linked.has(other) {
+        linked.add(one)
+        linked.add(other)
+      }
+    }
+  }
+
+  List.filled_by(12, other => other).filter(other => linked.has(other))
 }
 
 pub fn moves(tab: BrowserTab) -> Text { tab.texts(css("#moves")).join("") }
