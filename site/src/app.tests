@@ -2,7 +2,7 @@ import random
 import test_tabs { BrowserTab, css, open_tab, wait }
 import ./helpers {
   braced_cells, drawn_angles, first_angles, first_braces, linked_by, lit_strips, number_at,
-  open_muted, message, moves, solve_first_level, swing_by_keys, tag,
+  open_muted, message, moves, solve_first_level, striped_shape, swing_by_keys, tag,
 }
 
 with test_tabs
@@ -104,6 +104,18 @@ test "sound stays off after a reload" {
   expect tab.is_visible("Turn sound on")
 }
 
+// Checks that what the page blames would really go flat, or past the end stop, at the next notch.
+fn expect_true_reason(tab: BrowserTab, angles: [Int], lit: [Int], degrees: Int) {
+  next = List.filled_by(angles.size, strip => angles[strip] + degrees * Int(lit.has(strip)))
+  if striped_shape(tab) is some(shape) {
+    name = shape.replace("half ", "")
+    expect name.size == 2 and message(tab).contains("half") == shape.starts_with("half")
+    expect next[Int(name[1] - 'A')] - next[Int(name[0] - 'A')] is 0 | 180
+  } else {
+    expect message(tab).ends_with("as far as they go.") and next.any(angle => angle.abs() == 180)
+  }
+}
+
 test "in random play on every level, a swing moves all of the lit strips or is refused" {
   set_time_limit(180s)
   var dice = random.new(3), refusals = 0
@@ -130,6 +142,7 @@ test "in random play on every level, a swing moves all of the lit strips or is r
         turn = if is_refused { 0 } else { degrees }
         after = drawn_angles(tab)
         expect after == List.filled_by(before.size, s => before[s] + turn * Int(lit.has(s)))
+        if is_refused { expect_true_reason(tab, after, lit, degrees) }
         before = after
       }
     }

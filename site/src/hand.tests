@@ -1,10 +1,15 @@
-import test_tabs { css, wait }
+import test_tabs { BrowserTab, css, wait }
 import ./helpers {
   drawn_angles, first_angles, lit_strips, message, middle_of, moves, open_muted, pull_tag,
-  swing_by_keys, tag,
+  striped_shape, swing_by_keys, tag,
 }
 
 with test_tabs
+
+fn free_notches(tab: BrowserTab) -> List<Int> {
+  notches = List.filled_by(23, at => at - 11)
+  notches.filter(notch => tab.count(css(".ruler .free[data-notch='{notch}']")) == 1)
+}
 
 test "the strips that light up beforehand are the ones that a drag moves" {
   tab = open_muted()
@@ -28,8 +33,10 @@ test "a drag stops short of flattening a diamond, and shows which one" {
   pull_tag(tab, 2, 9)
   wait(1s)
   expect drawn_angles(tab)[2] == 15
-  expect message(tab).starts_with("No further: the striped diamond")
-  expect tab.count(css(".jam")) == 1
+  expect message(tab) == "No further: the striped diamond would go flat and turn inside out."
+
+  // CF and CG would both go flat, and the one that's drawn first is marked.
+  expect striped_shape(tab) == "CF"
   tab.pointer_up()
   expect tab.count(css(".jam")) == 0
 }
@@ -41,7 +48,7 @@ test "the buttons swing a notch at a time, and the ruler shows the room that's l
   expect tab.attribute(css(".ruler .goal"), "data-notch") == "-4"
 
   // Strip 4 is at 6 and strip 5 is at 2, so strip 2 is free from -5 to 1.
-  expect tab.count(css(".ruler .free")) == 7
+  expect free_notches(tab) == [-5, -4, -3, -2, -1, 0, 1]
   swing_by_keys(tab, 2, 3)
   wait(1s)
   expect drawn_angles(tab)[2] == 15 and tab.count(css(".jam")) == 1
@@ -85,8 +92,43 @@ test "escape, undo or restart in the middle of a drag leaves no move behind" {
 test "a dent in the rim that stops a swing is marked by its three corners" {
   tab = open_muted()
   swing_by_keys(tab, 2, -4)
-  expect message(tab).starts_with("No further: the striped half diamond")
-  expect tab.attribute(css(".jam"), "points")?.words().list().size == 3
+  wait(1s)
+  expect message(tab) == "No further: the striped half diamond would go flat and turn inside out."
+  expect striped_shape(tab) == "half CE"
+}
+
+test "the stripes mark the diamond that's in the way, and not the strip's first" {
+  tab = open_muted()
+  swing_by_keys(tab, 5, 1)
+  pull_tag(tab, 2, 9)
+  wait(1s)
+  expect drawn_angles(tab)[2] == 15 and striped_shape(tab) == "CG"
+
+  // Easing off takes the stripes away again.
+  (x, y) = middle_of(tab, tag(2))
+  tab.point_at(css("main"), x - 100, y)
+  expect striped_shape(tab) is none and message(tab).starts_with("Drag a tag")
+}
+
+test "a drag or a key goes all the way to the end stop, which has its own sentence and no stripes" {
+  end_stop = "No further: these slats have turned as far as they go."
+  tab = open_muted()
+  tab.click("Levels")
+  tab.click(css("#level-3"))
+  swing_by_keys(tab, 0, 3)
+  swing_by_keys(tab, 1, 3)
+  wait(1s)
+  pull_tag(tab, 2, 12)
+  wait(1s)
+  expect drawn_angles(tab) == [15, 15, 165, 75]
+  expect free_notches(tab) == [2, 3, 4, 5, 6, 7, 8, 9, 10, 11]
+  expect message(tab) == end_stop and striped_shape(tab) is none
+  tab.pointer_up()
+  expect moves(tab) == "3" and message(tab) != end_stop
+  swing_by_keys(tab, 2, 1)
+  wait(1s)
+  expect drawn_angles(tab) == [15, 15, 165, 75]
+  expect message(tab) == end_stop and striped_shape(tab) is none
 }
 
 test "a bare slat is a handle too, for a mouse or a finger" {

@@ -138,6 +138,12 @@ pub fn lit_strips(tab: BrowserTab) -> List<Int> {
   lit
 }
 
+// The diamond or the dent that the stripes are drawn over.
+pub fn striped_shape(tab: BrowserTab) -> Text? {
+  if tab.count(css(".jam")) == 0 { return none }
+  shape_name(drawn_slats(tab), polygon_corners(tab, css(".jam")))
+}
+
 pub fn message(tab: BrowserTab) -> Text { tab.texts(css(".message")).join("") }
 
 // The diamonds that the red panels fill. On the way, it checks that each stud is in its own panel.
