@@ -103,3 +103,13 @@ test "each place for a brace is drawn over the free diamond that it names" {
     expect shape_name(slats, skewed_corners(tab, place, place)) == "{rising}{falling}"
   }
 }
+
+test "a shaky click still picks a brace up, and another leaves it where it was" {
+  tab = open_muted()
+  (x, y) = middle_of(tab, "Brace at B and E")
+  carry(tab, "Brace at B and E", (x + 3, y))
+  tab.pointer_up()
+  expect tab.count(css(".place")) == 3
+  tab.click("Brace at B and E")
+  expect tab.count(css(".place")) == 0 and braced_cells(tab) == first_braces and moves(tab) == "0"
+}

@@ -148,3 +148,37 @@ test "a bare slat is a handle too, for a mouse or a finger" {
   wait(1s)
   expect drawn_angles(tab) == [-30, -30, -60, -90, 90, 30, 30, 30] and moves(tab) == "1"
 }
+
+test "a drag is dropped each time that the window loses the focus" {
+  tab = open_muted()
+  for _ in 0..2 {
+    pull_tag(tab, 4, -2)
+    wait(1s)
+    expect drawn_angles(tab) != first_angles
+    tab.hide()
+    tab.show()
+    wait(1s)
+    expect drawn_angles(tab) == first_angles
+    tab.pointer_up()
+    expect moves(tab) == "0"
+  }
+
+  pull_tag(tab, 4, -2)
+  tab.pointer_up()
+  expect moves(tab) == "1"
+}
+
+test "keys can't swing a strip or lift a brace in the middle of a drag" {
+  tab = open_muted()
+  pull_tag(tab, 4, -2)
+  for key in ["left", "down", "right"] {
+    tab.press(key)
+    expect moves(tab) == "0" and lit_strips(tab) == [0, 1, 4]
+  }
+
+  tab.press_in("Brace at D and H", "enter")
+  tab.pointer_up()
+  wait(1s)
+  expect moves(tab) == "1" and drawn_angles(tab) == [-60, -60, -30, -90, 60, 30, 30, 30]
+  expect tab.count(css(".place")) == 0
+}
