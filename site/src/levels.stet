@@ -5,7 +5,7 @@ import ./sketch { wall_from }
 pub type Season = spring | summer | autumn | winter
 pub type Errand = cart | doorway
 
-// Par is the length of the shortest solution that we know.
+// Par is the length of the shortest solution. A test tries every way that's shorter.
 pub table Level   | title: Str         | season: Season | errand: Errand | par: Size {
   first_fold      | "First fold"       | :spring        | :cart          | 4
   lambs_door      | "The lambs' door"  | :spring        | :doorway       | 3
