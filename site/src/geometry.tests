@@ -34,3 +34,42 @@ test "slats keep their length and their strip's angle" (level: Level, wobbles: [
     }
   }
 }
+
+// The proofs take a wall's list of dents as it's given, so this finds them from the slats.
+test "a level's dents are the missing diamonds that have a slat of each strip" {
+  lattice = each(Level.all).new_game().wall.lattice
+  slats = lattice.cells.flat_map(slats_of)
+  var dents = List<Cell>()
+  for rising in 0..lattice.strip_count {
+    for falling in rising + 1..lattice.strip_count {
+      place = Cell { rising, falling }
+      strips = Set.of(slats_of(place).filter(slat => slats.has(slat)).map(slat => slat.strip))
+      if strips.size == 2 and not lattice.cells.has(place) { dents.push(place) }
+    }
+  }
+
+  expect lattice.half_cells == dents
+}
+
+type Pulls = List<(u8, i8)> where it.size <= 30
+
+test "diamonds that share a pin never overlap, however far they're pulled" (
+  level: Level,
+  pulls: Pulls,
+) {
+  game = level.new_game()
+  var wall = Wall.of(game.wall.lattice, game.wall.angles, []) else panic("The wall is unsound.")
+  for (number, wanted) in pulls {
+    strip = number % wall.angles.size
+    wall.swing(strip, wall.pulled(strip, wanted).0)
+  }
+
+  pose = pose_of(wall)
+  for one in wall.lattice.cells {
+    for other in wall.lattice.cells.filter(cell => cell != one) {
+      for pin in pins_of(one).filter(pin => pins_of(other).has(pin)) {
+        expect not pose.covers(other, pose.at(pin).toward(pose.center(one), 0.1))
+      }
+    }
+  }
+}

@@ -21,6 +21,8 @@ pub type Lattice {
   claim every cell in @half_cells { cell.rising < cell.falling < @strip_count }
 
 pub fn Lattice.of(strip_count: Size, cells: [Cell]) -> Lattice? {
+  claim if result is some(lattice) { lattice.strip_count == strip_count and lattice.cells == cells }
+
   if not cells.all(cell => cell.rising < cell.falling < strip_count) { return none }
   Lattice { strip_count, cells, half_cells: dents(strip_count, cells) }
 }
