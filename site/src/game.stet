@@ -28,7 +28,11 @@ pub fn Game.of(wall: Wall, goal_angles: [Int]) -> Game? {
 pub fn Game.move_count(self) -> Size { @steps.size }
 
 // The braces may end up anywhere.
-pub fn Game.is_solved(self) -> Bool { @wall.angles == @goal.angles }
+pub fn Game.is_solved(self) -> Bool {
+  claim result == every strip, angle in @goal.angles { @wall.angles[strip] == angle }
+
+  @wall.angles == @goal.angles
+}
 
 // Adjusting the last move is free, so a swing costs the same by keys as by one drag.
 pub fn Game.play(edit self, move: Move) {

@@ -3,7 +3,7 @@ import ./helpers { drawn_angles, first_angles, open_muted, pull_tag, swing_by_ke
 
 with test_tabs
 
-test "a long swing is drawn frame by frame, and never goes past its end" {
+test "a long swing glides steadily to its end, with its braces held" {
   tab = open_muted()
   swing_by_keys(tab, 0, -7)
   wait(1s)
@@ -19,6 +19,22 @@ test "a long swing is drawn frame by frame, and never goes past its end" {
 
   expect seen[0] == -135 and seen[29] == -30 and seen == seen.sorted()
   expect Set.of(seen).size > 5
+}
+
+// A wait may run several frames, so only `always` sees them all.
+test "no single frame of a long swing is past either of its ends" {
+  tab = open_muted()
+  swing_by_keys(tab, 0, -7)
+  wait(1s)
+  always(
+    () => -135 <= drawn_angles(tab)[0] <= -30,
+    () => {
+      tab.click("Undo")
+      wait(500ms)
+    },
+  )
+
+  expect drawn_angles(tab) == first_angles
 }
 
 test "with reduced motion, the drawing follows every swing, drag and undo at once" {
