@@ -21,27 +21,45 @@ It's written in Stet, whose pages are experimental. It has only been tried in Ch
 - A drag that goes too far stops at the last notch that's allowed, and letting go makes that much of the swing.
 - A swing of any size is one move, and so is moving a brace. Swinging the same strips again, or moving the same brace again, adjusts that move and costs nothing.
 - A level is done when every strip has the outline's angle, wherever the braces are.
-- Par is the shortest solution that we know, and isn't proved to be the least. Up to three moves more earn two stars.
+- Par is the shortest solution there is. Up to three moves more earn two stars.
 
 ## The rules that it keeps
 
-**Proved,** for every wall and every move:
+**Proved,** for every wall, and every move that's played or previewed:
 
-- A swing turns the strips that are linked to it through braces, all by the same amount, and no others.
-- A braced diamond keeps its exact angle through a swing.
+- A swing turns the strips that are linked to it through braces, all by the same amount, and no others. They're the same strips whichever of them is pulled.
+- A braced diamond keeps its exact angle through any move.
 - No diamond is ever flat or inside out, and none passes through flat on the straight way from one wall to the next.
 - A swing is refused exactly when it would flatten a diamond or a half diamond, turn one inside out, or pass the end stop. A refused move changes nothing, and any swing can be swung back.
-- Each brace is always in a diamond of its own, and no move or undo changes how many there are. Moving one changes no angle.
-- A move adds at most one to the count, and recording a result never takes away a star.
+- A refusal's reason is true: the diamond that it names would go flat or inside out, and the end stop is blamed only if no diamond is in the way.
+- A strip's reach takes in every swing that's allowed, and no other. A pull of any number of notches goes all the way if it may, and otherwise to the last notch that's allowed.
+- A brace can move to any free diamond and nowhere else, and that changes no angle and no other brace. Each is always in a diamond of its own, and no move or undo changes how many there are.
+- Undo puts back the wall, and the count, from before the last counted move.
+- The count is honest: that many single moves do lead here from the start, and a move adds at most one.
+- A level is done exactly when every strip has the outline's angle. Recording a result never takes away a star.
+
+**Proved,** for the angles in every frame of a glide, whatever the clock does:
+
+- Every diamond is at least a notch from flat, and every braced one has its exact angle.
+- A strip that's in place stays there. Any other gets nearer with each frame, and never goes past.
+
+The proofs stop at angles and moves. They don't cover which move a gesture asks for, or how angles become SVG. They also take a wall's lists of diamonds and half diamonds as given.
 
 **Only tested:**
 
 - Slats never change length. A wall holds only angles, so its rules can't stretch one, but the drawing uses floating point. Tests measure the slats in the SVG, at rest and in motion.
-- The strips that light up are the ones that move, and the page's drags, taps and keys make the moves that they should, even when they're interrupted.
-- Reading a level's diamonds and half diamonds from its sketch.
-- The count of moves is honest: that many single moves do lead there.
+- The red panels fill the diamonds that are braced, and the stripes mark the one that's in the way, with the right sentence. Tests tell which diamond a shape is in by the slats that are drawn along its sides.
+- The slats, tags and diamonds that light up are those of the strips that move, and the ruler shows their reach.
+- The drawing follows the wall, and does so at once under reduced motion.
+- The page's drags, taps and keys make the moves that they should, even when they're interrupted or the window loses the focus. Adjusting the last move is free.
+- Reading a level's diamonds and half diamonds from its sketch, and that diamonds which share a pin never overlap.
+- No level can be done in under par. A test tries every shorter way on all twelve, with its own model of the moves, which another test compares with the game's.
 - Every level can be solved in par by following the hints, and every doorway's outline clears its door. Hints also untangle randomly scrambled walls, though not always by the shortest way.
-- Saving, and fitting a phone. No test listens to the sounds.
+- Saving, and fitting a phone.
+
+**Checked as it runs:** a level's start and outline are sound walls, and each move of a hint is legal. The page panics if not.
+
+**Not checked:** the sounds, the colors, and the notice that there's no hint.
 
 ## The code
 
@@ -51,7 +69,8 @@ It's all in site/src.
 |-|-|
 | lattice, wall, game, progress | The rules, with their claims |
 | levels, sketch, solver, route | The puzzles, and the search for hints |
-| geometry, glide, framing | Where things go, as plain functions |
+| glide | The angles in each frame, with their claims |
+| geometry, framing | Where things go, as plain functions |
 | play, hand, motion, hints, commands, keys, sound | The page's state |
 | The rest | The views, and their words |
 
