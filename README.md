@@ -43,7 +43,7 @@ It's written in Stet, whose pages are experimental. It has only been tried in Ch
 - Every diamond is at least a notch from flat, and every braced one has its exact angle.
 - A strip that's in place stays there. Any other gets nearer with each frame, and never goes past.
 
-The proofs stop at angles and moves. They don't cover which move a gesture asks for, or how angles become SVG. They also take a wall's lists of diamonds and half diamonds as given.
+The proofs stop at angles and moves. They don't cover which move a gesture asks for, the task that steps through the frames, or how angles become SVG. They also take a wall's lists of diamonds and half diamonds as given.
 
 **Only tested:**
 

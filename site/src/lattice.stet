@@ -21,7 +21,9 @@ pub type Lattice {
   claim every cell in @half_cells { cell.rising < cell.falling < @strip_count }
 
 pub fn Lattice.of(strip_count: Size, cells: [Cell]) -> Lattice? {
-  claim if result is some(lattice) { lattice.strip_count == strip_count and lattice.cells == cells }
+  claim if result is some(lattice) {
+    lattice.strip_count == strip_count and lattice.cells == cells
+  }
 
   if not cells.all(cell => cell.rising < cell.falling < strip_count) { return none }
   Lattice { strip_count, cells, half_cells: dents(strip_count, cells) }
@@ -80,8 +82,7 @@ pub proof fn links_are_shared(braces: [Cell], one: Strip, other: Strip) {
   all_or_none_linked(braces, other, one, linked_strips(braces, one).size)
 }
 
-// No brace leads out of one strip's links, so they hold all of another strip's chain, or none of
-// it.
+// No brace leads out of one strip's links, so they hold all of another's chain, or none of it.
 proof fn all_or_none_linked(braces: [Cell], one: Strip, other: Strip, count: Size) {
   spec links = linked_strips(braces, one)
   spec chain = linked_strips(braces, other)
