@@ -73,3 +73,16 @@ test "diamonds that share a pin never overlap, however far they're pulled" (
     }
   }
 }
+
+// Whether the wall's pins stand on the outline's, which is all that a player can see of it.
+fn fills_outline(wall: Wall, goal: Wall) -> Bool {
+  (pose, outline) = (pose_of(wall), pose_of(goal))
+  pins = wall.lattice.cells.flat_map(pins_of)
+  pins.all(mark => pins.any(pin => pose.at(pin).distance_to(outline.at(mark)) < 0.01))
+}
+
+test "the handcart's wall doesn't fill its outline by being stood on end" {
+  var game = Level.handcart.new_game()
+  for strip in [2, 0, 1] { game.play(:swing(strip, 6)) }
+  expect not game.is_solved() and not fills_outline(game.wall, game.goal)
+}
