@@ -1,3 +1,4 @@
+import ./game { Game }
 import ./levels { Level }
 import ./sketch { wall_from }
 
@@ -85,4 +86,39 @@ test "the handcart's wall doesn't fill its outline by being stood on end" {
   var game = Level.handcart.new_game()
   for strip in [2, 0, 1] { game.play(:swing(strip, 6)) }
   expect not game.is_solved() and not fills_outline(game.wall, game.goal)
+}
+
+// A slat that's walked against its direction is turned by 12 notches from its strip's angle.
+data Stride { strip: Strip, turned_by: Int }
+
+fn walk_round_rim(lattice: Lattice) -> List<Stride> {
+  var slats = rim_slats(lattice), strides = List<Stride>()
+  var pin = slats[0].from
+  while slats.find_where(slat => slat.from == pin or slat.to == pin) is some(at) {
+    next = slats.remove(at)
+    strides.push(Stride { strip: next.strip, turned_by: if next.from == pin { 0 } else { 12 } })
+    pin = if next.from == pin { next.to } else { next.from }
+  }
+
+  expect slats.is_empty()
+  strides
+}
+
+// A wall that fills the outline has its rim along the outline's, though it may start anywhere on
+// it. Every strip has a slat on the rim, so each start settles all of the angles.
+test "a level is done by any wall that fills its outline, whichever way round it lies" {
+  goal = each(Level.all).new_game().goal
+  rim = walk_round_rim(goal.lattice)
+  for start in 0..rim.size {
+    var angles = List.filled(goal.angles.size, 0)
+    for at, stride in rim {
+      under = rim[(start + at) % rim.size]
+      angle = goal.angles[under.strip] + under.turned_by - stride.turned_by
+      angles[stride.strip] = (angle + 12).floor_mod(24) - 12
+    }
+
+    wall = Wall.of(goal.lattice, angles, goal.braces) else continue
+    game = Game.of(wall, goal.angles) else panic("The goal is unsound.")
+    expect game.is_solved() == fills_outline(wall, goal)
+  }
 }
