@@ -53,6 +53,7 @@ The proofs stop at angles and moves. They don't cover which move a gesture asks 
 - The drawing follows the wall, and does so at once under reduced motion.
 - The page's drags, taps and keys make the moves that they should, even when they're interrupted or the window loses the focus. Adjusting the last move is free.
 - Reading a level's diamonds and half diamonds from its sketch, and that diamonds which share a pin never overlap.
+- Any wall that fills the outline is done: no level's wall can fill it at other angles.
 - No level can be done in under par. A test tries every shorter way on all twelve, with its own model of the moves, which another test compares with the game's.
 - Every level can be solved in par by following the hints, and every doorway's outline clears its door. Hints also untangle randomly scrambled walls, though not always by the shortest way.
 - Saving, and fitting a phone.

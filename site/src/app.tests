@@ -128,7 +128,8 @@ test "in random play on every level, a swing moves all of the lit strips or is r
     var before = drawn_angles(tab)
     for _ in 0..4 {
       tab.press_in(css("#brace-{dice.below(tab.count(css(".stud")))}"), "enter")
-      tab.press_in(css(".place:nth-last-child({dice.below(3) + 1})"), "enter")
+      place = dice.below(tab.count(css(".place"))) + 1
+      tab.press_in(css(".place:nth-last-child({place})"), "enter")
       strip = dice.below(before.size)
       (key, degrees) = if dice.below(2) == 0 { ("left", -15) } else { ("right", 15) }
       tab.focus(tag(strip))

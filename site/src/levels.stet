@@ -40,7 +40,8 @@ pub table advice(level: Level) -> Str {
   :home            => "The great wall of the winter house. Take your time."
 }
 
-// The angles are those of the rising strips and then the falling ones, each from the left.
+// The angles are those of the rising strips and then the falling ones, each from the left. A sketch
+// mustn't look the same after a quarter turn, or its wall could fill the outline at other angles.
 data Puzzle { sketch: Text, start: List<Int>, goal: List<Int> }
 
 pub fn Level.new_game(self) -> Game {
@@ -70,7 +71,6 @@ fn puzzle_for(level: Level) -> Puzzle {
     }
     :handcart => Puzzle {
       sketch: """
-         o
         o o
          X
         """,
@@ -125,7 +125,7 @@ fn puzzle_for(level: Level) -> Puzzle {
     }
     :low_load => Puzzle {
       sketch: """
-        o o o
+        o   o
          o o
         o X X
          X o
