@@ -41,3 +41,23 @@ test "a hint rings a brace and the diamond that it should go to, until the level
   follow_hint(tab)
   expect rings[1] == tab.attribute("Brace at A and D", "transform")
 }
+
+test "hints lead home from a wall where the search finds no way" {
+  set_time_limit(120s)
+  tab = open_muted()
+  tab.click("Levels")
+  tab.click(css("#level-12"))
+  swing_by_keys(tab, 1, 3)
+  tab.press_in(css("#brace-4"), "enter")
+  tab.press_in("Move the brace to E and J", "enter")
+  swing_by_keys(tab, 7, -2)
+  tab.press_in(css("#brace-3"), "enter")
+  tab.press_in("Move the brace to C and F", "enter")
+  tab.click("Hint")
+  expect message(tab).starts_with("Hint:")
+  for _ in 0..30 {
+    if not tab.is_visible("Play again") { follow_hint(tab) }
+  }
+
+  expect tab.is_visible("Play again")
+}
