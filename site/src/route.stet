@@ -7,6 +7,9 @@ pub data Leg { move: Move, arrives_at: Wall }
 
 // The route is empty if the solver finds no way.
 pub fn route(wall: Wall, goal: Wall) -> List<Leg> {
+  // A player who hasn't finished is never left without a next move.
+  claim wall.angles == goal.angles or not result.is_empty()
+
   var legs = List<Leg>(), reached = wall
   for move in solver.plan(wall, goal) else [] {
     reached = solver.moved(reached, move)
