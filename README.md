@@ -55,12 +55,12 @@ The proofs stop at angles and moves. They don't cover which move a gesture asks 
 - Reading a level's diamonds and half diamonds from its sketch, and that diamonds which share a pin never overlap.
 - Any wall that fills the outline is done: no level's wall can fill it at other angles.
 - No level can be done in under par. A test tries every shorter way on all twelve, with its own model of the moves, which another test compares with the game's.
-- Every level can be solved in par by following the hints, and every doorway's outline clears its door. Hints also untangle randomly scrambled walls, though not always by the shortest way.
+- Every level can be solved in par by following the hints, and every doorway's outline clears its door. Hints also untangle randomly scrambled walls, though not always by the shortest way. Where their search finds no way, they retrace your moves until it does.
 - Saving, and fitting a phone.
 
-**Checked as it runs:** a level's start and outline are sound walls, and each move of a hint is legal. The page panics if not.
+**Checked as it runs:** a level's start and outline are sound walls, the search for hints finds a way from the start, and each move of a hint is legal. The page panics if not.
 
-**Not checked:** the sounds, the colors, and the notice that there's no hint.
+**Not checked:** the sounds and the colors.
 
 ## The code
 
@@ -75,4 +75,4 @@ It's all in site/src.
 | play, hand, motion, hints, commands, keys, sound | The page's state |
 | The rest | The views, and their words |
 
-The page uses Stet's look, icons, dialog, shortcuts, tooltips and toasts. It leaves out extra/undo, whose history can't be counted or have its last step adjusted. It also leaves out extra/sortable, since braces move among skewed diamonds and not in a list, extra/zoomable, since the view fits itself and a drag is a swing, and widgets/list_keys, since the two keys that pick a strip are listed with the other shortcuts.
+The page uses Stet's look, icons, dialog, shortcuts and tooltips. It leaves out extra/undo, whose history can't be counted or have its last step adjusted. It also leaves out extra/sortable, since braces move among skewed diamonds and not in a list, extra/zoomable, since the view fits itself and a drag is a swing, widgets/toasts, since the tray has a line for what the page has to say, and widgets/list_keys, since the two keys that pick a strip are listed with the other shortcuts.

@@ -1,4 +1,3 @@
-import widgets/toasts
 import widgets/tooltips
 import ./commands
 import ./header { Header }
@@ -16,7 +15,6 @@ view Page() {
     <Tray/>
     if commands.overlay == :level_map { <LevelMap on.close={commands.show(none)}/> }
     if commands.overlay == :help { <Help on.close={commands.show(none)}/> }
-    <toasts.ToastList/>
     <tooltips.Tooltips/>
   </main>
 }

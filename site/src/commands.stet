@@ -1,5 +1,4 @@
 // The things that buttons do. Each first drops what's in hand, which may not outlast the change.
-import widgets/toasts
 import ./hand
 import ./hints
 import ./levels { Level }
@@ -36,6 +35,6 @@ pub fn hint() {
   match hints.hint {
     some(:swing(strip, _)) => hand.choose_strip(strip)
     some(:shift(brace, _)) => hand.toggle_brace(brace)
-    none => toasts.show("There's no hint from here. Try undoing a few moves.")
+    none => panic("An unfinished wall has no hint.")
   }
 }

@@ -77,6 +77,20 @@ pub fn Game.undo(edit self) {
   if @steps.pop() is some(step) { @wall = step.before }
 }
 
+// The move that leads to the wall that undo would put back.
+pub fn Game.move_back(self) -> Move? {
+  claim (result is none) == (@move_count() == 0)
+  claim if result is some(move) {
+    is_allowed(@wall, move) and leads_to(@wall, move, undone(self).wall)
+  }
+
+  last = try @steps.last()
+  match last.move {
+    :swing(strip, _) => :swing(strip, last.before.angles[strip] - @wall.angles[strip])
+    :shift(brace, _) => :shift(brace, last.before.braces[brace])
+  }
+}
+
 // A claim can't call a method that edits, so it undoes a copy.
 fn undone(take game: Game) -> Game {
   game.undo()

@@ -1,17 +1,34 @@
 // A plan that's kept between hints, so that following them never goes round in a circle.
-import ./game { Move, wall_after }
+import ./game { Game, Move, wall_after }
 import ./solver
 import ./wall { Wall }
 
 pub data Leg { move: Move, arrives_at: Wall }
 
-// The route is empty if the solver finds no way.
-pub fn route(wall: Wall, goal: Wall) -> List<Leg> {
+// Where the solver finds no way, the route retraces the player's moves until it does.
+pub fn route(take game: Game) -> List<Leg> {
   // A player who hasn't finished is never left without a next move.
-  claim wall.angles == goal.angles or not result.is_empty()
+  claim (old game).is_solved() or not result.is_empty()
+
+  var way_back = List<Leg>()
+  loop {
+    invariant game == old game or not way_back.is_empty()
+
+    if solver.plan(game.wall, game.goal) is some(moves) {
+      return way_back + legs_of(game.wall, moves)
+    }
+
+    move = game.move_back() else panic("The solver finds no way from a level's start.")
+    game.undo()
+    way_back.push(Leg { move, arrives_at: game.wall })
+  }
+}
+
+fn legs_of(wall: Wall, moves: [Move]) -> List<Leg> {
+  claim result.size == moves.size
 
   var legs = List<Leg>(), reached = wall
-  for move in solver.plan(wall, goal) else [] {
+  for move in moves {
     reached = solver.moved(reached, move)
     legs.push(Leg { move, arrives_at: reached })
   }

@@ -11,6 +11,8 @@ data Candidate { trail: Size, move: Move, distance: Int }
 
 // Returns none if it finds no way.
 pub fn plan(wall: Wall, goal: Wall) -> List<Move>? {
+  claim if result is some([]) { wall.angles == goal.angles }
+
   var trails: List<Trail> = [Trail { wall, moves: [] }]
   var seen = Set.of([fingerprint(wall)])
   for _ in 0..=longest_plan {
@@ -22,6 +24,8 @@ pub fn plan(wall: Wall, goal: Wall) -> List<Move>? {
 }
 
 fn extend(trails: [Trail], goal: Wall, edit seen: Set<List<Int>>) -> List<Trail> {
+  claim every trail in result { not trail.moves.is_empty() }
+
   var kept = List<Trail>()
   for candidate in candidates(trails, goal).sorted_by(candidate => candidate.distance) {
     if kept.size == beam_width { break }
