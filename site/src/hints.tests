@@ -1,5 +1,8 @@
-import test_tabs { css }
-import ./helpers { follow_hint, message, moves, open_muted, solve_first_level, swing_by_keys, tag }
+import test_tabs { BrowserTab, css }
+import ./helpers {
+  braced_cells, follow_hint, message, middle_of, moves, open_muted, solve_first_level,
+  swing_by_keys, tag,
+}
 
 with test_tabs
 
@@ -60,4 +63,25 @@ test "hints lead home from a wall where the search finds no way" {
   }
 
   expect tab.is_visible("Play again")
+}
+
+// The second level's first hint moves the brace at B and D to A and D.
+fn open_second_level() -> BrowserTab {
+  tab = open_muted()
+  tab.click("Levels")
+  tab.click(css("#level-2"))
+  tab
+}
+
+test "a hint is followed by clicking the ringed brace and then the other ring" {
+  tab = open_second_level()
+  tab.click("Hint")
+  for ring in [1, 2] {
+    (x, y) = middle_of(tab, css(".beacon:nth-child({ring})"))
+    tab.point_at(css("main"), x, y)
+    tab.pointer_down()
+    tab.pointer_up()
+  }
+
+  expect braced_cells(tab) == ["AD", "CF"] and moves(tab) == "1"
 }
