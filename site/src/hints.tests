@@ -85,3 +85,30 @@ test "a hint is followed by clicking the ringed brace and then the other ring" {
 
   expect braced_cells(tab) == ["AD", "CF"] and moves(tab) == "1"
 }
+
+type Touch = click | tap | enter | space
+
+fn touch(tab: BrowserTab, target: Str, way: Touch) {
+  match way {
+    :click => tab.click(target)
+    :tap => tab.tap(target)
+    :enter | :space => tab.press_in(target, way.name)
+  }
+}
+
+test "a hinted brace moves whether or not it's picked up, and whatever was in hand before" {
+  set_time_limit(120s)
+  tab = open_second_level()
+  way = each(Touch.all)
+  for earlier in ["Brace at B and D", "Brace at C and F", "Hint"] {
+    for is_picked_up in [false, true] {
+      touch(tab, earlier, way)
+      touch(tab, "Hint", way)
+      if is_picked_up { touch(tab, "Brace at B and D", way) }
+      expect tab.count(css(".place")) == 3
+      touch(tab, "Move the brace to A and D", way)
+      expect braced_cells(tab) == ["AD", "CF"] and moves(tab) == "1"
+      tab.click("Undo")
+    }
+  }
+}
