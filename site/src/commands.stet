@@ -34,7 +34,7 @@ pub fn hint() {
   hints.ask()
   match hints.hint {
     some(:swing(strip, _)) => hand.choose_strip(strip)
-    some(:shift(brace, _)) => hand.toggle_brace(brace)
+    some(:shift(brace, _)) => hand.offer_brace(brace)
     none => panic("An unfinished wall has no hint.")
   }
 }

@@ -15,7 +15,8 @@ data Grip { pointer: Int, start: Point, held: Held }
 type Held = strip(Strip, turn: Int) | brace(Size, dragged_to: Point?)
 
 // This is what was last clicked. A chosen brace stays in its cell until it's given another.
-type Choice = nothing | strip(Strip) | brace(Size)
+// One that a hint offered is in hand too, but the player's first click on it doesn't put it back.
+type Choice = nothing | strip(Strip) | brace(Size, is_offered: Bool)
 
 var grip: Grip? = none
 var choice = Choice.nothing
@@ -28,13 +29,13 @@ var aim: Cell? = none
 pub live strip: Strip? = match (@grip?.held, @choice) {
   _ if play.is_solved => none
   (some(:strip(strip, _)), _) => strip
-  (some(:brace(_, _)), _) | (none, :brace(_)) => none
+  (some(:brace(_, _)), _) | (none, :brace(_, _)) => none
   (none, :strip(strip)) => @hovered else strip
   (none, :nothing) => @hovered
 }
 
 pub live brace: Size? = match (@grip?.held, @choice) {
-  (some(:brace(brace, _)), _) | (none, :brace(brace)) => brace
+  (some(:brace(brace, _)), _) | (none, :brace(brace, _)) => brace
   else => none
 }
 
@@ -112,9 +113,11 @@ pub fn nudge(direction: Int) {
   play.make(:swing(chosen, direction))
 }
 
+pub fn offer_brace(brace: Size) { choose(:brace(brace, true)) }
+
 pub fn toggle_brace(brace: Size) {
   if @grip is not none { return }
-  choose(if @choice == :brace(brace) { :nothing } else { :brace(brace) })
+  choose(if @choice == :brace(brace, false) { :nothing } else { :brace(brace, false) })
   play.show_refusal(none)
 }
 
@@ -124,7 +127,7 @@ pub fn aim_at(cell: Cell?) {
 
 pub fn place_brace(cell: Cell) {
   if @grip is not none { return }
-  :brace(chosen) = @choice else return
+  :brace(chosen, _) = @choice else return
   choose(:nothing)
   play.make(:shift(chosen, cell))
 }
