@@ -182,3 +182,13 @@ test "keys can't swing a strip or lift a brace in the middle of a drag" {
   expect moves(tab) == "1" and drawn_angles(tab) == [-60, -60, -30, -90, 60, 30, 30, 30]
   expect tab.count(css(".place")) == 0
 }
+
+test "slats that are free to turn aren't said to be at the end stop" {
+  tab = open_muted()
+  tab.click("Levels")
+  tab.click(css("#level-3"))
+  for (strip, notches) in [(0, 3), (1, 3), (2, 10)] { swing_by_keys(tab, strip, notches) }
+  expect message(tab) == "No further: these slats have turned as far as they go."
+  tab.press("up")
+  expect lit_strips(tab) == [1] and message(tab).ends_with("in the way of something.")
+}
