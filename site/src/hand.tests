@@ -192,3 +192,18 @@ test "slats that are free to turn aren't said to be at the end stop" {
   tab.press("up")
   expect lit_strips(tab) == [1] and message(tab).ends_with("in the way of something.")
 }
+
+test "a refusal's words and stripes go as soon as anything else is picked, by any means" {
+  tab = open_muted()
+  swing_by_keys(tab, 2, 3)
+  tab.press_in(tag(2), "right")
+  expect tab.count(css(".refused")) == 1 and striped_shape(tab) == "CF"
+  match each("up", "down", "tab", "shift+tab", "h", "escape", "a tag", "a brace") {
+    "a tag" => tab.click(tag(7))
+    "a brace" => tab.click("Brace at B and E")
+    key => tab.press(key)
+  }
+
+  expect not lit_strips(tab).has(2)
+  expect tab.count(css(".refused")) == 0 and striped_shape(tab) is none
+}
