@@ -72,7 +72,6 @@ pub fn stop_hovering() { @hovered = none }
 pub fn let_go() {
   @grip = none
   choose(:nothing)
-  play.show_refusal(none)
 }
 
 // The browser took the pointer away before it was released, so its drag comes to nothing.
@@ -100,6 +99,7 @@ fn choose(choice: Choice) {
   @choice = choice
   @hovered = none
   @aim = none
+  play.show_refusal(none)
 }
 
 pub fn choose_strip(strip: Strip) {
@@ -118,7 +118,6 @@ pub fn offer_brace(brace: Size) { choose(:brace(brace, true)) }
 pub fn toggle_brace(brace: Size) {
   if @grip is not none { return }
   choose(if @choice == :brace(brace, false) { :nothing } else { :brace(brace, false) })
-  play.show_refusal(none)
 }
 
 pub fn aim_at(cell: Cell?) {
