@@ -39,3 +39,12 @@ test "keys don't reach the wall while the help is open" {
   tab.press("escape")
   expect moves(tab) == "1" and tab.count(css("dialog")) == 0
 }
+
+test "after an undo, Enter picks the strip whose tag still has the focus" {
+  tab = open_muted()
+  tab.focus(tag(5))
+  for key in ["left", "z"] { tab.press(key) }
+  expect tab.is_focused(tag(5)) and lit_strips(tab) == []
+  for key in ["enter", "right"] { tab.press(key) }
+  expect lit_strips(tab) == [5] and moves(tab) == "1"
+}
