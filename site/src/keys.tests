@@ -48,3 +48,20 @@ test "after an undo, Enter picks the strip whose tag still has the focus" {
   for key in ["enter", "right"] { tab.press(key) }
   expect lit_strips(tab) == [5] and moves(tab) == "1"
 }
+
+// A browser doesn't press a button that's drawn in SVG, so each needs its own key handlers.
+test "every button on the wall answers to Enter and to Space" {
+  tab = open_muted()
+  key = each("enter", "space")
+  buttons = List.filled_by(8, tag) + List.filled_by(4, brace => css("#brace-{brace}"))
+  expect tab.count(css(".stage [role='button']")) == buttons.size
+  for button in buttons {
+    tab.press_in(button, "escape")
+    expect lit_strips(tab) == []
+    tab.press(key)
+    expect lit_strips(tab) != []
+  }
+
+  tab.press_in("Move the brace to C and F", key)
+  expect moves(tab) == "1"
+}
