@@ -29,6 +29,8 @@ pub view Tag(strip: Strip) {
     tabindex="0"
     aria-label={words.describe_strip(strip, @turn, @linked)}
     on.focus={hand.choose_strip(strip)}
+    on.keydown.enter={hand.choose_strip(strip)}
+    on.keydown.space.prevent={hand.choose_strip(strip)}
     on.pointerdown={hand.grab_strip(strip, event)}
     on.pointermove={hand.hover(strip, event)}
     on.pointerleave={hand.stop_hovering()}
