@@ -14,6 +14,13 @@ The browser keeps your best results and the level that you're on, but not a half
 
 It's written in Stet, whose pages are experimental. It has only been tried in Chromium.
 
+## Questions for the owner
+
+- **Should a drag that goes too far be refused outright?** Today it makes as much of the swing as is allowed, and that costs a move.
+- **Should the wall be stopped from passing through itself, the door or the rails?** Today it isn't, and two swings on level 2 can put one leg through the other. Several levels start in front of the door or rails, so making those solid would need new levels.
+- **Should only whole diamonds stop a swing?** Today half diamonds and the end stop do too. Every par is the same without the rule for half diamonds.
+- **Should a half-played wall be kept?** Today a reload, another level or the R key drops it without asking, and Undo can't bring it back.
+
 ## Where the brief was silent
 
 - A notch is 15°. Slats stop at 165° from level, either way.
@@ -34,7 +41,7 @@ It's written in Stet, whose pages are experimental. It has only been tried in Ch
 - A refusal's reason is true: the diamond that it names would go flat or inside out, and the end stop is blamed only if no diamond is in the way.
 - A strip's reach takes in every swing that's allowed, and no other. A pull of any number of notches goes all the way if it may, and otherwise to the last notch that's allowed.
 - A brace can move to any free diamond and nowhere else, and that changes no angle and no other brace. Each is always in a diamond of its own, and no move or undo changes how many there are.
-- Undo puts back the wall, and the count, from before the last counted move.
+- Undo puts back the wall, and the count, from before the last counted move. One legal move leads back to that wall too.
 - The count is honest: that many single moves do lead here from the start, and a move adds at most one.
 - A level is done exactly when every strip has the outline's angle. Recording a result never takes away a star.
 
@@ -50,13 +57,13 @@ The proofs stop at angles and moves. They don't cover which move a gesture asks 
 - Slats never change length. A wall holds only angles, so its rules can't stretch one, but the drawing uses floating point. Tests measure the slats in the SVG, at rest and in motion.
 - The red panels fill the diamonds that are braced, and the stripes mark the one that's in the way, with the right sentence. Tests tell which diamond a shape is in by the slats that are drawn along its sides.
 - The slats, tags and diamonds that light up are those of the strips that move, and the ruler shows their reach.
-- The drawing follows the wall, and does so at once under reduced motion.
+- The drawing catches up with the wall in half a second, and at once under reduced motion.
 - The page's drags, taps and keys make the moves that they should, even when they're interrupted or the window loses the focus. Adjusting the last move is free.
 - Reading a level's diamonds and half diamonds from its sketch, and that diamonds which share a pin never overlap.
 - Any wall that fills the outline is done: no level's wall can fill it at other angles.
 - No level can be done in under par. A test tries every shorter way on all twelve, with its own model of the moves, which another test compares with the game's.
 - Every level can be solved in par by following the hints, and every doorway's outline clears its door. Hints also untangle randomly scrambled walls, though not always by the shortest way. Where their search finds no way, they retrace your moves until it does.
-- Saving, and fitting a phone.
+- How many stars a result earns, saving it, and fitting a phone.
 
 **Checked as it runs:** a level's start and outline are sound walls, the search for hints finds a way from the start, and each move of a hint is legal. The page panics if not.
 
