@@ -6,7 +6,7 @@ A puzzle about the folding wall of a herder's felt house. Swing one strip of the
 - **Move a brace** by dragging it, or by clicking it and then a free diamond.
 - **Reach the dotted outline** in par for three stars. Undo and hints are free. It all works by touch or by keyboard, and `?` lists the keys.
 
-The browser keeps your best results and the level that you're on, but not a half-played wall.
+The browser keeps your best results, the level that you're on, and each level's half-played wall.
 
     stet run --watch    # serves it at http://127.0.0.1:8080, and needs Node 22.15 or later
     stet test           # some of the page tests need Chromium
@@ -14,21 +14,24 @@ The browser keeps your best results and the level that you're on, but not a half
 
 It's written in Stet, whose pages are experimental. It has only been tried in Chromium.
 
-## Questions for the owner
-
-- **Should a drag that goes too far be refused outright?** Today it makes as much of the swing as is allowed, and that costs a move.
-- **Should the wall be stopped from passing through itself, the door or the rails?** Today it isn't, and two swings on level 2 can put one leg through the other. Several levels start in front of the door or rails, so making those solid would need new levels.
-- **Should only whole diamonds stop a swing?** Today half diamonds and the end stop do too. Every par is the same without the rule for half diamonds.
-- **Should a half-played wall be kept?** Today a reload, another level or the R key drops it without asking, and Undo can't bring it back.
-
 ## Where the brief was silent
 
-- A notch is 15°. Slats stop at 165° from level, either way.
-- A flat diamond counts as inside out. The half diamonds in the rim follow the same rule, so that neighboring diamonds can't pass through each other. Distant parts of a tangled wall may still overlap, and the wall is free to pass in front of the door or the cart's rails.
+- A notch is 15°. The end stop is at 165° from level, either way, and it stops a swing as a diamond does.
+- A flat diamond counts as inside out. The half diamonds in the rim follow the same rule, so that neighboring diamonds can't pass through each other.
+- Distant parts of a tangled wall may pass through each other, and the wall may pass through the door or the cart's rails.
 - A drag that goes too far stops at the last notch that's allowed, and letting go makes that much of the swing.
 - A swing of any size is one move, and so is moving a brace. Swinging the same strips again, or moving the same brace again, adjusts that move and costs nothing.
 - A level is done when every strip has the outline's angle, wherever the braces are.
 - Par is the shortest solution there is. Up to three moves more earn two stars.
+
+## Half-played walls
+
+- Each level keeps its own unfinished game, through a reload and through visits to other levels. That's the angles, the braces, the count and all that Undo could take back, but not a hint or what's in hand.
+- The Levels sheet marks each level that has such a game, with its count. A finished game isn't kept, so that level opens at its start.
+- Restart clears an unfinished game without asking. Undo brings all of it back, until you make a move, open another level or reload. A second Restart doesn't lose that chance.
+- A kept game comes back exactly as it was left, or not at all. One that's damaged, or has an illegal move, is dropped alone: its level opens at the start, and the stars and the other games stay.
+- No reload, restart or damaged game loses or invents a best result.
+- If the browser can't save, play goes on.
 
 ## The rules that it keeps
 
