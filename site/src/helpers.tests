@@ -12,11 +12,23 @@ pub fn open_muted() -> BrowserTab {
   tab
 }
 
+pub fn open_level(tab: BrowserTab, number: Int) {
+  tab.click("Levels")
+  tab.click(css("#level-{number}"))
+}
+
 pub fn tag(strip: Int) -> Text { css("#strip-{strip}") }
 
 pub fn middle_of(tab: BrowserTab, target: Str) -> (F64, F64) {
   box = tab.bounding_box(target)
   (box.x + box.width / 2, box.y + box.height / 2)
+}
+
+// Clicks whatever is on top at a pixel.
+pub fn click_at(tab: BrowserTab, pixel: (F64, F64)) {
+  tab.point_at(css("main"), pixel.0, pixel.1)
+  tab.pointer_down()
+  tab.pointer_up()
 }
 
 // Presses on a brace and drags it to a pixel, without letting go.

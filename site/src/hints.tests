@@ -1,7 +1,7 @@
 import test_tabs { BrowserTab, css }
 import ./helpers {
-  braced_cells, follow_hint, message, middle_of, moves, open_muted, solve_first_level,
-  swing_by_keys, tag,
+  braced_cells, click_at, follow_hint, lit_strips, open_level, message, middle_of, moves,
+  open_muted, solve_first_level, swing_by_keys, tag,
 }
 
 with test_tabs
@@ -68,8 +68,7 @@ test "hints lead home from a wall where the search finds no way" {
 // The second level's first hint moves the brace at B and D to A and D.
 fn open_second_level() -> BrowserTab {
   tab = open_muted()
-  tab.click("Levels")
-  tab.click(css("#level-2"))
+  open_level(tab, 2)
   tab
 }
 
@@ -111,4 +110,11 @@ test "a hinted brace moves whether or not it's picked up, and whatever was in ha
       tab.click("Undo")
     }
   }
+}
+
+test "with a hinted brace in hand, a click on a tag takes its strip and leaves the brace" {
+  tab = open_second_level()
+  tab.click("Hint")
+  click_at(tab, middle_of(tab, tag(2)))
+  expect moves(tab) == "0" and braced_cells(tab) == ["BD", "CF"] and lit_strips(tab) == [2, 5]
 }
