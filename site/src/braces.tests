@@ -1,7 +1,8 @@
-import test_tabs { css, wait }
+import test_tabs { BoundingBox, BrowserTab, css, wait }
 import ./helpers {
   braced_cells, carry, drawn_angles, first_braces, lit_strips, message, middle_of, moves,
-  open_muted, swing_by_keys, panel_cells, drawn_slats, shape_name, skewed_corners,
+  open_muted, swing_by_keys, panel_cells, drawn_slats, shape_name, skewed_corners, Spot, click_at,
+  open_level, tag,
 }
 
 with test_tabs
@@ -112,4 +113,105 @@ test "a shaky click still picks a brace up, and another leaves it where it was" 
   expect tab.count(css(".place")) == 3
   tab.click("Brace at B and E")
   expect tab.count(css(".place")) == 0 and braced_cells(tab) == first_braces and moves(tab) == "0"
+}
+
+data Disc { center: Spot, radius: F64 }
+
+fn disc_in(box: BoundingBox) -> Disc {
+  Disc {
+    center: Spot { x: box.x + box.width / 2, y: box.y + box.height / 2 },
+    radius: box.width / 2,
+  }
+}
+
+// The pixel that's just inside a disc, on the side that faces `other`.
+fn Disc.rim_facing(self, other: Spot) -> (F64, F64) {
+  part = 0.85 * @radius / @center.distance_to(other)
+  (@center.x + (other.x - @center.x) * part, @center.y + (other.y - @center.y) * part)
+}
+
+fn pick_up_first_brace(tab: BrowserTab) {
+  tab.press("escape")
+  tab.press_in(css("#brace-0"), "enter")
+}
+
+fn dashed_rings(tab: BrowserTab) -> List<Disc> {
+  tab.bounding_boxes(css(".place circle")).map(disc_in)
+}
+
+// The middle of a handle, and its side by the nearest free diamond, unless a ring is drawn there.
+fn pixels_on(tab: BrowserTab, handle: Str, rings: [Disc]) -> List<(F64, F64)> {
+  disc = disc_in(tab.bounding_box(handle))
+  nearest = rings.min_by(ring => ring.center.distance_to(disc.center).to_int_clamped())
+    else panic("No diamond is free.")
+  [(disc.center.x, disc.center.y), disc.rim_facing(nearest.center)].filter(((x, y)) => {
+    rings.all(ring => ring.center.distance_to(Spot { x, y }) > ring.radius + 1)
+  })
+}
+
+test "on every level, a press on a tag takes its strip and leaves the brace that was in hand" {
+  set_time_limit(180s)
+  tab = open_muted()
+  for level in 1..=12 {
+    open_level(tab, level)
+    pick_up_first_brace(tab)
+    rings = dashed_rings(tab)
+    for strip in 0..tab.count(css(".tag")) {
+      pixels = pixels_on(tab, css("#strip-{strip} .disc"), rings)
+      expect not pixels.is_empty()
+      for pixel in pixels {
+        pick_up_first_brace(tab)
+        click_at(tab, pixel)
+        expect moves(tab) == "0" and tab.count(css(".place")) == 0 and tab.is_focused(tag(strip))
+        expect tab.count(css("#strip-{strip}.lit")) == 1
+      }
+    }
+  }
+}
+
+test "a free diamond's ring takes the brace, even where it overlaps a tag" {
+  set_time_limit(120s)
+  tab = open_muted()
+  tab.resize(390, 800)
+  swing_by_keys(tab, 2, 3)
+  wait(1s)
+  pick_up_first_brace(tab)
+  tags = tab.bounding_boxes(css(".tag .ring")).map(disc_in)
+  var overlaps = 0
+  for ring in dashed_rings(tab) {
+    for other in tags {
+      (x, y) = ring.rim_facing(other.center)
+      if other.center.distance_to(Spot { x, y }) > other.radius { continue }
+      overlaps += 1
+      click_at(tab, (x, y))
+      expect moves(tab) == "2"
+      expect disc_in(tab.bounding_box(css("#brace-0"))).center.distance_to(ring.center) < 1
+      tab.press("z")
+      pick_up_first_brace(tab)
+    }
+  }
+
+  expect overlaps > 0
+}
+
+// Pointing at a diamond shows the brace there, and its stud is wider than the ring.
+test "the rest of a free diamond takes the brace too, even under the stud that's shown there" {
+  tab = open_muted()
+  pick_up_first_brace(tab)
+  ring = disc_in(tab.bounding_box(css(".place[aria-label$='B and F'] circle")))
+  tab.hover("Move the brace to B and F")
+  click_at(tab, (ring.center.x + each(1.15, 2.0) * ring.radius, ring.center.y))
+  expect braced_cells(tab) == ["BF", "DG", "AE", "DH"]
+}
+
+test "a press on a stud takes that brace, even where it juts into a free diamond" {
+  tab = open_muted()
+  swing_by_keys(tab, 2, 3)
+  tab.press_in("Brace at D and G", "enter")
+  tab.press_in("Move the brace to C and F", "enter")
+  wait(1s)
+  pick_up_first_brace(tab)
+  stud = disc_in(tab.bounding_box("Brace at C and F"))
+  click_at(tab, (stud.center.x - 0.68 * stud.radius, stud.center.y + 0.68 * stud.radius))
+  expect moves(tab) == "2" and tab.attribute("Brace at C and F", "aria-pressed") == "true"
 }
