@@ -7,8 +7,11 @@
 .ring { fill: transparent; stroke-width: 4 }
 .stud:focus-visible .ring { stroke: #fff }
 
-.place { cursor: pointer; outline: none }
-.place rect { fill: transparent }
+/* A stud that only shows where a brace would go leaves the pointer to the diamond under it. */
+.previewed { pointer-events: none }
+
+.opening, .place { cursor: pointer; outline: none }
+.opening { fill: transparent }
 .place circle { fill: #fff9; stroke: var(--brace); stroke-width: 3; stroke-dasharray: 5 3.17 }
 .place:focus-visible circle { stroke: #fff; stroke-dasharray: none }
 

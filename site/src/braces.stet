@@ -33,6 +33,7 @@ pub view Studs() {
     <g
       id="brace-{brace}"
       class="stud"
+      class.previewed={cell != play.game.wall.braces[brace]}
       transform="translate({center.x} {center.y})"
       role="button"
       tabindex="0"
@@ -49,13 +50,25 @@ pub view Studs() {
   }
 }
 
-// While a brace is in hand, each free diamond is a place to put it.
-pub view Places(brace: Size) {
-  fn place(cell: Cell) {
-    Window.focus("brace-{brace}")
-    hand.place_brace(cell)
+// While a brace is in hand, all of a free diamond takes it. These go behind the tags and the studs,
+// which keep their own presses.
+pub view Openings(brace: Size) {
+  for cell in play.game.wall.free_cells() key cell {
+    <rect
+      class="opening"
+      role="presentation"
+      transform={onto(cell)}
+      width="100"
+      height="100"
+      on.pointerenter={if not event.touch { hand.aim_at(cell) }}
+      on.pointerleave={hand.aim_at(none)}
+      on.click={place(brace, cell)}
+    />
   }
+}
 
+// Each free diamond's ring goes in front of everything, so that the thinnest can take a brace.
+pub view Places(brace: Size) {
   for cell in play.game.wall.free_cells() key cell {
     center = motion.pose.center(cell)
     <g
@@ -67,17 +80,21 @@ pub view Places(brace: Size) {
       on.pointerleave={hand.aim_at(none)}
       on.focus={hand.aim_at(cell)}
       on.blur={hand.aim_at(none)}
-      on.click={place(cell)}
-      on.keydown.enter={place(cell)}
-      on.keydown.space.prevent={place(cell)}
+      on.click={place(brace, cell)}
+      on.keydown.enter={place(brace, cell)}
+      on.keydown.space.prevent={place(brace, cell)}
     >
-      <rect transform={onto(cell)} width="100" height="100"/>
       <circle cx={center.x} cy={center.y} r="13"/>
     </g>
   }
   if hand.dragged_brace is some(point) {
     <Tether from={motion.pose.center(hand.wall.braces[brace])} to={point}/>
   }
+}
+
+fn place(brace: Size, cell: Cell) {
+  Window.focus("brace-{brace}")
+  hand.place_brace(cell)
 }
 
 // A brace never leaves the wall, so a cord joins it to the pointer that's dragging it.

@@ -2,7 +2,7 @@ import test_tabs { BoundingBox, BrowserTab, css, wait }
 import ./helpers {
   braced_cells, carry, drawn_angles, first_braces, lit_strips, message, middle_of, moves,
   open_muted, swing_by_keys, panel_cells, drawn_slats, shape_name, skewed_corners, Spot, click_at,
-  open_level, tag,
+  number_at, open_level, tag,
 }
 
 with test_tabs
@@ -99,9 +99,14 @@ test "each place for a brace is drawn over the free diamond that it names" {
   tab = open_muted()
   tab.click("Brace at B and E")
   slats = drawn_slats(tab)
-  for (rising, falling) in [("C", "F"), ("B", "F"), ("C", "G")] {
-    place = css(".place[aria-label='Move the brace to {rising} and {falling}'] rect")
-    expect shape_name(slats, skewed_corners(tab, place, place)) == "{rising}{falling}"
+  for at, (rising, falling) in [("C", "F"), ("B", "F"), ("C", "G")] {
+    opening = css(".opening:nth-of-type({at + 1})")
+    corners = skewed_corners(tab, opening, opening)
+    expect shape_name(slats, corners) == "{rising}{falling}"
+    ring = css(".place[aria-label='Move the brace to {rising} and {falling}'] circle")
+    center = Spot { x: number_at(tab, ring, "cx"), y: number_at(tab, ring, "cy") }
+    middle = Spot { x: (corners[0].x + corners[2].x) / 2, y: (corners[0].y + corners[2].y) / 2 }
+    expect center.is_at(middle)
   }
 }
 
@@ -130,10 +135,7 @@ fn Disc.rim_facing(self, other: Spot) -> (F64, F64) {
   (@center.x + (other.x - @center.x) * part, @center.y + (other.y - @center.y) * part)
 }
 
-fn pick_up_first_brace(tab: BrowserTab) {
-  tab.press("escape")
-  tab.press_in(css("#brace-0"), "enter")
-}
+fn pick_up_first_brace(tab: BrowserTab) { tab.press_in(css("#brace-0"), "enter") }
 
 fn dashed_rings(tab: BrowserTab) -> List<Disc> {
   tab.bounding_boxes(css(".place circle")).map(disc_in)
@@ -150,21 +152,20 @@ fn pixels_on(tab: BrowserTab, handle: Str, rings: [Disc]) -> List<(F64, F64)> {
 }
 
 test "on every level, a press on a tag takes its strip and leaves the brace that was in hand" {
-  set_time_limit(180s)
+  set_time_limit(120s)
   tab = open_muted()
-  for level in 1..=12 {
-    open_level(tab, level)
-    pick_up_first_brace(tab)
-    rings = dashed_rings(tab)
-    for strip in 0..tab.count(css(".tag")) {
-      pixels = pixels_on(tab, css("#strip-{strip} .disc"), rings)
-      expect not pixels.is_empty()
-      for pixel in pixels {
-        pick_up_first_brace(tab)
-        click_at(tab, pixel)
-        expect moves(tab) == "0" and tab.count(css(".place")) == 0 and tab.is_focused(tag(strip))
-        expect tab.count(css("#strip-{strip}.lit")) == 1
-      }
+  open_level(tab, each(1..=12))
+  pick_up_first_brace(tab)
+  rings = dashed_rings(tab)
+  for strip in 0..tab.count(css(".tag")) {
+    pixels = pixels_on(tab, css("#strip-{strip} .disc"), rings)
+    expect not pixels.is_empty()
+    for pixel in pixels {
+      expect tab.count(css(".place")) == rings.size
+      click_at(tab, pixel)
+      expect moves(tab) == "0" and tab.count(css(".place")) == 0
+      expect tab.count(css("#strip-{strip}.lit:focus")) == 1
+      pick_up_first_brace(tab)
     }
   }
 }

@@ -1,6 +1,6 @@
 // Draws the wall, and the outline that it has to reach.
 import ./beacons { Beacons }
-import ./braces { Panels, Places, Studs }
+import ./braces { Openings, Panels, Places, Studs }
 import ./geometry { Point, Pose, Slat, all_pins, pins_of, rim_slats, strip_slats }
 import ./hand
 import ./hints
@@ -35,6 +35,7 @@ pub view WallView() {
       point = motion.pose.at(pin)
       <circle class="pin" cx={point.x} cy={point.y} r="3.6"/>
     }
+    if hand.brace is some(brace) { <Openings brace={brace}/> }
     if not play.is_solved {
       for strip in 0..@lattice.strip_count { <Tag strip={strip}/> }
       <Studs/>
