@@ -118,3 +118,23 @@ test "with a hinted brace in hand, a click on a tag takes its strip and leaves t
   click_at(tab, middle_of(tab, tag(2)))
   expect moves(tab) == "0" and braced_cells(tab) == ["BD", "CF"] and lit_strips(tab) == [2, 5]
 }
+
+fn tab_to(tab: BrowserTab, target: Str, key: Str = "tab") {
+  for _ in 0..60 {
+    if tab.is_focused(target) { return }
+    tab.press(key)
+    expect tab.count(css(".place")) > 0
+  }
+
+  panic("{key} never reaches {target}.")
+}
+
+test "after a click on a tag, a hinted brace is moved by H, Tab and Enter" {
+  tab = open_second_level()
+  tab.click("Hint")
+  click_at(tab, middle_of(tab, tag(2)))
+  tab.press("h")
+  tab_to(tab, "Move the brace to A and D")
+  tab.press("enter")
+  expect moves(tab) == "1" and braced_cells(tab) == ["AD", "CF"]
+}
