@@ -1,4 +1,4 @@
-import test_tabs { BrowserTab, css }
+import test_tabs { BrowserTab, css, role }
 import ./helpers {
   braced_cells, click_at, follow_hint, lit_strips, open_level, message, middle_of, moves,
   open_muted, solve_first_level, swing_by_keys, tag,
@@ -137,4 +137,25 @@ test "after a click on a tag, a hinted brace is moved by H, Tab and Enter" {
   tab_to(tab, "Move the brace to A and D")
   tab.press("enter")
   expect moves(tab) == "1" and braced_cells(tab) == ["AD", "CF"]
+}
+
+test "a hinted brace stays in hand wherever Tab goes, from anywhere and in either direction" {
+  set_time_limit(120s)
+  tab = open_second_level()
+  (key, is_by_key) = (each("tab", "shift+tab"), each(false, true))
+  for start in [role(:button, "Levels"), tag(0), tag(5), "Brace at C and F", "Hint"] {
+    if is_by_key { tab.press_in(start, "h") } else { tab.click("Hint") }
+    tab_to(tab, start, key: key)
+    tab_to(tab, "Move the brace to A and D", key: key)
+    tab.press("enter")
+    expect moves(tab) == "1" and braced_cells(tab) == ["AD", "CF"]
+    tab.press("z")
+  }
+}
+
+test "a tag still takes its strip from a hinted brace by Enter, Space or an arrow" {
+  tab = open_second_level()
+  tab.click("Hint")
+  tab.press_in(tag(0), each("enter", "space", "down"))
+  expect lit_strips(tab) == [0] and tab.count(css(".place")) == 0 and moves(tab) == "0"
 }
