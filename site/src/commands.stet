@@ -34,7 +34,12 @@ pub fn hint() {
   hints.ask()
   match hints.hint {
     some(:swing(strip, _)) => hand.choose_strip(strip)
-    some(:shift(brace, _)) => hand.offer_brace(brace)
+    some(:shift(brace, _)) => {
+      hand.offer_brace(brace)
+
+      // The free diamonds come just after the braces. From Hint, Tab would leave the page first.
+      Window.focus("brace-{brace}")
+    }
     none => panic("An unfinished wall has no hint.")
   }
 }

@@ -106,6 +106,11 @@ pub fn choose_strip(strip: Strip) {
   if @grip is none { choose(:strip(strip)) }
 }
 
+// Tab may have to pass the tags to get from a hinted brace to its diamond.
+pub fn focus_strip(strip: Strip) {
+  if @choice is not :brace(_, true) { choose_strip(strip) }
+}
+
 pub fn nudge(direction: Int) {
   if @grip is not none { return }
   chosen = @strip else return

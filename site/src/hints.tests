@@ -145,6 +145,7 @@ test "a hinted brace stays in hand wherever Tab goes, from anywhere and in eithe
   (key, is_by_key) = (each("tab", "shift+tab"), each(false, true))
   for start in [role(:button, "Levels"), tag(0), tag(5), "Brace at C and F", "Hint"] {
     if is_by_key { tab.press_in(start, "h") } else { tab.click("Hint") }
+    expect tab.is_focused("Brace at B and D")
     tab_to(tab, start, key: key)
     tab_to(tab, "Move the brace to A and D", key: key)
     tab.press("enter")

@@ -28,7 +28,7 @@ pub view Tag(strip: Strip) {
     role="button"
     tabindex="0"
     aria-label={words.describe_strip(strip, @turn, @linked)}
-    on.focus={hand.choose_strip(strip)}
+    on.focus={hand.focus_strip(strip)}
     on.keydown.enter={hand.choose_strip(strip)}
     on.keydown.space.prevent={hand.choose_strip(strip)}
     on.pointerdown={hand.grab_strip(strip, event)}
