@@ -1,5 +1,7 @@
-import test_tabs { BrowserTab, css, wait }
-import ./helpers { click_at, lit_strips, message, middle_of, moves, open_muted, solve_first_level }
+import test_tabs { BrowserTab, css, role, wait }
+import ./helpers {
+  click_at, lit_strips, message, middle_of, moves, open_muted, solve_first_level, swing_by_keys,
+}
 
 with test_tabs
 
@@ -15,5 +17,59 @@ test "a double click on Next level opens it with no hint, and a later click on H
   expect lit_strips(tab) == [] and tab.count(css(".place")) == 0
   wait(1s)
   click_at(tab, pixel)
+  expect message(tab).starts_with("Hint:")
+}
+
+fn press_at(tab: BrowserTab, pixel: (F64, F64), is_finger: Bool) {
+  if not is_finger { return click_at(tab, pixel) }
+  tab.finger_down(css("main"), pixel.0, pixel.1)
+  tab.finger_up()
+}
+
+// The second press is a little off the first, as a real one is.
+fn expect_idle_second_press(tab: BrowserTab, button: Str, is_finger: Bool) {
+  wait(1s)
+  (x, y) = middle_of(tab, button)
+  before = tab.screen()
+  press_at(tab, (x, y), is_finger)
+  wait(300ms)
+  if not is_finger { tab.point_at(css("main"), x + 4, y - 3) }
+  (after, focused) = (tab.screen(), tab.texts(css(":focus")))
+  expect after != before
+  press_at(tab, (x + 4, y - 3), is_finger)
+  expect tab.screen() == after and tab.texts(css(":focus")) == focused
+}
+
+test "when a click changes the screen, its second does nothing to whatever is there now" {
+  set_time_limit(120s)
+  tab = open_muted()
+  (width, is_finger) = (each(1280, 390), each(false, true))
+  tab.resize(width, 800)
+  for button in ["Play again", "Next level"] {
+    solve_first_level(tab)
+    expect_idle_second_press(tab, button, is_finger)
+  }
+
+  for level in [5, 8, 12] {
+    expect_idle_second_press(tab, css("[aria-label='Levels']"), is_finger)
+    expect_idle_second_press(tab, css("#level-{level}"), is_finger)
+  }
+
+  expect_idle_second_press(tab, role(:button, "How to play"), is_finger)
+  expect_idle_second_press(tab, "Close", is_finger)
+}
+
+test "a button that stays takes every quick click, and a key is never taken for a second click" {
+  tab = open_muted()
+  for strip in [0, 2, 5] { swing_by_keys(tab, strip, -1) }
+  tab.double_click("Undo")
+  expect moves(tab) == "1"
+  tab.focus(css("#strip-2"))
+  pixel = middle_of(tab, "Swing left")
+  for _ in 0..2 { click_at(tab, pixel) }
+  expect tab.is_visible("Strip C, in place")
+  for (strip, notches) in [(0, -1), (3, 2), (5, 2)] { swing_by_keys(tab, strip, notches) }
+  tab.click("Next level")
+  tab.press_in("Hint", "enter")
   expect message(tab).starts_with("Hint:")
 }
