@@ -1,5 +1,6 @@
 import widgets/tooltips
 import ./commands
+import ./double_clicks
 import ./header { Header }
 import ./help { Help }
 import ./keys
@@ -9,7 +10,11 @@ import ./stage { Stage }
 import ./tray { Tray }
 
 view Page() {
-  <main class="light {play.level.season.name}" on.keydown={keys.press(event)}>
+  <main
+    class="light {play.level.season.name}"
+    on.keydown={keys.press(event)}
+    on.mount={double_clicks.stop_strays()}
+  >
     <Header/>
     <Stage/>
     <Tray/>

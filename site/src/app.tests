@@ -2,7 +2,7 @@ import random
 import test_tabs { BrowserTab, css, open_tab, wait }
 import ./helpers {
   braced_cells, drawn_angles, first_angles, first_braces, linked_by, lit_strips, number_at,
-  open_muted, message, moves, solve_first_level, striped_shape, swing_by_keys, tag,
+  open_level, open_muted, message, moves, solve_first_level, striped_shape, swing_by_keys, tag,
 }
 
 with test_tabs
@@ -122,8 +122,7 @@ test "in random play on every level, a swing moves all of the lit strips or is r
   tab = open_muted()
   tab.set_frame_rate(4)
   for level in 1..=12 {
-    tab.click("Levels")
-    tab.click(css("#level-{level}"))
+    open_level(tab, level)
     wait(1s)
     var before = drawn_angles(tab)
     for _ in 0..4 {

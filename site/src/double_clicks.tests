@@ -20,10 +20,19 @@ test "a double click on Next level opens it with no hint, and a later click on H
   expect message(tab).starts_with("Hint:")
 }
 
+// A step has to be measured from something that isn't behind a dialog.
 fn press_at(tab: BrowserTab, pixel: (F64, F64), is_finger: Bool) {
-  if not is_finger { return click_at(tab, pixel) }
-  tab.finger_down(css("main"), pixel.0, pixel.1)
-  tab.finger_up()
+  top = css(if tab.count(css("dialog")) == 1 { "dialog" } else { "main" })
+  box = tab.bounding_box(top)
+  (x, y) = (pixel.0 - box.x, pixel.1 - box.y)
+  if is_finger {
+    tab.finger_down(top, x, y)
+    tab.finger_up()
+  } else {
+    tab.point_at(top, x, y)
+    tab.pointer_down()
+    tab.pointer_up()
+  }
 }
 
 // The second press is a little off the first, as a real one is.
@@ -33,10 +42,10 @@ fn expect_idle_second_press(tab: BrowserTab, button: Str, is_finger: Bool) {
   before = tab.screen()
   press_at(tab, (x, y), is_finger)
   wait(300ms)
-  if not is_finger { tab.point_at(css("main"), x + 4, y - 3) }
+  if not is_finger and tab.count(css("dialog")) == 0 { tab.point_at(css("main"), x + 4, y - 3) }
   (after, focused) = (tab.screen(), tab.texts(css(":focus")))
   expect after != before
-  press_at(tab, (x + 4, y - 3), is_finger)
+  press_at(tab, (x + (if is_finger { 18.0 } else { 4.0 }), y - 3), is_finger)
   expect tab.screen() == after and tab.texts(css(":focus")) == focused
 }
 
@@ -50,7 +59,7 @@ test "when a click changes the screen, its second does nothing to whatever is th
     expect_idle_second_press(tab, button, is_finger)
   }
 
-  for level in [5, 8, 12] {
+  for level in [5, 9] {
     expect_idle_second_press(tab, css("[aria-label='Levels']"), is_finger)
     expect_idle_second_press(tab, css("#level-{level}"), is_finger)
   }

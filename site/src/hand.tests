@@ -1,7 +1,7 @@
 import test_tabs { BrowserTab, css, wait }
 import ./helpers {
-  drawn_angles, first_angles, lit_strips, message, middle_of, moves, open_muted, pull_tag,
-  striped_shape, swing_by_keys, tag,
+  drawn_angles, first_angles, lit_strips, message, middle_of, moves, open_level, open_muted,
+  pull_tag, striped_shape, swing_by_keys, tag,
 }
 
 with test_tabs
@@ -113,8 +113,7 @@ test "the stripes mark the diamond that's in the way, and not the strip's first"
 test "a drag or a key goes all the way to the end stop, which has its own sentence and no stripes" {
   end_stop = "No further: these slats have turned as far as they go."
   tab = open_muted()
-  tab.click("Levels")
-  tab.click(css("#level-3"))
+  open_level(tab, 3)
   swing_by_keys(tab, 0, 3)
   swing_by_keys(tab, 1, 3)
   wait(1s)
@@ -185,8 +184,7 @@ test "keys can't swing a strip or lift a brace in the middle of a drag" {
 
 test "slats that are free to turn aren't said to be at the end stop" {
   tab = open_muted()
-  tab.click("Levels")
-  tab.click(css("#level-3"))
+  open_level(tab, 3)
   for (strip, notches) in [(0, 3), (1, 3), (2, 10)] { swing_by_keys(tab, strip, notches) }
   expect message(tab) == "No further: these slats have turned as far as they go."
   tab.press("up")

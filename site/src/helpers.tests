@@ -1,5 +1,5 @@
 // Steps and questions that the page tests share.
-import test_tabs { BrowserTab, css, open_tab }
+import test_tabs { BrowserTab, css, open_tab, wait }
 
 // In the first level, braces link strips 0, 1 and 4, and strips 3, 6 and 7.
 pub const first_angles: List<Int> = [-30, -30, -30, -90, 90, 30, 30, 30]
@@ -12,9 +12,12 @@ pub fn open_muted() -> BrowserTab {
   tab
 }
 
+// Without the pauses, the page would ask where each next click is, and that needs a real browser.
 pub fn open_level(tab: BrowserTab, number: Int) {
-  tab.click("Levels")
+  tab.click(css("button[aria-label='Levels']"))
+  wait(600ms)
   tab.click(css("#level-{number}"))
+  wait(600ms)
 }
 
 pub fn tag(strip: Int) -> Text { css("#strip-{strip}") }

@@ -1,4 +1,4 @@
-import test_tabs { BrowserTab, css, role }
+import test_tabs { BrowserTab, css, role, wait }
 import ./helpers {
   braced_cells, click_at, follow_hint, lit_strips, open_level, message, middle_of, moves,
   open_muted, solve_first_level, swing_by_keys, tag,
@@ -13,6 +13,7 @@ test "following the hints plays the whole year at par" {
     for _ in 0..par { follow_hint(tab) }
     expect moves(tab) == "{par}" and tab.count(css(".result .earned")) == 3
     tab.click(if number < 11 { "Next level" } else { "See your year" })
+    wait(1s)
   }
 
   expect tab.texts(css("#total")) == ["36 of 36 stars"]
@@ -48,8 +49,7 @@ test "a hint rings a brace and the diamond that it should go to, until the level
 test "hints lead home from a wall where the search finds no way" {
   set_time_limit(120s)
   tab = open_muted()
-  tab.click("Levels")
-  tab.click(css("#level-12"))
+  open_level(tab, 12)
   swing_by_keys(tab, 1, 3)
   tab.press_in(css("#brace-4"), "enter")
   tab.press_in("Move the brace to E and J", "enter")

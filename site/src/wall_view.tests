@@ -1,7 +1,7 @@
 import test_tabs { BrowserTab, css }
 import ./helpers {
-  braced_cells, drawn_slats, linked_by, lit_strips, open_muted, polygon_corners, shape_name,
-  spot_of, tag,
+  braced_cells, drawn_slats, linked_by, lit_strips, open_level, open_muted, polygon_corners,
+  shape_name, spot_of, tag,
 }
 
 with test_tabs
@@ -41,8 +41,7 @@ test "on every level, a tag is on its own strip, and lights all that's linked to
   set_time_limit(120s)
   tab = open_muted()
   for level in 1..=12 {
-    tab.click("Levels")
-    tab.click(css("#level-{level}"))
+    open_level(tab, level)
     (slats, names, braces) = (drawn_slats(tab), diamond_names(tab), braced_cells(tab))
     for strip in 0..tab.count(css(".slats")) {
       spot = spot_of(tab, tag(strip))
