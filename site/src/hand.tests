@@ -205,3 +205,27 @@ test "a refusal's words and stripes go as soon as anything else is picked, by an
   expect not lit_strips(tab).has(2)
   expect tab.count(css(".refused")) == 0 and striped_shape(tab) is none
 }
+
+// Presses a strip's tag and drags it level to `x`, without letting go.
+fn drag_tag_to(tab: BrowserTab, strip: Int, x: F64) -> F64 {
+  (from, y) = middle_of(tab, tag(strip))
+  tab.finger_down(css("main"), from, y)
+  tab.finger_move(css("main"), x, y)
+  y
+}
+
+fn open_wide_arch_on_phone() -> BrowserTab {
+  tab = open_muted()
+  tab.resize(390, 800)
+  open_level(tab, 6)
+  tab
+}
+
+test "on a phone, a tag that's held at the left edge swings as far as it may, in one move" {
+  tab = open_wide_arch_on_phone()
+  _ = drag_tag_to(tab, 0, 0)
+  wait(5s)
+  tab.finger_up()
+  wait(1s)
+  expect drawn_angles(tab) == [-120, -45, -45, -45, -45, 45, 45, 45, 45, 45] and moves(tab) == "1"
+}
