@@ -1,4 +1,4 @@
-import test_tabs { BrowserTab, css, wait }
+import test_tabs { BrowserTab, becomes_true, css, wait }
 import ./helpers {
   drawn_angles, first_angles, lit_strips, message, middle_of, moves, open_level, open_muted,
   pull_tag, striped_shape, swing_by_keys, tag,
@@ -228,4 +228,66 @@ test "on a phone, a tag that's held at the left edge swings as far as it may, in
   tab.finger_up()
   wait(1s)
   expect drawn_angles(tab) == [-120, -45, -45, -45, -45, 45, 45, 45, 45, 45] and moves(tab) == "1"
+}
+
+fn notch_in_hand(tab: BrowserTab) -> Int {
+  tab.attribute(css(".ruler .here"), "data-notch")?.to_int() else panic("No strip is in hand.")
+}
+
+test "at either edge, a held drag rests on each notch in turn, up to the last that's allowed" {
+  set_time_limit(120s)
+  tab = open_muted()
+  tab.resize(390, 800)
+  tab.set_frame_rate(4)
+  open_level(tab, each(1..=12))
+  for (strip, x, direction) in [(0, 3.0, -1), (tab.count(css(".tag")) - 1, 387.0, 1)] {
+    _ = drag_tag_to(tab, strip, x)
+    last = free_notches(tab).max_by(notch => notch * direction) else panic("No notch is free.")
+    var notch = notch_in_hand(tab)
+    while notch != last {
+      wait(400ms)
+      expect notch_in_hand(tab) == notch
+      expect becomes_true(400ms, () => notch_in_hand(tab) == notch + direction)
+      notch += direction
+    }
+
+    wait(2s)
+    expect notch_in_hand(tab) == last and message(tab).starts_with("No further")
+    tab.cancel_touch()
+    wait(1s)
+    expect moves(tab) == "0"
+  }
+}
+
+test "a drag that leaves the edge stays at its notch, and comes back from there" {
+  tab = open_wide_arch_on_phone()
+  y = drag_tag_to(tab, 0, 20)
+  wait(2s)
+  expect notch_in_hand(tab) == -4
+  tab.finger_move(css("main"), 0, y)
+  wait(9s)
+
+  // A trembling finger doesn't clear the refusal, and the time at the limit isn't stored up.
+  tab.finger_move(css("main"), 1, y)
+  expect notch_in_hand(tab) == -8 and message(tab).starts_with("No further")
+  tab.finger_move(css("main"), 26, y)
+  wait(2s)
+  expect notch_in_hand(tab) == -7 and not message(tab).starts_with("No further")
+  tab.finger_up()
+  wait(2s)
+  expect drawn_angles(tab)[0] == -105 and moves(tab) == "1"
+}
+
+test "a press that only rests near the edge swings nothing" {
+  tab = open_wide_arch_on_phone()
+  tab.resize(240, 800)
+  slat = tab.bounding_box(css(".slats[data-strip='0'] .wood:nth-child(3)"))
+  (x, y) = (slat.x + 2, slat.y + slat.height - 2)
+  expect x < 16
+  tab.finger_down(css("main"), x, y)
+  tab.finger_move(css("main"), x - 2, y)
+  wait(2s)
+  expect lit_strips(tab) != []
+  tab.finger_up()
+  expect moves(tab) == "0"
 }
