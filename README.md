@@ -20,6 +20,10 @@ It's written in Stet, whose pages are experimental. It has only been tried in Ch
 - A flat diamond counts as inside out. The half diamonds in the rim follow the same rule, so that neighboring diamonds can't pass through each other.
 - Distant parts of a tangled wall may pass through each other, and the wall may pass through the door or the cart's rails.
 - A drag that goes too far stops at the last notch that's allowed, and letting go makes that much of the swing.
+- A drag that's held within 16 pixels of the screen's left or right edge goes on swinging, a notch every 0.6 seconds, as far as is allowed.
+- With a brace in hand, a press goes to a free diamond's dashed ring first, then to a stud or a tag, and then to the rest of a free diamond.
+- A brace hint puts the focus on its brace, which stays in hand wherever Tab goes. A brace that you've picked up yourself is let go when a tag gets the focus.
+- If a click opens or finishes a level, or opens or closes a sheet, another at the same spot within half a second does nothing.
 - A swing of any size is one move, and so is moving a brace. Swinging the same strips again, or moving the same brace again, adjusts that move and costs nothing.
 - A level is done when every strip has the outline's angle, wherever the braces are.
 - Par is the shortest solution there is. Up to three moves more earn two stars.

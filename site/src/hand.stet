@@ -7,11 +7,17 @@ import ./sound
 
 const pixels_per_notch = 26.0
 
-// A press on a brace that wanders less than this many pixels is a click.
+// A press that wanders less than this many pixels isn't a drag.
 const drag_threshold = 6.0
 
+// A finger can't always reach the very last pixel, so the screen's edge is this wide.
+const edge_width = 16.0
+const time_per_notch_at_edge = 600ms
+
 // Only one thing is held at a time, and only by the pointer that took hold of it.
-data Grip { pointer: Int, start: Point, held: Held }
+// `edge` is -1 or 1 while a strip is pulled against the screen's left or right edge, and `gained`
+// is the turn that it has made by waiting there.
+data Grip { pointer: Int, start: Point, held: Held, edge: Int = 0, gained: Int = 0 }
 type Held = strip(Strip, turn: Int) | brace(Size, dragged_to: Point?)
 
 // This is what was last clicked. A chosen brace stays in its cell until it's given another.
@@ -157,10 +163,12 @@ pub fn drag(event: PointerEvent, point: Point, cell: Cell?) {
   if current.pointer != event.id { return }
   pixel = Point { x: event.client_x, y: event.client_y }
   match current.held {
-    :strip(strip, last_turn) => {
-      turn = pull(strip, pixel.x - current.start.x)
-      if turn != last_turn { sound.notch(play.game.wall.angles[strip] + turn) }
-      @grip = Grip { ..current, held: :strip(strip, turn) }
+    :strip(_, _) => {
+      notches = ((pixel.x - current.start.x) / pixels_per_notch).round().to_int_clamped(-99, 99)
+      pull(
+        Grip { ..current, edge: edge_reached(current.start.x, pixel.x) },
+        notches + current.gained,
+      )
     }
     :brace(_, none) if pixel.distance_to(current.start) < drag_threshold => return
     :brace(brace, _) => {
@@ -170,12 +178,36 @@ pub fn drag(event: PointerEvent, point: Point, cell: Cell?) {
   }
 }
 
-// A strip follows the pointer as far as it may, and stays there if it's pulled further.
-fn pull(strip: Strip, pixels: F64) -> Int {
-  wanted = (pixels / pixels_per_notch).round().to_int_clamped(-99, 99)
-  (turn, refusal) = play.game.wall.pulled(strip, wanted)
-  play.show_refusal(refusal)
-  turn
+fn edge_reached(from: F64, to: F64) -> Int {
+  if to <= min(edge_width, from - drag_threshold) { return -1 }
+  if to >= max(F64(Window.size().0) - edge_width, from + drag_threshold) { return 1 }
+  0
+}
+
+// A strip follows the pointer as far as it may, and stays there if it's pulled further. At the
+// screen's edge, it's always being pulled further.
+fn pull(grip: Grip, wanted: Int) {
+  :strip(held, last_turn) = grip.held else return
+  (turn, refusal) = play.game.wall.pulled(held, wanted)
+  play.show_refusal(refusal else play.game.wall.obstacle(held, turn + grip.edge))
+  if turn != last_turn { sound.notch(play.game.wall.angles[held] + turn) }
+  @grip = Grip { ..grip, held: :strip(held, turn) }
+}
+
+live edge = @grip?.edge else 0
+
+task swing_on_at_edge {
+  run while @edge != 0
+  restart on @edge
+
+  loop {
+    await sleep(time_per_notch_at_edge)
+    current = @grip else return
+    :strip(held, turn) = current.held else return
+    if play.game.wall.obstacle(held, turn + @edge) is none {
+      pull(Grip { ..current, gained: current.gained + @edge }, turn + @edge)
+    }
+  }
 }
 
 pub fn release(event: PointerEvent) {

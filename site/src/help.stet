@@ -17,7 +17,7 @@ pub view Help(on.close) {
         <li>
           <strong>"Swing a strip. "</strong>
           "Drag any slat left or right, and all the slats in its strip turn with it. "
-          "Its tag says how many notches it still needs."
+          "Its tag says how many notches it still needs. Hold it at the screen's edge to go further."
         </li>
         <li>
           <strong>"Braces link strips. "</strong>
