@@ -1,6 +1,7 @@
-import test_tabs { css }
+import test_tabs { css, wait }
 import ./helpers {
-  drawn_angles, first_angles, moves, open_muted, solve_first_level, swing_by_keys, tag,
+  drawn_angles, first_angles, follow_hint, moves, open_level, open_muted, solve_first_level,
+  swing_by_keys, tag,
 }
 
 with test_tabs
@@ -57,4 +58,16 @@ test "a save that's damaged or from other levels opens the first level" {
     tab.click("Levels")
     expect tab.texts(css("#total")) == ["0 of 36 stars"]
   }
+}
+
+test "finishing the last level gives a best result to it and to no other" {
+  set_time_limit(120s)
+  tab = open_muted()
+  open_level(tab, 12)
+  for _ in 0..9 { follow_hint(tab) }
+  wait(1s)
+  tab.click("Levels")
+  expect tab.texts(css("#level-12 small")) == ["Best 9, par 9"]
+  expect tab.count(css(".tile"), showing: "Best") == 1
+  expect tab.texts(css("#total")) == ["3 of 36 stars"]
 }

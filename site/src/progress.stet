@@ -19,6 +19,9 @@ pub fn Progress.total_stars(self) -> Int { Level.all.sum(level => @stars(level))
 pub fn Progress.record(edit self, level: Level, moves: Size) {
   claim @best(level) == min(moves, (old self).best(level) else moves)
 
+  // A result belongs to its own level.
+  claim every other: Level { other == level or @best(other) == (old self).best(other) }
+
   // Playing again never costs a star, on this level or any other.
   claim every other: Level { @stars(other) >= (old self).stars(other) }
 
