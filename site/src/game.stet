@@ -1,9 +1,10 @@
 // One try at a level: the wall, the outline that it has to reach, and the moves so far.
 import ./lattice { Cell, Strip, links_are_shared }
-import ./wall { Refusal, Wall, has_room, stops_brace, stops_swing, swung }
+import ./wall { Refusal, Wall, end_stop, has_room, stops_brace, stops_swing, swung }
 
 pub type Move = swing(strip: Strip, turn: Int) | shift(brace: Size, to: Cell)
 
+// `move` is the whole move, as it stood after its last adjustment.
 data Step { before: Wall, move: Move }
 
 pub type Game { pub readonly wall: Wall, pub readonly goal: Wall, steps: List<Step> }
@@ -15,6 +16,8 @@ pub type Game { pub readonly wall: Wall, pub readonly goal: Wall, steps: List<St
   // The count is honest: each step is one real move, however often it was adjusted.
   claim every at in 1..@steps.size { is_one_move(@steps[at - 1], @steps[at].before) }
   claim if @steps.last() is some(last) { is_one_move(last, @wall) }
+  // No move is charged for that only adjusts the one before it.
+  claim every at in 1..@steps.size { not adjusts(@steps[at].move, @steps[at - 1]) }
 
 // Returns none if the goal's angles don't suit this wall.
 pub fn Game.of(wall: Wall, goal_angles: [Int]) -> Game? {
@@ -26,6 +29,8 @@ pub fn Game.of(wall: Wall, goal_angles: [Int]) -> Game? {
 }
 
 pub fn Game.move_count(self) -> Size { @steps.size }
+
+pub fn Game.moves(self) -> List<Move> { @steps.map(step => step.move) }
 
 // The braces may end up anywhere.
 pub fn Game.is_solved(self) -> Bool {
@@ -57,7 +62,9 @@ pub fn Game.play(edit self, move: Move) {
       proof links_are_shared(before.braces, first, second)
     }
 
-    if after == last.before { _ = @steps.pop() }
+    whole = Step { ..last, move: move_between(last.before, after, like: last.move) }
+    _ = @steps.pop()
+    if after != whole.before { @steps.push(whole) }
   } else {
     @steps.push(Step { before, move })
   }
@@ -85,10 +92,74 @@ pub fn Game.move_back(self) -> Move? {
   }
 
   last = try @steps.last()
-  match last.move {
-    :swing(strip, _) => :swing(strip, last.before.angles[strip] - @wall.angles[strip])
-    :shift(brace, _) => :shift(brace, last.before.braces[brace])
+  move_between(@wall, last.before, like: last.move)
+}
+
+// Moves the same strip or brace as `like` does, from where it is in one wall to where in the other.
+fn move_between(from: Wall, to: Wall, like: Move) -> Move {
+  match like {
+    :swing(strip, _) => :swing(strip, to.angles[strip] - from.angles[strip])
+    :shift(brace, _) => :shift(brace, to.braces[brace])
   }
+}
+
+pub fn Game.restarted(self) -> Game {
+  claim result.wall == start_of(self) and result.goal == @goal and result.move_count() == 0
+
+  Game { wall: @steps.first()?.before else @wall, goal: @goal, steps: [] }
+}
+
+// Plays a game again from its start. Returns none unless each move is legal, counts as one, and
+// leaves the game unfinished.
+pub fn replayed(start: Game, moves: [Move]) -> Game? {
+  require start.move_count() == 0
+  claim if result is some(game) { is_told_by(game, start, moves) }
+
+  // An unfinished game comes back exactly, with all that undo could take back.
+  claim every original: Game {
+    if is_told_by(original, start, moves) { result == original }
+  }
+
+  var game = start
+  for made, move in moves {
+    invariant game.restarted() == start and game.moves() == moves[..made]
+    invariant every step in game.steps { step.before.angles != game.goal.angles }
+    invariant every original: Game {
+      if is_told_by(original, start, moves) {
+        game.steps == original.steps[..made] and game.wall == wall_at(original, made)
+      }
+    }
+
+    prove every original: Game {
+      if is_told_by(original, start, moves) {
+        is_next_move(game, move, wall_at(original, made + 1))
+      }
+    }
+
+    if not game.replay(move) { return none }
+  }
+
+  if game.is_solved() { none } else { game }
+}
+
+// Returns false unless the move is one that could have come next, and been counted.
+fn Game.replay(edit self, move: Move) -> Bool {
+  claim if result {
+    @steps == old @steps + [Step { before: old @wall, move }] and not (old self).is_solved()
+  }
+
+  claim every after: Wall {
+    if is_next_move(old self, move, after) { result and @wall == after }
+  }
+
+  claim @goal == old @goal
+
+  // Such a turn is never legal, and could overflow an angle.
+  if move is :swing(_, turn) and not (-2 * end_stop <= turn <= 2 * end_stop) { return false }
+  if @is_solved() { return false }
+  count = @move_count()
+  @play(move) catch _ { return false }
+  @move_count() == count + 1
 }
 
 // A claim can't call a method that edits, so it undoes a copy.
@@ -163,16 +234,29 @@ spec fn is_shift(before: Wall, brace: Size, to: Cell, after: Wall) -> Bool {
     }
 }
 
-// A step keeps the move that began it, so this leaves open how far that went in the end.
 spec fn is_one_move(step: Step, after: Wall) -> Bool {
-  before = step.before
-  after != before and match step.move {
-    :swing(strip, _) => strip < before.angles.size
-      and strip < after.angles.size
-      and is_swing(before, strip, after.angles[strip] - before.angles[strip], after)
-    :shift(brace, _) =>
-      brace < after.braces.size and is_shift(before, brace, after.braces[brace], after)
-  }
+  after != step.before
+    and is_allowed(step.before, step.move)
+    and leads_to(step.before, step.move, after)
+}
+
+// The wall isn't at its goal, and wasn't on the way here.
+pub spec fn is_unfinished(game: Game) -> Bool {
+  not game.is_solved() and every step in game.steps { step.before.angles != game.goal.angles }
+}
+
+spec fn is_told_by(game: Game, start: Game, moves: [Move]) -> Bool {
+  game.restarted() == start and game.moves() == moves and is_unfinished(game)
+}
+
+spec fn is_next_move(game: Game, move: Move, after: Wall) -> Bool {
+  not game.is_solved()
+    and is_one_move(Step { before: game.wall, move }, after)
+    and not (game.steps.last() is some(last) and adjusts(move, last))
+}
+
+spec fn wall_at(game: Game, made: Int) -> Wall {
+  if game.steps.get(made) is some(step) { step.before } else { game.wall }
 }
 
 spec fn start_of(game: Game) -> Wall {

@@ -79,3 +79,34 @@ test "the count is honest: that many single moves lead here from the start" (tri
 
   expect game == small_game()
 }
+
+test "an adjusted move is listed as a whole, and replaying the list gives the same game" {
+  var game = small_game()
+  (one, other) = (Cell { rising: 0, falling: 4 }, Cell { rising: 2, falling: 4 })
+  for move in [Move.swing(3, 1), :swing(4, 1), :shift(0, one), :shift(0, other)] { game.play(move) }
+  expect game.moves() == [:swing(3, 2), :shift(0, other)]
+  expect game.restarted() == small_game() and replayed(small_game(), game.moves()) == game
+}
+
+test "moves that no player could have left behind aren't replayed" {
+  lists: List<List<Move>> = [
+    // These would flatten a diamond, pass through one, or overflow.
+    [:swing(5, -6)],
+    [:swing(0, 1), :swing(5, 12)],
+    [:swing(5, Int.max_value())],
+    [:swing(0, Int.min_value())],
+    // These name a strip, a brace or a free diamond that isn't there.
+    [:swing(6, 1)],
+    [:shift(2, Cell { rising: 0, falling: 4 })],
+    [:shift(0, Cell { rising: 1, falling: 4 })],
+    [:shift(0, Cell { rising: 0, falling: 3 })],
+    // These don't count as one move each.
+    [:swing(0, 0)],
+    [:swing(3, 1), :swing(4, 1)],
+    // These finish the game.
+    [:swing(4, 1), :swing(0, -1)],
+    [:swing(4, 1), :swing(0, -1), :swing(5, 1)],
+  ]
+
+  for moves in lists { expect replayed(small_game(), moves) is none }
+}
