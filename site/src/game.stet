@@ -1,8 +1,10 @@
 // One try at a level: the wall, the outline that it has to reach, and the moves so far.
+import json { Json }
 import ./lattice { Cell, Strip, links_are_shared }
 import ./wall { Refusal, Wall, end_stop, has_room, stops_brace, stops_swing, swung }
 
 pub type Move = swing(strip: Strip, turn: Int) | shift(brace: Size, to: Cell)
+Move is Json
 
 // `move` is the whole move, as it stood after its last adjustment.
 data Step { before: Wall, move: Move }

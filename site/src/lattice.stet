@@ -3,11 +3,13 @@
 // A strip is a run of diamonds, and owns the parallel slats that cross it like a ladder's rungs.
 // In a wall at rest, a strip's slats either rise to the right or fall to the right. Strips are
 // numbered from the left, the rising ones first.
+import json { Json }
 
 pub type Strip = Size
 
 // A diamond is where two strips cross, and has two slats of each.
 pub data Cell { rising: Strip, falling: Strip }
+Cell is Json
 
 pub fn Cell.is_in(self, strip: Strip) -> Bool { @rising == strip or @falling == strip }
 
