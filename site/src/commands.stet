@@ -22,10 +22,14 @@ pub fn undo() {
 pub fn open(level: Level) {
   hand.let_go()
   hints.forget()
-  play.start(level)
+  play.open(level)
 }
 
-pub fn restart() { open(play.level) }
+pub fn restart() {
+  hand.let_go()
+  hints.forget()
+  play.restart()
+}
 
 // The hinted strip or brace is put in hand, ready for a key or a click.
 pub fn hint() {

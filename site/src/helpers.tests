@@ -205,6 +205,23 @@ pub fn linked_by(braces: [Text], strip: Int) -> List<Int> {
 
 pub fn moves(tab: BrowserTab) -> Text { tab.texts(css("#moves")).join("") }
 
+// The marks on the Levels sheet, such as "1: 3 moves so far".
+pub fn kept_marks(tab: BrowserTab) -> List<Text> {
+  tab.press("l")
+  expect tab.count(css(".tile")) == 12
+  marks = List.filled_by(12, at => at + 1).flat_map(level => {
+    tab.texts(css("#level-{level} .kept")).map(mark => "{level}: {mark}")
+  })
+
+  tab.press("escape")
+  marks
+}
+
+pub fn move_brace(tab: BrowserTab, from: Str, to: Str) {
+  tab.press_in("Brace at {from}", "enter")
+  tab.press_in("Move the brace to {to}", "enter")
+}
+
 pub fn solve_first_level(tab: BrowserTab) {
   for (strip, notches) in [(0, -2), (2, -2), (3, 2), (5, 2)] { swing_by_keys(tab, strip, notches) }
 }

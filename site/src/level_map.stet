@@ -1,4 +1,5 @@
-// The year's levels, each with a picture of its outline and the best result so far.
+// The year's levels, each with a picture of its outline, its best result and any game that's under
+// way.
 import widgets/dialog
 import ./commands
 import ./framing { camera_for }
@@ -40,6 +41,7 @@ view Tile(level: Level, on.choose) {
   live goal = level.new_game().goal
   live pose = pose_of(@goal)
   live size = @pose.extent
+  var moves_so_far = play.moves_so_far(level)
 
   <button
     id="level-{level.number()}"
@@ -63,5 +65,8 @@ view Tile(level: Level, on.choose) {
         "Par {level.par}"
       }
     </small>
+    if @moves_so_far > 0 {
+      <span class="kept">"{@moves_so_far.with_noun("move", "moves")} so far"</span>
+    }
   </button>
 }

@@ -3,6 +3,7 @@ import storage
 import ./game { Move }
 import ./levels { Level }
 import ./progress { Progress }
+import ./shelf
 import ./sound
 import ./wall { Refusal }
 
@@ -10,18 +11,35 @@ live saved = storage.slot("lattice-wall", Progress {})
 pub live progress = @saved.value
 
 pub var level = @progress.level()
-pub var game = @level.new_game()
+pub var game = shelf.game_for(@level)
 pub var refusal: Refusal? = none
 
 pub live is_solved = @game.is_solved()
 
-pub fn start(level: Level) {
+pub fn open(level: Level) {
   @level = level
-  @game = level.new_game()
+  @game = shelf.game_for(level)
   @saved.change(it => it.last_level = level.name)
 }
 
-pub fn undo() { @game.undo() }
+// With nothing to take back, these leave alone any game that another tab has kept for this level.
+pub fn undo() {
+  if @game.move_count() == 0 { return }
+  @game.undo()
+  shelf.keep(@level, @game)
+}
+
+pub fn restart() {
+  if @game.move_count() == 0 { return }
+  @game = @game.restarted()
+  shelf.keep(@level, @game)
+}
+
+// The count of a level's unfinished game, or 0 if it has none.
+pub fn moves_so_far(level: Level) -> Size {
+  if level != @level { return shelf.game_for(level).move_count() }
+  if @is_solved { 0 } else { @game.move_count() }
+}
 
 pub fn make(move: Move) {
   if @is_solved { return }
@@ -31,6 +49,7 @@ pub fn make(move: Move) {
     return
   }
 
+  shelf.keep(@level, @game)
   match move {
     :swing(strip, _) => sound.notch(@game.wall.angles[strip])
     :shift(_, _) => sound.brace()

@@ -1,0 +1,125 @@
+import test_tabs { BrowserTab, css, wait }
+import ./helpers {
+  braced_cells, drawn_angles, first_angles, first_braces, follow_hint, kept_marks, move_brace,
+  moves, open_level, open_muted, solve_first_level, swing_by_keys,
+}
+
+with test_tabs
+
+fn results(tab: BrowserTab) -> List<Text> {
+  tab.press("l")
+  shown = tab.texts(css("#total")) + tab.texts(css(".tile small", showing: "Best"))
+  tab.press("escape")
+  shown
+}
+
+test "a half-played wall comes back after another level and a reload, and play goes on" {
+  tab = open_muted()
+  swing_by_keys(tab, 0, -2)
+  move_brace(tab, "B and E", "C and F")
+  swing_by_keys(tab, 3, 1)
+  open_level(tab, 2)
+  expect kept_marks(tab) == ["1: 3 moves so far"] and moves(tab) == "0"
+  tab.reload()
+  open_level(tab, 1)
+  expect drawn_angles(tab) == [-60, -60, -30, -75, 60, 30, 45, 45]
+  expect braced_cells(tab) == ["CF", "DG", "AE", "DH"] and moves(tab) == "3"
+  swing_by_keys(tab, 3, 1)
+  expect moves(tab) == "3"
+  for _ in 0..3 { tab.click("Undo") }
+  wait(1s)
+  expect drawn_angles(tab) == first_angles and braced_cells(tab) == first_braces
+  expect moves(tab) == "0" and kept_marks(tab) == []
+  tab.reload()
+  expect moves(tab) == "0" and kept_marks(tab) == []
+}
+
+test "a game that's finished after a reload counts all its moves, and then isn't kept" {
+  tab = open_muted()
+  swing_by_keys(tab, 2, -1)
+  swing_by_keys(tab, 0, -2)
+  tab.reload()
+  expect kept_marks(tab) == ["1: 2 moves so far"] and results(tab) == ["0 of 36 stars"]
+  for _ in 0..3 { follow_hint(tab) }
+  expect moves(tab) == "5" and kept_marks(tab) == []
+  tab.reload()
+  expect moves(tab) == "0" and drawn_angles(tab) == first_angles
+  expect results(tab) == ["2 of 36 stars", "Best 5, par 4"]
+}
+
+test "a kept game that's damaged or illegal is dropped alone" {
+  tab = open_muted()
+  solve_first_level(tab)
+  open_level(tab, 3)
+  swing_by_keys(tab, 0, -1)
+  open_level(tab, 2)
+  swing_by_keys(tab, 0, 1)
+  key = "lattice-wall-game/lambs_door"
+  text = tab.stored(:local, key) else panic("Level 2 isn't kept.")
+
+  // Six notches would make AD flat. Two are legal, but aren't what was played.
+  damaged = [text.replace("[0,1]", "[0,6]"), text.replace("[0,1]", "[0,2]"), text[..20], "", "null"]
+  for wrong in damaged {
+    expect wrong != text
+    tab.store(:local, key, wrong)
+    tab.reload()
+    expect moves(tab) == "0" and drawn_angles(tab) == [-45, -45, -45, 45, 45, 45]
+    expect kept_marks(tab) == ["3: 1 move so far"]
+    expect results(tab) == ["3 of 36 stars", "Best 4, par 4"]
+  }
+
+  open_level(tab, 3)
+  expect moves(tab) == "1" and drawn_angles(tab) == [-45, -30, 30, 15]
+  open_level(tab, 1)
+  expect moves(tab) == "0" and drawn_angles(tab) == first_angles
+}
+
+test "results that were saved before games were kept still open" {
+  tab = open_muted()
+  saved = `{"last_level":"lambs_door","fewest_moves":{"first_fold":4,"home":11}}`
+  tab.store(:local, "lattice-wall", saved)
+  tab.reload()
+  expect tab.texts(css("header h2")) == ["2. The lambs' door"] and kept_marks(tab) == []
+  expect results(tab) == ["5 of 36 stars", "Best 4, par 4", "Best 11, par 9"]
+}
+
+test "if the browser can't save, play goes on, and a reload brings back no older game" {
+  tab = open_muted()
+  swing_by_keys(tab, 0, -2)
+  tab.set_storage_full(true)
+  swing_by_keys(tab, 2, -2)
+  open_level(tab, 2)
+  expect kept_marks(tab) == ["1: 2 moves so far"]
+  open_level(tab, 1)
+  expect moves(tab) == "2" and drawn_angles(tab) == [-60, -60, -60, -90, 60, 30, 30, 30]
+  tab.reload()
+  expect moves(tab) == "0" and drawn_angles(tab) == first_angles
+
+  // Once there's room again, the next move saves the whole game.
+  swing_by_keys(tab, 0, -2)
+  tab.set_storage_full(false)
+  swing_by_keys(tab, 2, -2)
+  open_level(tab, 2)
+  open_level(tab, 1)
+  expect moves(tab) == "2"
+  tab.reload()
+  expect moves(tab) == "2"
+}
+
+test "two tabs keep each other's games, and on one level the last to move is kept" {
+  (one, other) = (open_muted(), open_muted())
+  swing_by_keys(one, 0, -2)
+  for key in ["z", "r"] { other.press(key) }
+  open_level(other, 2)
+  swing_by_keys(other, 0, 1)
+  swing_by_keys(one, 2, -2)
+  for tab in [one, other] {
+    expect kept_marks(tab) == ["1: 2 moves so far", "2: 1 move so far"]
+  }
+
+  open_level(other, 1)
+  swing_by_keys(other, 3, 1)
+  expect moves(one) == "2" and moves(other) == "3"
+  one.reload()
+  expect moves(one) == "3" and drawn_angles(one) == [-60, -60, -60, -75, 60, 30, 45, 45]
+}
