@@ -41,6 +41,8 @@ pub fn Game.is_solved(self) -> Bool {
   @wall.angles == @goal.angles
 }
 
+pub fn Game.is_under_way(self) -> Bool { @move_count() > 0 and not @is_solved() }
+
 // Adjusting the last move is free, so a swing costs the same by keys as by one drag.
 pub fn Game.play(edit self, move: Move) {
   claim succeeds == is_allowed(old @wall, move)
@@ -108,7 +110,7 @@ fn move_between(from: Wall, to: Wall, like: Move) -> Move {
 pub fn Game.restarted(self) -> Game {
   claim result.wall == start_of(self) and result.goal == @goal and result.move_count() == 0
 
-  Game { wall: @steps.first()?.before else @wall, goal: @goal, steps: [] }
+  Game { wall: copy (@steps.first()?.before else @wall), goal: copy @goal, steps: [] }
 }
 
 // Plays a game again from its start. Returns none unless each move is legal, counts as one, and
@@ -125,7 +127,7 @@ pub fn replayed(start: Game, moves: [Move]) -> Game? {
   var game = start
   for made, move in moves {
     invariant game.restarted() == start and game.moves() == moves[..made]
-    invariant every step in game.steps { step.before.angles != game.goal.angles }
+    invariant stops_at_goal(game)
     invariant every original: Game {
       if is_told_by(original, start, moves) {
         game.steps == original.steps[..made] and game.wall == wall_at(original, made)
@@ -165,7 +167,7 @@ fn Game.replay(edit self, move: Move) -> Bool {
 }
 
 // A claim can't call a method that edits, so it undoes a copy.
-fn undone(take game: Game) -> Game {
+pub fn undone(take game: Game) -> Game {
   game.undo()
   game
 }
@@ -242,10 +244,12 @@ spec fn is_one_move(step: Step, after: Wall) -> Bool {
     and leads_to(step.before, step.move, after)
 }
 
-// The wall isn't at its goal, and wasn't on the way here.
-pub spec fn is_unfinished(game: Game) -> Bool {
-  not game.is_solved() and every step in game.steps { step.before.angles != game.goal.angles }
+// No move was made after the goal was reached.
+pub spec fn stops_at_goal(game: Game) -> Bool {
+  every step in game.steps { step.before.angles != game.goal.angles }
 }
+
+pub spec fn is_unfinished(game: Game) -> Bool { stops_at_goal(game) and not game.is_solved() }
 
 spec fn is_told_by(game: Game, start: Game, moves: [Move]) -> Bool {
   game.restarted() == start and game.moves() == moves and is_unfinished(game)

@@ -5,34 +5,37 @@ import ./levels { Level }
 import ./progress { Progress }
 import ./shelf
 import ./sound
+import ./visit { Visit }
 import ./wall { Refusal }
 
 live saved = storage.slot("lattice-wall", Progress {})
 pub live progress = @saved.value
 
 pub var level = @progress.level()
-pub var game = shelf.game_for(@level)
+var visit = Visit(shelf.game_for(@level))
 pub var refusal: Refusal? = none
 
+pub live game = @visit.game
+pub live can_undo = @visit.can_undo()
 pub live is_solved = @game.is_solved()
 
 pub fn open(level: Level) {
   @level = level
-  @game = shelf.game_for(level)
+  @visit = Visit(shelf.game_for(level))
   @saved.change(it => it.last_level = level.name)
 }
 
-// With nothing to take back, these leave alone any game that another tab has kept for this level.
+// These save only if there's something new to keep, since another tab may have this level too.
 pub fn undo() {
-  if @game.move_count() == 0 { return }
-  @game.undo()
+  if not @can_undo { return }
+  @visit.undo()
   shelf.keep(@level, @game)
 }
 
 pub fn restart() {
-  if @game.move_count() == 0 { return }
-  @game = @game.restarted()
-  shelf.keep(@level, @game)
+  was_under_way = @game.is_under_way()
+  @visit.restart()
+  if was_under_way { shelf.keep(@level, @game) }
 }
 
 // The count of a level's unfinished game, or 0 if it has none.
@@ -44,7 +47,7 @@ pub fn moves_so_far(level: Level) -> Size {
 pub fn make(move: Move) {
   if @is_solved { return }
   @refusal = none
-  @game.play(move) catch refusal {
+  @visit.play(move) catch refusal {
     show_refusal(refusal)
     return
   }

@@ -32,14 +32,12 @@ live message: Text = if play.is_solved {
 }
 
 view Controls() {
-  live is_fresh = play.game.move_count() == 0
-
   <Swinger/>
   <div class="buttons">
-    <button disabled={@is_fresh} on.click={commands.undo()}>
+    <button disabled={not play.can_undo} on.click={commands.undo()}>
       <Icon name={icons.undo_2}/>"Undo"
     </button>
-    <button disabled={@is_fresh} on.click={commands.restart()}>
+    <button disabled={play.game.move_count() == 0} on.click={commands.restart()}>
       <Icon name={icons.rotate_ccw}/>"Restart"
     </button>
     <button on.click={commands.hint()}><Icon name={icons.lightbulb}/>"Hint"</button>
