@@ -6,8 +6,8 @@ pub const first_angles: List<Int> = [-30, -30, -30, -90, 90, 30, 30, 30]
 pub const first_braces: List<Text> = ["BE", "DG", "AE", "DH"]
 
 // Sound needs a real browser, which is slower than the simulated one.
-pub fn open_muted() -> BrowserTab {
-  tab = open_tab("/")
+pub fn open_muted(browser: Str = "tab") -> BrowserTab {
+  tab = open_tab("/", browser: browser)
   if tab.count(css("[aria-label='Turn sound off']")) == 1 { tab.click("Turn sound off") }
   tab
 }

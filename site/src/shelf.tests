@@ -1,7 +1,8 @@
+import random
 import test_tabs { BrowserTab, css, wait }
 import ./helpers {
   braced_cells, drawn_angles, first_angles, first_braces, follow_hint, kept_marks, move_brace,
-  moves, open_level, open_muted, solve_first_level, swing_by_keys,
+  moves, open_level, open_muted, solve_first_level, swing_by_keys, tag,
 }
 
 with test_tabs
@@ -122,4 +123,56 @@ test "two tabs keep each other's games, and on one level the last to move is kep
   expect moves(one) == "2" and moves(other) == "3"
   one.reload()
   expect moves(one) == "3" and drawn_angles(one) == [-60, -60, -60, -75, 60, 30, 45, 45]
+}
+
+// All that the page says, with nothing in hand.
+fn state(tab: BrowserTab) -> Text {
+  tab.press("escape")
+  tab.screen()
+}
+
+test "on every level, a player who keeps leaving has the same game as one who never does" {
+  set_time_limit(120s)
+  level = each(1..=12)
+  (stays, leaves) = (open_muted(), open_muted(browser: "another"))
+  for tab in [stays, leaves] {
+    tab.set_frame_rate(4)
+    open_level(tab, level)
+  }
+
+  var dice = random.new(level), returns = 0
+  for _ in 0..16 {
+    // With few strips and braces to pick from, many moves adjust the one before.
+    (kind, pick, place) = (dice.below(8), dice.below(2), dice.below(2) + 1)
+    for tab in [stays, leaves] {
+      match kind {
+        0..=4 => {
+          tab.press_in(tag(2 * pick), "enter")
+          tab.press(if place == 1 { "left" } else { "right" })
+        }
+        5 | 6 => {
+          tab.press_in(css("#brace-{pick % tab.count(css(".stud"))}"), "enter")
+          tab.press_in(css(".place:nth-last-child({place})"), "enter")
+        }
+        else => for key in ["r", "z", "z"] { tab.press(key) }
+      }
+    }
+
+    if dice.below(2) == 0 {
+      leaves.reload()
+    } else {
+      for number in [level % 12 + 1, level] { open_level(leaves, number) }
+    }
+
+    expect state(leaves) == state(stays)
+    returns += Int(moves(leaves) != "0")
+  }
+
+  expect returns > 4
+  while stays.is_enabled("Undo") {
+    for tab in [stays, leaves] { tab.press("z") }
+    expect state(leaves) == state(stays)
+  }
+
+  expect results(leaves) == ["0 of 36 stars"]
 }
