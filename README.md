@@ -10,6 +10,7 @@ The browser keeps your best results, the level that you're on, and each level's 
 
     stet run --watch    # serves it at http://127.0.0.1:8080, and needs Node 22.15 or later
     stet test           # some of the page tests need Chromium
+    stet test --scripts # also checks the highlight in a picture of the built page
     stet prove
 
 It's written in Stet, whose pages are experimental. It has only been tried in Chromium.
@@ -32,10 +33,11 @@ It's written in Stet, whose pages are experimental. It has only been tried in Ch
 
 - Each level keeps its own unfinished game, through a reload and through visits to other levels. That's the angles, the braces, the count and all that Undo could take back, but not a hint or what's in hand.
 - The Levels sheet marks each level that has such a game, with its count. A finished game isn't kept, so that level opens at its start.
-- Restart clears an unfinished game without asking. Undo brings all of it back, until you make a move, open another level or reload. A second Restart doesn't lose that chance.
+- Restart clears an unfinished game without asking. Undo brings all of it back, until you make a move, open another level or reload. A second Restart doesn't lose that chance, and nor does a hint or a refused move. Undo doesn't bring back a finished game after Play again.
 - A kept game comes back exactly as it was left, or not at all. One that's damaged, or has an illegal move, is dropped alone: its level opens at the start, and the stars and the other games stay.
 - No reload, restart or damaged game loses or invents a best result.
-- If the browser can't save, play goes on.
+- If the browser can't save, play goes on. The game then lasts until a reload, and no older save comes back in its place.
+- If two tabs play the same level, each has its own game while it stays there, and the one that changed last is kept.
 
 ## The rules that it keeps
 
@@ -50,22 +52,31 @@ It's written in Stet, whose pages are experimental. It has only been tried in Ch
 - A brace can move to any free diamond and nowhere else, and that changes no angle and no other brace. Each is always in a diamond of its own, and no move or undo changes how many there are.
 - Undo puts back the wall, and the count, from before the last counted move. One legal move leads back to that wall too.
 - The count is honest: that many single moves do lead here from the start, and a move adds at most one.
-- A level is done exactly when every strip has the outline's angle. Recording a result never takes away a star.
+- A level is done exactly when every strip has the outline's angle. Recording a result never takes away a star, and changes no other level's best.
+
+**Proved,** for half-played walls:
+
+- Any unfinished game reads back from its text exactly, with its count and all that Undo could take back.
+- Whatever a text holds, any game that's read from it is unfinished, and came from its level's start by legal moves that each count once. So the rules above hold for it too.
+- Restart goes back to the start. Undo then gives back the whole unfinished game, even after another Restart, unless a move has been made. Undo never finishes a level.
 
 **Proved,** for the angles in every frame of a glide, whatever the clock does:
 
 - Every diamond is at least a notch from flat, and every braced one has its exact angle.
 - A strip that's in place stays there. Any other gets nearer with each frame, and never goes past.
 
-The proofs stop at angles and moves. They don't cover which move a gesture asks for, the task that steps through the frames, or how angles become SVG. They also take a wall's lists of diamonds and half diamonds as given.
+The proofs stop at angles and moves. They don't cover which move a gesture asks for, what goes into the browser's storage and when, the task that steps through the frames, or how angles become SVG. They also take a wall's lists of diamonds and half diamonds as given.
 
 **Only tested:**
 
 - Slats never change length. A wall holds only angles, so its rules can't stretch one, but the drawing uses floating point. Tests measure the slats in the SVG, at rest and in motion.
 - The red panels fill the diamonds that are braced, and the stripes mark the one that's in the way, with the right sentence. Tests tell which diamond a shape is in by the slats that are drawn along its sides.
-- The slats, tags and diamonds that light up are those of the strips that move, and the ruler shows their reach.
+- The slats, tags and diamonds that light up are those of the strips that move, and the ruler shows their reach. A script checks, in a picture of level 1, that lit slats are a plainly different color.
 - The drawing catches up with the wall in half a second, and at once under reduced motion.
 - The page's drags, taps and keys make the moves that they should, even when they're interrupted or the window loses the focus. Adjusting the last move is free.
+- What a press or Tab does with a brace in hand, that a second click does nothing on a changed screen, and that a drag at the screen's edge rests on every notch.
+- Each level's game is saved at every change, and marked on the Levels sheet. A cleared game is gone after another level or a reload. Neither a reload nor a restart nor a damaged game changes a result.
+- Damage that leaves other legal moves is caught, by a checksum. It's no guard against someone who works out a new one.
 - Reading a level's diamonds and half diamonds from its sketch, and that diamonds which share a pin never overlap.
 - Any wall that fills the outline is done: no level's wall can fill it at other angles.
 - No level can be done in under par. A test tries every shorter way on all twelve, with its own model of the moves, which another test compares with the game's.
@@ -74,19 +85,20 @@ The proofs stop at angles and moves. They don't cover which move a gesture asks 
 
 **Checked as it runs:** a level's start and outline are sound walls, the search for hints finds a way from the start, and each move of a hint is legal. The page panics if not.
 
-**Not checked:** the sounds and the colors.
+**Not checked:** the sounds, and the other colors.
 
 ## The code
 
-It's all in site/src.
+It's all in site/src, apart from that script, which is in test/.
 
 | Files | What they have |
 |-|-|
-| lattice, wall, game, progress | The rules, with their claims |
+| lattice, wall, game, visit, progress | The rules, with their claims |
+| kept, shelf | A half-played game as text, with its claims, and where the browser keeps it |
 | levels, sketch, solver, route | The puzzles, and the search for hints |
 | glide | The angles in each frame, with their claims |
 | geometry, framing | Where things go, as plain functions |
-| play, hand, motion, hints, commands, keys, sound | The page's state |
+| play, hand, motion, hints, commands, keys, double_clicks, sound | The page's state |
 | The rest | The views, and their words |
 
 The page uses Stet's look, icons, dialog, shortcuts and tooltips. It leaves out extra/undo, whose history can't be counted or have its last step adjusted. It also leaves out extra/sortable, since braces move among skewed diamonds and not in a list, extra/zoomable, since the view fits itself and a drag is a swing, widgets/toasts, since the tray has a line for what the page has to say, and widgets/list_keys, since the two keys that pick a strip are listed with the other shortcuts.
