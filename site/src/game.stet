@@ -18,7 +18,7 @@ pub type Game { pub readonly wall: Wall, pub readonly goal: Wall, steps: List<St
   // The count is honest: each step is one real move, however often it was adjusted.
   claim every at in 1..@steps.size { is_one_move(@steps[at - 1], @steps[at].before) }
   claim if @steps.last() is some(last) { is_one_move(last, @wall) }
-  // No move is charged for that only adjusts the one before it.
+  // A move that only adjusts the one before it is never counted.
   claim every at in 1..@steps.size { not adjusts(@steps[at].move, @steps[at - 1]) }
 
 // Returns none if the goal's angles don't suit this wall.
@@ -251,6 +251,7 @@ pub spec fn stops_at_goal(game: Game) -> Bool {
 
 pub spec fn is_unfinished(game: Game) -> Bool { stops_at_goal(game) and not game.is_solved() }
 
+// This is an unfinished game that went from `start` by exactly these moves.
 spec fn is_told_by(game: Game, start: Game, moves: [Move]) -> Bool {
   game.restarted() == start and game.moves() == moves and is_unfinished(game)
 }
@@ -261,6 +262,7 @@ spec fn is_next_move(game: Game, move: Move, after: Wall) -> Bool {
     and not (game.steps.last() is some(last) and adjusts(move, last))
 }
 
+// The wall as it stood once this many of the game's moves had been made.
 spec fn wall_at(game: Game, made: Int) -> Wall {
   if game.steps.get(made) is some(step) { step.before } else { game.wall }
 }
