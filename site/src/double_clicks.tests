@@ -41,7 +41,9 @@ fn expect_idle_second_press(tab: BrowserTab, button: Str, is_finger: Bool) {
   (x, y) = middle_of(tab, button)
   before = tab.screen()
   press_at(tab, (x, y), is_finger)
-  wait(300ms)
+
+  // Any longer, and a tooltip may show, which every press rightly hides.
+  wait(280ms)
   if not is_finger and tab.count(css("dialog")) == 0 { tab.point_at(css("main"), x + 4, y - 3) }
   (after, focused) = (tab.screen(), tab.texts(css(":focus")))
   expect after != before
