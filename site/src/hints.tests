@@ -12,8 +12,9 @@ test "following the hints plays the whole year at par" {
   for number, par in [4, 3, 5, 5, 6, 7, 9, 7, 8, 7, 9, 9] {
     for _ in 0..par { follow_hint(tab) }
     expect moves(tab) == "{par}" and tab.count(css(".result .earned")) == 3
+    wait(600ms)
     tab.click(if number < 11 { "Next level" } else { "See your year" })
-    wait(1s)
+    wait(600ms)
   }
 
   expect tab.texts(css("#total")) == ["36 of 36 stars"]
