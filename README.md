@@ -28,6 +28,7 @@ It's written in Stet, whose pages are experimental. It has only been tried in Ch
 - A swing of any size is one move, and so is moving a brace. Swinging the same strips again, or moving the same brace again, adjusts that move and costs nothing.
 - A level is done when every strip has the outline's angle, wherever the braces are.
 - Par is the shortest solution there is. Up to three moves more earn two stars.
+- A tag with a number is at least 28 pixels across, however small the wall is drawn.
 
 ## Half-played walls
 
@@ -38,6 +39,37 @@ It's written in Stet, whose pages are experimental. It has only been tried in Ch
 - No reload, restart or damaged game loses or invents a best result.
 - If the browser can't save, play goes on. The game then lasts until a reload, and no older save comes back in its place.
 - If two tabs play the same level, each has its own game while it stays there, and the one that changed last is kept.
+
+## The daily wall
+
+These must always hold:
+
+- A date gives everyone the same wall, which can be finished in par and never in fewer moves.
+- A result says "no hints" only if that wall had shown none before it.
+- Playing one day never changes the results or kept game of another day, or of a level.
+
+The walls:
+
+- Each date from 2027-01-01 to 2099-12-31 has one. Par is 5 on Monday and Tuesday, 6 on Wednesday and Thursday, 7 on Friday and Saturday, and 8 on Sunday.
+- Carts and doorways alternate, any seven days in a row have five lattices or more, and each wall needs a brace moved. None is one of the twelve.
+- The walls come round again every 378 days. One that comes round is a new day's wall, with no result, game or hint from the last time.
+- The scenery changes on the first of March, June, September and December.
+
+Getting there:
+
+- The Levels sheet has a Today tile, and a calendar from January 2027 to today. Today is the device's local date.
+- A day's address ends `#day=2027-03-01`. Opening a level clears that, and the plain address opens the last level played. Opening a wall adds no step to the browser's history.
+- A link to tomorrow opens too. For a later day, or anything else after the `#`, the page says why there's no wall and shows the last level played. That address stays, so that it can be corrected, until another wall is chosen.
+- Midnight never swaps the wall under a player.
+
+Results:
+
+- Each day keeps its unfinished game as a level does, and both its best result and its best with no hints. Its stars are no part of the year's 36.
+- Once a day's wall has shown a hint, every later finish of it in that browser is "with hints". The tray says so before the first one. An earlier finish stays "no hints".
+- Damage to a day's game or result loses just that game or result. A damaged note of a hint still counts as a hint.
+- **If the browser can't save,** a day's hint and result last only in that tab, until a reload. Saving is tried again at each move on that day. If it never works, another tab or a reloaded page knows nothing of the hint, and can say "no hints". So can a browser whose data has been cleared.
+- The streak counts consecutive days whose walls were finished on or before their own dates, with hints or without. It ends today, or yesterday while today's is unfinished, and is otherwise 0. A late finish earns stars, but neither mends a streak nor breaks one. Tomorrow's wall counts once its date has come.
+- Share copies two lines about the finish that's showing, which may not be the best. If copying is refused, the text is shown to select.
 
 ## The rules that it keeps
 
