@@ -29,9 +29,30 @@ main {
   width: 100%;
   height: 100%;
   overflow: visible;
+  container-type: size;
   touch-action: none;
   user-select: none;
   -webkit-user-select: none;
+}
+
+/* A tag's disc is 36 units across, and grows where that would be under 28 pixels. The tangent of
+   an atan2 is the way to divide one length by another. */
+@property --stage-width { syntax: "<length>"; inherits: false; initial-value: 0px }
+@property --stage-height { syntax: "<length>"; inherits: false; initial-value: 0px }
+
+.wall {
+  --stage-width: 100cqw;
+  --stage-height: 100cqh;
+  --units-in-pixel: max(
+    tan(atan2(var(--view-width) * 1px, var(--stage-width))),
+    tan(atan2(var(--view-height) * 1px, var(--stage-height)))
+  );
+  --least-tag-scale: calc(var(--units-in-pixel) * 28.1 / 36);
+  --tag-scale: max(1, var(--least-tag-scale));
+}
+
+@media (width < 40rem) {
+  .wall { --tag-scale: max(1.2, var(--least-tag-scale)) }
 }
 
 h2, h3 { font-family: var(--font-heading) }

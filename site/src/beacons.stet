@@ -8,7 +8,7 @@ import ./tags { tag_center }
 pub view Beacons(hint: Move) {
   <g class="beacons" aria-hidden="true">
     match hint {
-      :swing(strip, _) => <Ring center={tag_center(strip)}/>
+      :swing(strip, _) => <Ring center={tag_center(strip)} is_on_tag={true}/>
       :shift(brace, to) => {
         <Ring center={motion.pose.center(play.game.wall.braces[brace])}/>
         <Ring center={motion.pose.center(to)}/>
@@ -17,9 +17,11 @@ pub view Beacons(hint: Move) {
   </g>
 }
 
-view Ring(center: Point) {
+view Ring(center: Point, is_on_tag: Bool = false) {
   <g class="beacon" transform="translate({center.x} {center.y})">
-    <circle r="27" stroke="#4a2c17" stroke-width="9"/>
-    <circle class="gold" r="27" stroke-width="5"/>
+    <g class.on-tag={is_on_tag}>
+      <circle r="27" stroke="#4a2c17" stroke-width="9"/>
+      <circle class="gold" r="27" stroke-width="5"/>
+    </g>
   </g>
 }

@@ -1,5 +1,5 @@
 // Steps and questions that the page tests share.
-import test_tabs { BrowserTab, css, open_tab, wait }
+import test_tabs { BoundingBox, BrowserTab, css, open_tab, wait }
 
 // In the first level, braces link strips 0, 1 and 4, and strips 3, 6 and 7.
 pub const first_angles: List<Int> = [-30, -30, -30, -90, 90, 30, 30, 30]
@@ -157,6 +157,16 @@ pub fn lit_strips(tab: BrowserTab) -> List<Int> {
 pub fn striped_shape(tab: BrowserTab) -> Text? {
   if tab.count(css(".jam")) == 0 { return none }
   shape_name(drawn_slats(tab), polygon_corners(tab, css(".jam")))
+}
+
+// Checks that each tag with a number is at least 28 pixels across, and returns all of their discs.
+pub fn large_enough_tags(tab: BrowserTab) -> List<BoundingBox> {
+  expect tab.bounding_boxes(css(".tag:not(.done) .disc")).all(disc => disc.width >= 28)
+  tab.bounding_boxes(css(".tag .disc"))
+}
+
+pub fn are_apart(boxes: [BoundingBox]) -> Bool {
+  boxes.all(box => boxes.count(other => other.overlaps(box)) == 1)
 }
 
 pub fn message(tab: BrowserTab) -> Text { tab.texts(css(".message")).join("") }

@@ -16,6 +16,8 @@ pub view Stage() {
     class="stage {play.level.errand.name}"
     class.solved={play.is_solved}
     viewBox="{@camera.left} {@camera.top} {@camera.width} {@camera.height}"
+    style.--view-width={@camera.width}
+    style.--view-height={@camera.height}
     role="group"
     aria-label="The wall"
     on.pointermove={drag(event)}

@@ -1,4 +1,5 @@
 .tag { cursor: ew-resize; outline: none; color: var(--ink) }
+.sized { scale: var(--tag-scale) }
 .face { transition: scale 150ms }
 .disc { fill: var(--paper); stroke: #4a2c17; stroke-width: 2.5 }
 .ring { fill: transparent; stroke-width: 4 }
@@ -15,8 +16,3 @@ text.long { font-size: 15px; translate: 0 -2px }
 
 .lit { color: #fff }
 .lit .disc { fill: #1259b8; stroke: #fff }
-
-@media (width < 40rem) {
-  .face { scale: 1.2 }
-  .done .face { scale: 0.9 }
-}

@@ -35,10 +35,12 @@ pub view Tag(strip: Strip) {
     on.pointermove={hand.hover(strip, event)}
     on.pointerleave={hand.stop_hovering()}
   >
-    <g class="face">
-      <circle class="ring" r="23"/>
-      <circle class="disc" r="18"/>
-      <Reading turn={@turn}/>
+    <g class="sized">
+      <g class="face">
+        <circle class="ring" r="23"/>
+        <circle class="disc" r="18"/>
+        <Reading turn={@turn}/>
+      </g>
     </g>
   </g>
 }

@@ -1,0 +1,27 @@
+import test_tabs { css, wait }
+import ./helpers { are_apart, large_enough_tags, open_level, open_muted, swing_by_keys }
+
+with test_tabs
+
+test "on a phone, each level starts with tags that are 28 pixels across and apart" {
+  set_time_limit(120s)
+  tab = open_muted()
+  tab.resize(390, 800)
+  for level in 1..=12 {
+    open_level(tab, level)
+    expect are_apart(large_enough_tags(tab))
+  }
+}
+
+test "tags stay that large as the wall widens, and when the phone is turned" {
+  tab = open_muted()
+  tab.resize(390, 800)
+  open_level(tab, 6)
+  width = tab.bounding_box(css(".outline")).width
+  for (strip, notches) in [(0, 2), (9, -2)] { swing_by_keys(tab, strip, notches) }
+  wait(1s)
+  expect tab.bounding_box(css(".outline")).width < width
+  expect large_enough_tags(tab).size == 10
+  tab.resize(800, 390)
+  expect large_enough_tags(tab).size == 10
+}
