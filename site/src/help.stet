@@ -1,6 +1,7 @@
 import widgets/dialog
 import widgets/shortcuts
 import ./keys
+import ./swinger { RulerKey }
 
 pub view Help(on.close) {
   <dialog.Dialog class="help" aria-label="How to play" on.close={on.close()}>
@@ -32,6 +33,11 @@ pub view Help(on.close) {
         <li>
           <strong>"Nothing turns inside out. "</strong>
           "A swing stops before any diamond goes flat, even a half one at the rim."
+        </li>
+        <li>
+          <strong>"Read the ruler. "</strong>
+          "It's under the wall while a strip is picked, and has a mark for each notch."
+          <RulerKey/>
         </li>
         <li>
           <strong>"Each swing or brace is one move, "</strong>

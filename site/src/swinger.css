@@ -9,3 +9,6 @@
 .ruler .free::before { height: 12px; background: #7a6650 }
 .ruler .here::before { width: 7px; height: 22px; background: #1259b8 }
 .ruler .goal::after { content: ""; width: 13px; height: 13px; border: 3px solid #3b7d3f; background: var(--paper) }
+
+.ruler-key { display: grid; grid-template-columns: 1.5rem 1fr; align-items: center; gap: 0.1rem 0.5rem; margin: 0.3rem 0 0 }
+.ruler-key dt, .ruler-key dd, .ruler-key .ruler { margin: 0 }

@@ -54,3 +54,17 @@ view Ruler(strip: Strip) {
     }
   </div>
 }
+
+// Each of the ruler's marks, with its meaning.
+pub view RulerKey() {
+  <dl class="ruler-key">
+    <dt><div class="ruler" role="img" aria-label="Blue bar"><span class="here"></span></div></dt>
+    <dd>"Where the strip is now"</dd>
+    <dt><div class="ruler" role="img" aria-label="Green ring"><span class="goal"></span></div></dt>
+    <dd>"Where the outline needs it"</dd>
+    <dt><div class="ruler" role="img" aria-label="Tall tick"><span class="free"></span></div></dt>
+    <dd>"A notch that it can reach"</dd>
+    <dt><div class="ruler" role="img" aria-label="Faint dot"><span></span></div></dt>
+    <dd>"A notch that's out of reach for now"</dd>
+  </dl>
+}
