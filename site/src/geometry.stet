@@ -5,6 +5,9 @@ import ./wall { Wall, notches_in_half_turn }
 
 pub const slat_length = 100.0
 
+// Tags are off center, so that those on two slats that fold together pass each other.
+pub const tag_place = 0.68
+
 pub data Point { x: F64, y: F64 }
 
 pub fn Point.plus(self, other: Point) -> Point { Point { x: @x + other.x, y: @y + other.y } }

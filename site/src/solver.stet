@@ -58,7 +58,7 @@ pub fn moved(take wall: Wall, move: Move) -> Wall {
   wall_after(wall, move) catch _ { panic("The solver tried a move that isn't legal.") }
 }
 
-fn legal_swings(wall: Wall) -> List<Move> {
+pub fn legal_swings(wall: Wall) -> List<Move> {
   var moves = List<Move>()
   for strip in 0..wall.angles.size {
     if wall.linked_to(strip).min() != strip { continue }
@@ -70,7 +70,7 @@ fn legal_swings(wall: Wall) -> List<Move> {
   moves
 }
 
-fn legal_shifts(wall: Wall) -> List<Move> {
+pub fn legal_shifts(wall: Wall) -> List<Move> {
   var moves = List<Move>()
   for brace in 0..wall.braces.size {
     for cell in wall.free_cells() { moves.push(:shift(brace, cell)) }
@@ -95,6 +95,6 @@ fn distance(wall: Wall, goal: Wall) -> Int {
 }
 
 // Braces are all alike, so walls that differ only in which one is where have the same fingerprint.
-fn fingerprint(wall: Wall) -> List<Int> {
+pub fn fingerprint(wall: Wall) -> List<Int> {
   wall.angles + wall.lattice.cells.map(cell => Int(wall.braces.has(cell)))
 }

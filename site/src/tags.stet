@@ -1,18 +1,15 @@
 // Each strip has a tag on its top slat. It's the strip's handle, and says how far it has to swing.
-import ./geometry { Point, strip_slats }
+import ./geometry { Point, strip_slats, tag_place }
 import ./hand
 import ./lattice { Strip }
 import ./motion
 import ./play
 import ./words
 
-// Tags are off center, so that those on two slats that fold together pass each other.
-const place_on_slat = 0.68
-
 live top_slats = List.filled_by(@lattice.strip_count, strip => strip_slats(@lattice, strip)[0])
 live lattice = play.game.goal.lattice
 
-pub fn tag_center(strip: Strip) -> Point { motion.pose.along(@top_slats[strip], place_on_slat) }
+pub fn tag_center(strip: Strip) -> Point { motion.pose.along(@top_slats[strip], tag_place) }
 
 pub view Tag(strip: Strip) {
   live center = tag_center(strip)
