@@ -1,8 +1,4 @@
-// Finds a day that a test names, such as "2027-03-01".
-pub fn day_named(name: Str) -> Day {
-  date = time.Date.parse(name) else panic("{name} isn't a date.")
-  Day.on(date) else panic("{name} has no wall.")
-}
+import ./helpers { day_named }
 
 test "the days run from 2027 to 2099" {
   expect first_day.name() == "2027-01-01" and last_day.name() == "2099-12-31"

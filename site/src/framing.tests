@@ -1,8 +1,9 @@
-import ./levels { Level }
+import ./helpers { games_for }
 
 test "each doorway's outline clears its door, which is a usable size" {
-  for level in Level.all.filter(level => level.errand == :doorway) {
-    goal = level.new_game().goal
+  set_time_limit(120s)
+  for game in games_for(:doorway) {
+    goal = game.goal
     door = door_under(goal)
     expect door.height > 90
     pose = pose_of(goal)
@@ -16,10 +17,18 @@ test "each doorway's outline clears its door, which is a usable size" {
 }
 
 test "each cart's outline is narrower or lower than the wall that has to fit it" {
-  for level in Level.all.filter(level => level.errand == :cart) {
-    game = level.new_game()
+  for game in games_for(:cart) {
     (start, goal) = (pose_of(game.wall).extent, pose_of(game.goal).extent)
     expect goal.width < start.width or goal.height < start.height
+  }
+}
+
+test "each load's diamonds are all alike, and stand upright" {
+  for game in games_for(:cart) {
+    (angles, slope) = (game.goal.angles, game.goal.angles[0])
+    expect game.goal.lattice.cells.all(
+      c => angles[c.rising] == slope and angles[c.falling] == -slope
+    )
   }
 }
 

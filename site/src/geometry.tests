@@ -1,4 +1,5 @@
 import ./game { Game }
+import ./helpers { all_games }
 import ./levels { Level }
 import ./sketch { wall_from }
 
@@ -37,8 +38,8 @@ test "slats keep their length and their strip's angle" (level: Level, wobbles: [
 }
 
 // The proofs take a wall's list of dents as it's given, so this finds them from the slats.
-test "a level's dents are the missing diamonds that have a slat of each strip" {
-  lattice = each(Level.all).new_game().wall.lattice
+test "a wall's dents are the missing diamonds that have a slat of each strip" {
+  lattice = each(all_games()).wall.lattice
   slats = lattice.cells.flat_map(slats_of)
   var dents = List<Cell>()
   for rising in 0..lattice.strip_count {
@@ -106,8 +107,8 @@ fn walk_round_rim(lattice: Lattice) -> List<Stride> {
 
 // A wall that fills the outline has its rim along the outline's, though it may start anywhere on
 // it. Every strip has a slat on the rim, so each start settles all of the angles.
-test "a level is done by any wall that fills its outline, whichever way round it lies" {
-  goal = each(Level.all).new_game().goal
+test "a level or a day is done by any wall that fills its outline, whichever way round it lies" {
+  goal = each(all_games()).goal
   rim = walk_round_rim(goal.lattice)
   for start in 0..rim.size {
     var angles = List.filled(goal.angles.size, 0)

@@ -1,5 +1,10 @@
-// Steps and questions that the page tests share.
+// Steps and questions that the tests share.
 import test_tabs { BoundingBox, BrowserTab, css, open_tab, wait }
+import time
+import ./daily { game_on }
+import ./day { Day, first_number }
+import ./game { Game }
+import ./levels { Errand, Level }
 
 // In the first level, braces link strips 0, 1 and 4, and strips 3, 6 and 7.
 pub const first_angles: List<Int> = [-30, -30, -30, -90, 90, 30, 30, 30]
@@ -249,4 +254,23 @@ pub fn follow_hint(tab: BrowserTab) {
   for _ in 0..notches {
     tab.click(if hint.ends_with("left.") { "Swing left" } else { "Swing right" })
   }
+}
+
+// Finds a day that a test names, such as "2027-03-01".
+pub fn day_named(name: Str) -> Day {
+  date = time.Date.parse(name) else panic("{name} isn't a date.")
+  Day.on(date) else panic("{name} has no wall.")
+}
+
+// The days before the walls come round again.
+pub fn first_round() -> List<Day> { List.filled_by(378, at => Day { number: first_number + at }) }
+
+// The start of every wall that there is.
+pub fn all_games() -> List<Game> {
+  Level.all.map(level => level.new_game()) + first_round().map(game_on)
+}
+
+pub fn games_for(errand: Errand) -> List<Game> {
+  Level.all.filter(level => level.errand == errand).map(level => level.new_game())
+    + first_round().filter(day => day.errand() == errand).map(game_on)
 }

@@ -1,7 +1,9 @@
 // Checks par by trying every shorter way. The search has its own model of the moves, which shares
-// no code with the game or the solver, and the last test here checks that it misses none.
+// no code with the game or the solver, and the last tests here check that it misses none.
 import random
+import ./daily { game_on }
 import ./game { Move, wall_after }
+import ./helpers { first_round }
 import ./lattice { Cell }
 import ./wall { Wall }
 
@@ -20,8 +22,7 @@ fn position_of(wall: Wall) -> Position {
   position
 }
 
-fn board_of(level: Level) -> Board {
-  goal = level.new_game().goal
+fn board_of(goal: Wall) -> Board {
   Board {
     strip_count: goal.angles.size,
     cells: goal.lattice.cells,
@@ -113,13 +114,23 @@ fn Board.can_finish(self, from: Position, moves: Int, edit tried: Map<Position, 
   false
 }
 
+fn expect_par(game: Game, par: Size) {
+  (board, start) = (board_of(game.goal), position_of(game.wall))
+  var tried = Map<Position, Int>()
+  expect not board.can_finish(start, par - 1, edit tried)
+  expect board.can_finish(start, par, edit tried)
+}
+
 test "no herder does it better: each level can be done in par, and in no fewer moves" {
   set_time_limit(180s)
   level = each(Level.all)
-  (board, start) = (board_of(level), position_of(level.new_game().wall))
-  var tried = Map<Position, Int>()
-  expect not board.can_finish(start, level.par - 1, edit tried)
-  expect board.can_finish(start, level.par, edit tried)
+  expect_par(level.new_game(), level.par)
+}
+
+test "each day's wall can be done in par, and in no fewer moves" {
+  set_time_limit(180s)
+  day = each(first_round())
+  expect_par(game_on(day), day.par())
 }
 
 // Finds the game's moves by offering it every swing and every shift.
@@ -141,10 +152,10 @@ fn walls_one_move_from(wall: Wall) -> List<Wall> {
   walls
 }
 
-test "the search has just the game's moves, and never gives up too soon" (level: Level, seed: u16) {
-  var dice = random.new(seed), wall = level.new_game().wall
-  board = board_of(level)
-  expect board.fewest_possible(position_of(level.new_game().goal)) == 0
+fn expect_same_moves(game: Game, seed: Int) {
+  var dice = random.new(seed), wall = game.wall
+  board = board_of(game.goal)
+  expect board.fewest_possible(position_of(game.goal)) == 0
   for _ in 0..8 {
     (here, walls) = (position_of(wall), walls_one_move_from(wall))
     next = board.one_move_from(here)
@@ -154,4 +165,13 @@ test "the search has just the game's moves, and never gives up too soon" (level:
     expect next.all(there => board.fewest_possible(there) >= board.fewest_possible(here) - 1)
     wall = walls[dice.below(walls.size)]
   }
+}
+
+test "the search has just the game's moves, and never gives up too soon" (level: Level, seed: u16) {
+  expect_same_moves(level.new_game(), seed)
+}
+
+test "that holds of the search on every day's wall too" {
+  day = each(first_round())
+  expect_same_moves(game_on(day), day.number)
 }

@@ -1,4 +1,6 @@
 import random
+import ./daily { game_on }
+import ./helpers { first_round }
 import ./levels { Level }
 
 test "every level can be solved in par, and the hints do it" {
@@ -8,6 +10,14 @@ test "every level can be solved in par, and the hints do it" {
     for move in plan(game.wall, game.goal) else panic("There's no plan.") { game.play(move) }
     expect game.is_solved() and game.move_count() == level.par
   }
+}
+
+test "the hints solve every day's wall in par" {
+  set_time_limit(120s)
+  day = each(first_round())
+  var game = game_on(day)
+  for move in plan(game.wall, game.goal) else panic("There's no plan.") { game.play(move) }
+  expect game.is_solved() and game.move_count() == day.par()
 }
 
 test "there's a hint however badly the wall has been tangled" {
