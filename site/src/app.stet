@@ -11,7 +11,7 @@ import ./tray { Tray }
 
 view Page() {
   <main
-    class="light {play.level.season.name}"
+    class="light {play.puzzle.season().name}"
     on.keydown={keys.press(event)}
     on.mount={double_clicks.stop_strays()}
   >

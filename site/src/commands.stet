@@ -1,8 +1,10 @@
 // The things that buttons do. Each first drops what's in hand, which may not outlast the change.
+import router
+import ./device
 import ./hand
 import ./hints
-import ./levels { Level }
 import ./play
+import ./puzzle { Puzzle }
 
 pub type Overlay = level_map | help
 
@@ -19,10 +21,32 @@ pub fn undo() {
   play.undo()
 }
 
-pub fn open(level: Level) {
+// If the puzzle is already under way, it carries on as it is.
+pub fn open(puzzle: Puzzle) {
+  if puzzle != play.puzzle or play.is_solved { enter(puzzle) }
+  device.show_in_address(puzzle)
+}
+
+fn enter(puzzle: Puzzle) {
   hand.let_go()
   hints.forget()
-  play.open(level)
+  play.open(puzzle)
+}
+
+// Only a new address runs this, so midnight changes nothing.
+task follow_the_address {
+  restart on router.fragment()
+
+  link = device.link()
+  wanted: Puzzle = match (link, play.puzzle) {
+    (:day(day), _) => :day(day)
+    (_, :level(level)) => :level(level)
+    (_, :day(_)) => :level(play.progress.level())
+  }
+
+  if wanted != play.puzzle or link is :no_wall(_) { show(none) }
+  if wanted != play.puzzle { enter(wanted) }
+  play.show_no_wall(if link is :no_wall(reason) { reason } else { none })
 }
 
 pub fn restart() {

@@ -5,8 +5,8 @@
 // time and place.
 import browser
 import ./commands
-import ./levels { Level }
 import ./play
+import ./puzzle { Puzzle }
 
 const longest_gap = 500ms
 
@@ -14,10 +14,10 @@ const longest_gap = 500ms
 const mouse_slip = 10.0
 const finger_slip = 30.0
 
-data Screen { level: Level, is_solved: Bool, overlay: commands.Overlay? }
+data Screen { puzzle: Puzzle, is_solved: Bool, overlay: commands.Overlay? }
 data Click { event: MouseEvent, time: MonotonicTime, aimed_at: Screen }
 
-live screen = Screen { level: play.level, is_solved: play.is_solved, overlay: commands.overlay }
+live screen = Screen { puzzle: play.puzzle, is_solved: play.is_solved, overlay: commands.overlay }
 
 var last_click: Click? = none
 var is_stray = false

@@ -9,15 +9,15 @@ pub view Header() {
   <header>
     <hgroup>
       <h1>"Fold the Lattice Wall"</h1>
-      <h2>"{play.level.number()}. {play.level.title}"</h2>
-      <p>{words.task(play.level.errand)}</p>
+      <h2>{words.title(play.puzzle)}</h2>
+      <p>{words.task(play.puzzle.errand())}</p>
     </hgroup>
     <dl class="score">
-      <div class.over={play.game.move_count() > play.level.par}>
+      <div class.over={play.game.move_count() > play.puzzle.par()}>
         <dt>"Moves"</dt>
         <dd id="moves">{play.game.move_count()}</dd>
       </div>
-      <div><dt>"Par"</dt><dd id="par">{play.level.par}</dd></div>
+      <div><dt>"Par"</dt><dd id="par">{play.puzzle.par()}</dd></div>
     </dl>
     <nav aria-label="Game">
       <Tool label="Levels" on.click={commands.show(:level_map)}><Icon name={icons.map}/></Tool>

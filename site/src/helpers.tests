@@ -1,5 +1,6 @@
 // Steps and questions that the tests share.
-import test_tabs { BoundingBox, BrowserTab, css, open_tab, wait }
+import clock { FakeClock }
+import test_tabs { BoundingBox, BrowserTab, css, open_blank_tab, wait }
 import time
 import ./daily { game_on }
 import ./day { Day, first_number }
@@ -11,10 +12,29 @@ pub const first_angles: List<Int> = [-30, -30, -30, -90, 90, 30, 30, 30]
 pub const first_braces: List<Text> = ["BE", "DG", "AE", "DH"]
 
 // Sound needs a real browser, which is slower than the simulated one.
-pub fn open_muted(browser: Str = "tab") -> BrowserTab {
-  tab = open_tab("/", browser: browser)
+pub fn open_muted(browser: Str = "tab", address: Str = "/", zone: Str = "UTC") -> BrowserTab {
+  tab = open_blank_tab(browser: browser)
+  tab.set_time_zone(zone)
+  tab.visit(address)
   if tab.count(css("[aria-label='Turn sound off']")) == 1 { tab.click("Turn sound off") }
   tab
+}
+
+pub fn title(tab: BrowserTab) -> Text { tab.texts(css("main > header h2")).join("") }
+
+pub fn par(tab: BrowserTab) -> Text { tab.texts(css("#par")).join("") }
+
+// Types an address into a page that's open, which doesn't load it again.
+pub fn edit_address(tab: BrowserTab, fragment: Str) { tab.visit("/#{fragment}") }
+
+// Swings the first strip that has room, by one notch.
+pub fn make_a_move(tab: BrowserTab) {
+  for strip in 0..tab.count(css(".tag")) {
+    swing_by_keys(tab, strip, -1)
+    if moves(tab) == "1" { return }
+  }
+
+  panic("No strip can swing left.")
 }
 
 // Without the pauses, the page would ask where each next click is, and that needs a real browser.
@@ -273,4 +293,8 @@ pub fn all_games() -> List<Game> {
 pub fn games_for(errand: Errand) -> List<Game> {
   Level.all.filter(level => level.errand == errand).map(level => level.new_game())
     + first_round().filter(day => day.errand() == errand).map(game_on)
+}
+
+pub fn clock_at(moment: Str) -> FakeClock {
+  FakeClock { ms: time.parse(moment)?.ms() else panic("{moment} isn't a moment.") }
 }

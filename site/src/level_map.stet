@@ -26,7 +26,7 @@ pub view LevelMap(on.close) {
             <Tile
               level={level}
               on.choose={
-                if level != play.level or play.is_solved { commands.open(level) }
+                commands.open(:level(level))
                 on.close()
               }
             />
@@ -41,13 +41,13 @@ view Tile(level: Level, on.choose) {
   live goal = level.new_game().goal
   live pose = pose_of(@goal)
   live size = @pose.extent
-  var moves_so_far = play.moves_so_far(level)
+  var moves_so_far = play.moves_so_far(:level(level))
 
   <button
     id="level-{level.number()}"
     class="plain tile"
-    aria-current={if level == play.level { "true" }}
-    autofocus={level == play.level}
+    aria-current={if play.puzzle == :level(level) { "true" }}
+    autofocus={play.puzzle == :level(level)}
     on.click={on.choose()}
   >
     <svg

@@ -42,17 +42,17 @@ pub table advice(level: Level) -> Str {
 
 // The angles are those of the rising strips and then the falling ones, each from the left. A sketch
 // mustn't look the same after a quarter turn, or its wall could fill the outline at other angles.
-data Puzzle { sketch: Text, start: List<Int>, goal: List<Int> }
+data Layout { sketch: Text, start: List<Int>, goal: List<Int> }
 
 pub fn Level.new_game(self) -> Game {
-  puzzle = puzzle_for(self)
-  wall = wall_from(puzzle.sketch, puzzle.start) else panic("A level's start is unsound.")
-  Game.of(wall, puzzle.goal) else panic("A level's goal is unsound.")
+  layout = layout_for(self)
+  wall = wall_from(layout.sketch, layout.start) else panic("A level's start is unsound.")
+  Game.of(wall, layout.goal) else panic("A level's goal is unsound.")
 }
 
-fn puzzle_for(level: Level) -> Puzzle {
+fn layout_for(level: Level) -> Layout {
   match level {
-    :first_fold => Puzzle {
+    :first_fold => Layout {
       sketch: """
          X o X
         X o o X
@@ -60,7 +60,7 @@ fn puzzle_for(level: Level) -> Puzzle {
       start: [-2, -2, -2, -6, 6, 2, 2, 2],
       goal: [-4, -4, -4, -4, 4, 4, 4, 4],
     }
-    :lambs_door => Puzzle {
+    :lambs_door => Layout {
       sketch: """
           o
          X o
@@ -69,7 +69,7 @@ fn puzzle_for(level: Level) -> Puzzle {
       start: [-3, -3, -3, 3, 3, 3],
       goal: [-5, -3, -1, 1, 3, 5],
     }
-    :handcart => Puzzle {
+    :handcart => Layout {
       sketch: """
         o o
          X
@@ -77,7 +77,7 @@ fn puzzle_for(level: Level) -> Puzzle {
       start: [-2, -2, 2, 2],
       goal: [-4, -4, 4, 4],
     }
-    :summer_house => Puzzle {
+    :summer_house => Layout {
       sketch: """
            o
           X X
@@ -88,7 +88,7 @@ fn puzzle_for(level: Level) -> Puzzle {
       start: [-2, -2, -2, -2, 2, 2, 2, 2],
       goal: [-6, -3, -3, -1, 1, 3, 3, 6],
     }
-    :tight_bundle => Puzzle {
+    :tight_bundle => Layout {
       sketch: """
          X o
         X o o
@@ -96,7 +96,7 @@ fn puzzle_for(level: Level) -> Puzzle {
       start: [-2, -2, -2, 2, 2, 2],
       goal: [-5, -5, -5, 5, 5, 5],
     }
-    :wide_arch => Puzzle {
+    :wide_arch => Layout {
       sketch: """
          o o o o
         o X X X X
@@ -104,7 +104,7 @@ fn puzzle_for(level: Level) -> Puzzle {
       start: [-3, -3, -3, -3, -3, 3, 3, 3, 3, 3],
       goal: [-7, -5, -2, -1, 1, -1, 1, 2, 5, 7],
     }
-    :after_the_wind => Puzzle {
+    :after_the_wind => Layout {
       sketch: """
         X X X o
          o o o
@@ -113,7 +113,7 @@ fn puzzle_for(level: Level) -> Puzzle {
       start: [-6, -4, -3, -2, 0, 0, 2, 3, 4, 6],
       goal: [-4, -4, -4, -4, -4, 4, 4, 4, 4, 4],
     }
-    :guest_door => Puzzle {
+    :guest_door => Layout {
       sketch: """
           o o
          o o X
@@ -123,7 +123,7 @@ fn puzzle_for(level: Level) -> Puzzle {
       start: [-3, -3, -3, -3, 3, 3, 3, 3],
       goal: [-6, -3, -2, -1, 1, 2, 3, 6],
     }
-    :low_load => Puzzle {
+    :low_load => Layout {
       sketch: """
         o   o
          o o
@@ -134,7 +134,7 @@ fn puzzle_for(level: Level) -> Puzzle {
       start: [-4, -3, -2, -3, -4, 4, 3, 2, 3, 4],
       goal: [-2, -2, -2, -2, -2, 2, 2, 2, 2, 2],
     }
-    :out_of_the_snow => Puzzle {
+    :out_of_the_snow => Layout {
       sketch: """
            X
           o o
@@ -145,7 +145,7 @@ fn puzzle_for(level: Level) -> Puzzle {
       start: [-4, -4, -4, -4, 4, 4, 4, 4],
       goal: [-5, -4, -2, -1, 1, 2, 4, 5],
     }
-    :last_cart => Puzzle {
+    :last_cart => Layout {
       sketch: """
         X o X
          o o
@@ -154,7 +154,7 @@ fn puzzle_for(level: Level) -> Puzzle {
       start: [-3, -3, -3, -3, 3, 3, 3, 3],
       goal: [-5, -5, -5, -5, 5, 5, 5, 5],
     }
-    :home => Puzzle {
+    :home => Layout {
       sketch: """
             X
            o o

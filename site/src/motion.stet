@@ -3,17 +3,17 @@ import ./framing { camera_for }
 import ./geometry { Pose, pose_of }
 import ./glide { Stance }
 import ./hand
-import ./levels { Level }
 import ./play
+import ./puzzle { Puzzle }
 
-data Frame { level: Level, stance: Stance }
+data Frame { puzzle: Puzzle, stance: Stance }
 
 var last_frame: Frame? = none
 
-live at_rest = Frame { level: play.level, stance: Stance.of(hand.wall) }
+live at_rest = Frame { puzzle: play.puzzle, stance: Stance.of(hand.wall) }
 
 live stance = match @last_frame {
-  some(frame) if frame.level == play.level => frame.stance.fitted_to(hand.wall)
+  some(frame) if frame.puzzle == play.puzzle => frame.stance.fitted_to(hand.wall)
   else => @at_rest.stance
 }
 
@@ -21,8 +21,8 @@ pub live pose = Pose(@stance.lattice, @stance.angles())
 pub live goal_pose = pose_of(play.game.goal)
 
 // The start is kept in view too, so that the scene doesn't zoom in as the wall folds.
-live start_extent = pose_of(play.level.new_game().wall).extent
-pub live camera = camera_for(play.level.errand, [@start_extent, @goal_pose.extent, @pose.extent])
+live start_extent = pose_of(play.puzzle.new_game().wall).extent
+pub live camera = camera_for(play.puzzle.errand(), [@start_extent, @goal_pose.extent, @pose.extent])
 
 task follow_the_wall {
   run while @last_frame != @at_rest
@@ -35,7 +35,7 @@ task follow_the_wall {
   var then = await Window.next_frame()
   loop {
     now = await Window.next_frame()
-    @last_frame = Frame { level: play.level, stance: @stance.glided(hand.wall, now - then) }
+    @last_frame = Frame { puzzle: play.puzzle, stance: @stance.glided(hand.wall, now - then) }
     then = now
   }
 }

@@ -1,31 +1,31 @@
-// Keeps each level's unfinished game under a key of its own. So neither damage to one nor another
+// Keeps each puzzle's unfinished game under a key of its own. So neither damage to one nor another
 // tab's save can touch the other games, or the results.
 import ./game { Game, stops_at_goal }
 import ./kept { game_in, text_of }
-import ./levels { Level }
+import ./puzzle { Puzzle }
 
 // What the browser wouldn't take lasts until a reload.
-var unsaved = Map<Level, Text?>()
+var unsaved = Map<Puzzle, Text?>()
 
-// A level that has no game, or only a damaged one, is at its start.
-pub fn game_for(level: Level) -> Game {
+// A puzzle that has no game, or only a damaged one, is at its start.
+pub fn game_for(puzzle: Puzzle) -> Game {
   claim stops_at_goal(result)
 
-  start = level.new_game()
-  text = @unsaved.get(level) else Storage.get(:local, key_for(level))
+  start = puzzle.new_game()
+  text = @unsaved.get(puzzle) else Storage.get(:local, key_for(puzzle))
   game_in(text else return start, start) else start
 }
 
-pub fn keep(level: Level, game: Game) {
+pub fn keep(puzzle: Puzzle, game: Game) {
   text = if game.is_under_way() { some(text_of(game)) } else { none }
-  if Storage.set(:local, key_for(level), text) {
-    _ = @unsaved.swap_remove(level)
+  if Storage.set(:local, key_for(puzzle), text) {
+    _ = @unsaved.swap_remove(puzzle)
     return
   }
 
   // An older save mustn't come back in place of the game as it was left.
-  _ = Storage.set(:local, key_for(level), none)
-  @unsaved[level] = text
+  _ = Storage.set(:local, key_for(puzzle), none)
+  @unsaved[puzzle] = text
 }
 
-fn key_for(level: Level) -> Text { "lattice-wall-game/{level.name}" }
+fn key_for(puzzle: Puzzle) -> Text { "lattice-wall-game/{puzzle.name()}" }

@@ -13,7 +13,7 @@ pub view Stage() {
   live goal = play.game.goal
 
   <svg
-    class="stage {play.level.errand.name}"
+    class="stage {play.puzzle.errand().name}"
     class.solved={play.is_solved}
     viewBox="{@camera.left} {@camera.top} {@camera.width} {@camera.height}"
     style.--view-width={@camera.width}
@@ -25,10 +25,10 @@ pub view Stage() {
     on.pointercancel={hand.interrupt(event)}
     on.lostpointercapture={hand.interrupt(event)}
   >
-    <Landscape ground={ground_level(play.level.errand)}/>
-    <g key={play.level}>
+    <Landscape ground={ground_level(play.puzzle.errand())}/>
+    <g key={play.puzzle}>
       <Outline/>
-      match play.level.errand {
+      match play.puzzle.errand() {
         :cart => <Cart load={motion.goal_pose.extent}/>
         :doorway => <Doorway door={door_under(@goal)}/>
       }

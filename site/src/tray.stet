@@ -11,7 +11,7 @@ import ./words
 
 pub view Tray() {
   <section class="tray" aria-label="Controls">
-    <p class="message" class.refused={play.refusal is not none} role="status">
+    <p class="message" class.refused={play.refusal is not none or play.no_wall is not none} role="status">
       {@message}
       if hints.hint is some(:shift(_, to)) {
         <span class="sr-only">" That's at {words.crossing(to)}."</span>
@@ -21,14 +21,18 @@ pub view Tray() {
   </section>
 }
 
-live message: Text = if play.is_solved {
-  words.praise(play.level, play.game.move_count())
+live message: Text = if play.no_wall is some(reason) {
+  words.no_wall(reason)
+} else if play.is_solved {
+  words.praise(play.puzzle, play.game.move_count())
 } else if play.refusal is some(refusal) {
   words.explain(refusal, play.game.wall.lattice)
 } else if hints.hint is some(hint) {
   words.suggest(hint)
+} else if play.puzzle is :level(level) {
+  advice(level)
 } else {
-  advice(play.level)
+  "Everyone has this wall on this date."
 }
 
 view Controls() {
@@ -45,11 +49,11 @@ view Controls() {
 }
 
 view Result() {
-  <div class="result"><Stars earned={stars_for(play.game.move_count(), play.level.par)}/></div>
+  <div class="result"><Stars earned={stars_for(play.game.move_count(), play.puzzle.par())}/></div>
   <div class="buttons">
     <button on.click={commands.restart()}><Icon name={icons.rotate_ccw}/>"Play again"</button>
-    if play.level.next() is some(next) {
-      <button class="primary" autofocus on.click={commands.open(next)}>
+    if play.puzzle is :level(level) and level.next() is some(next) {
+      <button class="primary" autofocus on.click={commands.open(:level(next))}>
         "Next level"<Icon name={icons.arrow_right}/>
       </button>
     } else {

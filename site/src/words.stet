@@ -1,7 +1,11 @@
 // The page's sentences, for things that need more than a fixed label.
+import time
+import ./day { Day, first_day, last_day }
 import ./game { Move }
 import ./lattice { Cell, Lattice, Strip }
-import ./levels { Errand, Level }
+import ./levels { Errand }
+import ./link { NoWall }
+import ./puzzle { Puzzle }
 import ./wall { Refusal }
 
 // Strips have letters so that a screen reader can tell them apart.
@@ -36,19 +40,45 @@ pub fn explain(refusal: Refusal, lattice: Lattice) -> Text {
   }
 }
 
+pub const weekdays: [Str; 7] =
+  ["Monday", "Tuesday", "Wednesday", "Thursday", "Friday", "Saturday", "Sunday"]
+
+// As in "1 March 2027".
+pub fn date(day: Day) -> Text {
+  "{day.date().day} {time.month_names[day.date().month - 1]} {day.date().year}"
+}
+
+pub fn title(puzzle: Puzzle) -> Text {
+  match puzzle {
+    :level(level) => "{level.number()}. {level.title}"
+    :day(day) => "{weekdays[day.date().weekday() - 1]} {date(day)}"
+  }
+}
+
+pub fn no_wall(reason: NoWall) -> Text {
+  why = match reason {
+    :not_a_date => "it doesn't name a real date"
+    :before_first => "the first is on {date(first_day)}"
+    :after_last => "the last is on {date(last_day)}"
+    :not_yet(day) => "it's too soon for {date(day)}"
+  }
+
+  "There's no wall at that link: {why}. Here's your last level."
+}
+
 pub table task(errand: Errand) -> Str {
   :cart    => "Fold it into the outline on the cart."
   :doorway => "Bend it into the outline round the door."
 }
 
-pub fn praise(level: Level, moves: Size) -> Text {
-  deed = if level.errand == :cart { "On the cart" } else { "Round the door" }
-  verdict = if moves < level.par {
+pub fn praise(puzzle: Puzzle, moves: Size) -> Text {
+  deed = if puzzle.errand() == :cart { "On the cart" } else { "Round the door" }
+  verdict = if moves < puzzle.par() {
     "That beats the best way we know!"
-  } else if moves == level.par {
+  } else if moves == puzzle.par() {
     "That's par. No herder does it better."
   } else {
-    "It can be done in {level.par}."
+    "It can be done in {puzzle.par()}."
   }
 
   "{deed} in {moves} moves. {verdict}"

@@ -1,0 +1,84 @@
+import test_tabs { css, wait }
+import ./helpers {
+  braced_cells, clock_at, drawn_angles, edit_address, follow_hint, make_a_move, message, moves,
+  open_level, open_muted, par, title,
+}
+
+with test_tabs
+
+test "a day's link opens the same wall in Tokyo, and survives a reload" {
+  here = open_muted(address: "/#day=2027-03-01")
+  tokyo = open_muted(browser: "another", address: "/#day=2027-03-01", zone: "Asia/Tokyo")
+  here.reload()
+  expect here.address() == "/#day=2027-03-01" and here.count(css("main.spring")) == 1
+  expect title(here) == "Monday 1 March 2027" and par(here) == "5"
+  expect drawn_angles(tokyo) == drawn_angles(here) and braced_cells(tokyo) == braced_cells(here)
+  for cell in 1..=here.count(css(".outline polygon")) {
+    diamond = css(".outline polygon:nth-child({cell})")
+    expect tokyo.attribute(diamond, "points") == here.attribute(diamond, "points")
+  }
+}
+
+test "opening a level clears a day's address, and the plain address opens the last level" {
+  tab = open_muted()
+  open_level(tab, 3)
+  edit_address(tab, "day=2027-02-28")
+  expect title(tab) == "Sunday 28 February 2027" and tab.count(css("main.winter")) == 1
+  expect title(open_muted()) == "3. The handcart"
+  tab.back()
+  expect title(tab) == "3. The handcart"
+  tab.forward()
+  expect par(tab) == "8"
+  open_level(tab, 2)
+  expect tab.address() == "/" and title(tab) == "2. The lambs' door"
+}
+
+test "a link with no wall says why, and shows the last level with its move"
+    with Clock = clock_at("2027-03-01T03:00:00Z") {
+  tab = open_muted(zone: "America/Los_Angeles")
+  open_level(tab, 2)
+  make_a_move(tab)
+  is_reloaded = each(false, true)
+  for (date, why) in [
+    ("2027-03-02", "it's too soon for 2 March 2027"),
+    ("2027-02-30", "it doesn't name a real date"),
+    ("2026-12-31", "the first is on 1 January 2027"),
+    ("2100-01-01", "the last is on 31 December 2099"),
+    ("soon", "it doesn't name a real date"),
+  ] {
+    edit_address(tab, "day=2027-03-01")
+    expect title(tab) == "Monday 1 March 2027" and par(tab) == "5" and moves(tab) == "0"
+    edit_address(tab, "day={date}")
+    if is_reloaded { tab.reload() }
+    expect message(tab) == "There's no wall at that link: {why}. Here's your last level."
+    expect title(tab) == "2. The lambs' door" and moves(tab) == "1"
+  }
+
+  open_level(tab, 2)
+  expect tab.address() == "/" and message(tab).starts_with("Drag a brace")
+}
+
+test "editing the address closes a sheet and drops a hint, without loading the page again" {
+  tab = open_muted()
+  tab.set_storage_full(true)
+  make_a_move(tab)
+  for key in ["h", "l"] { tab.press(key) }
+  edit_address(tab, "day=2027-03-01")
+  expect tab.count(css("dialog")) == 0 and tab.count(css(".beacon")) == 0
+  tab.press("?")
+  edit_address(tab, "day=soon")
+
+  // That move couldn't be saved, so a load would have lost it.
+  expect tab.count(css("dialog")) == 0 and moves(tab) == "1"
+}
+
+test "following the hints finishes a week of walls in par" {
+  set_time_limit(120s)
+  tab = open_muted()
+  for at, expected in [5, 5, 6, 6, 7, 7, 8] {
+    edit_address(tab, "day=2027-02-{22 + at}")
+    for _ in 0..expected { follow_hint(tab) }
+    expect par(tab) == "{expected}" and moves(tab) == "{expected}"
+    expect tab.count(css(".result .earned")) == 3
+  }
+}

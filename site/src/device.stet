@@ -1,0 +1,16 @@
+// What the device says of the date, and the page's address.
+import router
+import time
+import ./link { Link, fragment_for, link_in }
+import ./puzzle { Puzzle }
+
+pub fn today() -> time.Date { time.date(Clock.now() + 1m * Window.utc_offset_minutes()) }
+
+pub fn link() -> Link { link_in(router.fragment(), today()) }
+
+pub fn show_in_address(puzzle: Puzzle) {
+  plain = router.url.cut('#').0
+  address = if puzzle is :day(day) { "{plain}#{fragment_for(day)}" } else { plain }
+  if address == router.url { return }
+  router.replace(Href.on_this_site(address) else panic("The page's own address is elsewhere."))
+}
