@@ -11,6 +11,7 @@ hgroup { flex: 1; min-width: 0 }
 h1, h2, p, dl, dd { margin: 0; color: var(--ink) }
 h1 { font: 700 0.75rem/1.4 var(--font-sans); letter-spacing: 0.14em; text-transform: uppercase }
 h2 { font-size: 1.9rem; line-height: 1.15 }
+#best { font-weight: 600 }
 
 .score { display: flex; gap: 1rem; padding: 0.3rem 1rem; border-radius: 1rem; background: var(--paper) }
 .score div { text-align: center }

@@ -4,8 +4,9 @@ import test_tabs { BoundingBox, BrowserTab, css, open_blank_tab, wait }
 import time
 import ./daily { game_on }
 import ./day { Day, first_number }
-import ./game { Game }
+import ./game { Game, Move }
 import ./levels { Errand, Level }
+import ./solver
 
 // In the first level, braces link strips 0, 1 and 4, and strips 3, 6 and 7.
 pub const first_angles: List<Int> = [-30, -30, -30, -90, 90, 30, 30, 30]
@@ -30,7 +31,7 @@ pub fn edit_address(tab: BrowserTab, fragment: Str) { tab.visit("/#{fragment}") 
 // Swings the first strip that has room, by one notch.
 pub fn make_a_move(tab: BrowserTab) {
   for strip in 0..tab.count(css(".tag")) {
-    swing_by_keys(tab, strip, -1)
+    make(tab, :swing(strip, -1))
     if moves(tab) == "1" { return }
   }
 
@@ -298,3 +299,45 @@ pub fn games_for(errand: Errand) -> List<Game> {
 pub fn clock_at(moment: Str) -> FakeClock {
   FakeClock { ms: time.parse(moment)?.ms() else panic("{moment} isn't a moment.") }
 }
+
+// Makes a move by keyboard. It's the same however the wall is drawn, so it needs no real browser.
+fn make(tab: BrowserTab, move: Move) {
+  match move {
+    :swing(strip, turn) => {
+      tab.press_in(tag(strip), "enter")
+      for _ in 0..turn.abs() { tab.press(if turn < 0 { "left" } else { "right" }) }
+    }
+    :shift(brace, to) => {
+      place = [to.rising, to.falling].map(strip => "{Char(u8('A' + strip))}").join(" and ")
+      tab.press_in(css("#brace-{brace}"), "enter")
+      tab.press_in("Move the brace to {place}", "enter")
+    }
+  }
+}
+
+// Finishes the day that's open in par, from its start, without asking the page for a hint.
+pub fn finish_day(tab: BrowserTab, name: Str) {
+  game = game_on(day_named(name))
+  for move in solver.plan(game.wall, game.goal) else panic("There's no plan.") { make(tab, move) }
+  expect tab.is_visible("Play again")
+}
+
+// Finishes it in two moves over par, by taking a brace away, and bringing it back a move later.
+pub fn finish_day_slowly(tab: BrowserTab, name: Str) {
+  start = game_on(day_named(name))
+  plan = solver.plan(start.wall, start.goal) else panic("There's no plan.")
+  for brace, home in start.wall.braces {
+    for away in start.wall.free_cells() {
+      var game = copy start
+      way = [Move.shift(brace, away), plan[0], :shift(brace, home)][..] + plan[1..]
+      for move in way { game.play(move) catch _ { break } }
+      if not game.is_solved() or game.move_count() != plan.size + 2 { continue }
+      for move in way { make(tab, move) }
+      return
+    }
+  }
+
+  panic("No detour leaves the plan as it was.")
+}
+
+pub fn best_shown(tab: BrowserTab) -> Text { tab.texts(css("#best")).join("") }

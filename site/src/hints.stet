@@ -10,6 +10,7 @@ var asked: Leg? = none
 pub live hint: Move? = if @asked is some(leg) { leg.move_from(play.game.wall) } else { none }
 
 pub fn ask() {
+  play.note_hint()
   if next_leg() is none { @legs = route(play.game) }
   @asked = next_leg()
 }

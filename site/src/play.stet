@@ -1,6 +1,8 @@
 // The puzzle that's being played, and what the page has to say about the last thing that was tried.
 import storage
+import ./best { Best, Finish }
 import ./device
+import ./diary
 import ./game { Move }
 import ./link { NoWall }
 import ./progress { Progress }
@@ -20,14 +22,42 @@ pub var refusal: Refusal? = none
 // Why the address opened no wall. It's shown until the player does anything.
 pub var no_wall: NoWall? = none
 
+// What the diary has for the day that's open. A level has none.
+pub data Entry { best: Best?, has_shown_hint: Bool, is_unsaved: Bool }
+
+pub var entry = entry_for(@puzzle)
+live other_tabs = storage.watch(diary.prefix, on.outside_change: read_diary())
+
+// A hint that another tab shows afterward doesn't change this.
+var last_finish: Finish? = none
+
 pub live game = @visit.game
 pub live can_undo = @visit.can_undo()
 pub live is_solved = @game.is_solved()
+pub live day_finish = if @is_solved { @last_finish } else { none }
 
 pub fn open(puzzle: Puzzle) {
   @puzzle = puzzle
   @visit = Visit(shelf.game_for(puzzle))
+  @last_finish = none
+  read_diary()
   if puzzle is :level(level) { @saved.change(it => it.last_level = level.name) }
+}
+
+fn entry_for(puzzle: Puzzle) -> Entry? {
+  :day(day) = puzzle else return none
+  Entry {
+    best: diary.best_of(day),
+    has_shown_hint: diary.has_shown_hint(day),
+    is_unsaved: diary.is_unsaved(day),
+  }
+}
+
+fn read_diary() { @entry = entry_for(@puzzle) }
+
+pub fn note_hint() {
+  if @puzzle is :day(day) { diary.note_hint(day) }
+  read_diary()
 }
 
 // These save only if there's something new to keep, since another tab may have this puzzle too.
@@ -57,6 +87,8 @@ pub fn make(move: Move) {
     return
   }
 
+  // A hint that couldn't be saved goes before the game that it helped.
+  if @puzzle is :day(day) { diary.save(day) }
   shelf.keep(@puzzle, @game)
   match move {
     :swing(strip, _) => sound.notch(@game.wall.angles[strip])
@@ -67,7 +99,16 @@ pub fn make(move: Move) {
 }
 
 fn finish(puzzle: Puzzle, moves: Size) {
-  if puzzle is :level(level) { @saved.change(it => it.record(level, moves)) }
+  match puzzle {
+    :level(level) => @saved.change(it => it.record(level, moves))
+    :day(day) => {
+      made = Finish { day, moves, has_hints: diary.has_shown_hint(day), date: device.today() }
+      diary.record(made)
+      @last_finish = made
+      read_diary()
+    }
+  }
+
   sound.finish()
 }
 

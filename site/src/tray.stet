@@ -13,6 +13,7 @@ pub view Tray() {
   <section class="tray" aria-label="Controls">
     <p class="message" class.refused={play.refusal is not none or play.no_wall is not none} role="status">
       {@message}
+      if play.is_solved and play.entry?.is_unsaved == true { " This browser couldn't save it." }
       if hints.hint is some(:shift(_, to)) {
         <span class="sr-only">" That's at {words.crossing(to)}."</span>
       }
@@ -24,7 +25,7 @@ pub view Tray() {
 live message: Text = if play.no_wall is some(reason) {
   words.no_wall(reason)
 } else if play.is_solved {
-  words.praise(play.puzzle, play.game.move_count())
+  words.praise(play.puzzle, play.game.move_count(), play.day_finish)
 } else if play.refusal is some(refusal) {
   words.explain(refusal, play.game.wall.lattice)
 } else if hints.hint is some(hint) {
@@ -32,7 +33,7 @@ live message: Text = if play.no_wall is some(reason) {
 } else if play.puzzle is :level(level) {
   advice(level)
 } else {
-  "Everyone has this wall on this date."
+  words.hint_rule(play.entry?.has_shown_hint == true)
 }
 
 view Controls() {

@@ -1,5 +1,6 @@
 // The page's sentences, for things that need more than a fixed label.
 import time
+import ./best { Best, Finish }
 import ./day { Day, first_day, last_day }
 import ./game { Move }
 import ./lattice { Cell, Lattice, Strip }
@@ -71,7 +72,7 @@ pub table task(errand: Errand) -> Str {
   :doorway => "Bend it into the outline round the door."
 }
 
-pub fn praise(puzzle: Puzzle, moves: Size) -> Text {
+pub fn praise(puzzle: Puzzle, moves: Size, finish: Finish?) -> Text {
   deed = if puzzle.errand() == :cart { "On the cart" } else { "Round the door" }
   verdict = if moves < puzzle.par() {
     "That beats the best way we know!"
@@ -81,7 +82,25 @@ pub fn praise(puzzle: Puzzle, moves: Size) -> Text {
     "It can be done in {puzzle.par()}."
   }
 
-  "{deed} in {moves} moves. {verdict}"
+  help = if finish is some(made) { ", {hints_used(made.has_hints)}" } else { "" }
+  "{deed} in {moves} moves{help}. {verdict}"
+}
+
+fn hints_used(has_hints: Bool) -> Str {
+  if has_hints { "with hints" } else { "no hints" }
+}
+
+pub table hint_rule(has_shown_hint: Bool) -> Str {
+  false => `Hints are free, but after the first, every finish of this day's wall says "with hints".`
+  true  => `This day's wall has shown a hint, so every finish from now on says "with hints".`
+}
+
+pub fn describe_best(best: Best?) -> Text {
+  kept = best else return "No result yet"
+  match kept.without_hints {
+    some(moves) if moves != kept.moves => "Best {kept.moves}, and {moves} with no hints"
+    else => "Best {kept.moves}, {hints_used(kept.without_hints is none)}"
+  }
 }
 
 pub fn suggest(move: Move) -> Text {
