@@ -6,8 +6,11 @@ import ./help { Help }
 import ./keys
 import ./level_map { LevelMap }
 import ./play
+import ./share { BrowserCopier, Copier, ShareSheet }
 import ./stage { Stage }
 import ./tray { Tray }
+
+with Copier = BrowserCopier {}
 
 view Page() {
   <main
@@ -20,6 +23,9 @@ view Page() {
     <Tray/>
     if commands.overlay == :level_map { <LevelMap on.close={commands.show(none)}/> }
     if commands.overlay == :help { <Help on.close={commands.show(none)}/> }
+    if commands.overlay == :share and play.day_finish is some(finish) {
+      <ShareSheet finish={finish} on.close={commands.show(none)}/>
+    }
     <tooltips.Tooltips/>
   </main>
 }

@@ -6,7 +6,7 @@ import ./hints
 import ./play
 import ./puzzle { Puzzle }
 
-pub type Overlay = level_map | help
+pub type Overlay = level_map | help | share
 
 pub var overlay: Overlay? = none
 

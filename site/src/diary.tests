@@ -103,7 +103,7 @@ test "if the browser can't save, a hint and a result last in the tab, and are sa
   for date in ["2027-02-28", today] { edit_address(tab, "day={date}") }
   finish_day(tab, today)
   expect best_shown(tab) == "Best 5, with hints"
-  expect message(tab).ends_with("This browser couldn't save it.")
+  expect message(tab).ends_with("This result couldn't be saved.")
   tab.set_storage_full(false)
   tab.press("r")
   make_a_move(tab)

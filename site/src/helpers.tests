@@ -305,7 +305,9 @@ fn make(tab: BrowserTab, move: Move) {
   match move {
     :swing(strip, turn) => {
       tab.press_in(tag(strip), "enter")
-      for _ in 0..turn.abs() { tab.press(if turn < 0 { "left" } else { "right" }) }
+      for _ in 0..turn.abs() {
+        tab.press(if turn < 0 { "left" } else { "right" })
+      }
     }
     :shift(brace, to) => {
       place = [to.rising, to.falling].map(strip => "{Char(u8('A' + strip))}").join(" and ")
@@ -330,7 +332,10 @@ pub fn finish_day_slowly(tab: BrowserTab, name: Str) {
     for away in start.wall.free_cells() {
       var game = copy start
       way = [Move.shift(brace, away), plan[0], :shift(brace, home)][..] + plan[1..]
-      for move in way { game.play(move) catch _ { break } }
+      for move in way {
+        game.play(move) catch _ { break }
+      }
+
       if not game.is_solved() or game.move_count() != plan.size + 2 { continue }
       for move in way { make(tab, move) }
       return

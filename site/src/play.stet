@@ -15,7 +15,12 @@ import ./wall { Refusal }
 live saved = storage.slot("lattice-wall", Progress {})
 pub live progress = @saved.value
 
-pub var puzzle: Puzzle = if device.link() is :day(day) { :day(day) } else { :level(@progress.level()) }
+pub var puzzle: Puzzle = if device.link() is :day(day) {
+  :day(day)
+} else {
+  :level(@progress.level())
+}
+
 var visit = Visit(shelf.game_for(@puzzle))
 pub var refusal: Refusal? = none
 

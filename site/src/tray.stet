@@ -5,15 +5,20 @@ import ./game { stars_for }
 import ./hints
 import ./levels { advice }
 import ./play
+import ./share
 import ./stars { Stars }
 import ./swinger { Swinger }
 import ./words
 
 pub view Tray() {
   <section class="tray" aria-label="Controls">
-    <p class="message" class.refused={play.refusal is not none or play.no_wall is not none} role="status">
+    <p
+      class="message"
+      class.refused={play.refusal is not none or play.no_wall is not none}
+      role="status"
+    >
       {@message}
-      if play.is_solved and play.entry?.is_unsaved == true { " This browser couldn't save it." }
+      if play.is_solved and play.entry?.is_unsaved == true { " This result couldn't be saved." }
       if hints.hint is some(:shift(_, to)) {
         <span class="sr-only">" That's at {words.crossing(to)}."</span>
       }
@@ -24,6 +29,8 @@ pub view Tray() {
 
 live message: Text = if play.no_wall is some(reason) {
   words.no_wall(reason)
+} else if share.is_copied {
+  "Copied your result and this day's link. Paste them to a friend."
 } else if play.is_solved {
   words.praise(play.puzzle, play.game.move_count(), play.day_finish)
 } else if play.refusal is some(refusal) {
@@ -53,7 +60,11 @@ view Result() {
   <div class="result"><Stars earned={stars_for(play.game.move_count(), play.puzzle.par())}/></div>
   <div class="buttons">
     <button on.click={commands.restart()}><Icon name={icons.rotate_ccw}/>"Play again"</button>
-    if play.puzzle is :level(level) and level.next() is some(next) {
+    if play.day_finish is some(finish) {
+      <button class="primary" autofocus on.click={share.copy_result(finish)}>
+        <Icon name={icons.share_2}/>"Share"
+      </button>
+    } else if play.puzzle is :level(level) and level.next() is some(next) {
       <button class="primary" autofocus on.click={commands.open(:level(next))}>
         "Next level"<Icon name={icons.arrow_right}/>
       </button>

@@ -41,8 +41,9 @@ pub fn explain(refusal: Refusal, lattice: Lattice) -> Text {
   }
 }
 
-pub const weekdays: [Str; 7] =
-  ["Monday", "Tuesday", "Wednesday", "Thursday", "Friday", "Saturday", "Sunday"]
+pub const weekdays: [Str; 7] = [
+  "Monday", "Tuesday", "Wednesday", "Thursday", "Friday", "Saturday", "Sunday",
+]
 
 // As in "1 March 2027".
 pub fn date(day: Day) -> Text {
@@ -84,6 +85,11 @@ pub fn praise(puzzle: Puzzle, moves: Size, finish: Finish?) -> Text {
 
   help = if finish is some(made) { ", {hints_used(made.has_hints)}" } else { "" }
   "{deed} in {moves} moves{help}. {verdict}"
+}
+
+pub fn boast(finish: Finish) -> Text {
+  result = "{finish.moves} moves, par {finish.day.par()}, {hints_used(finish.has_hints)}"
+  "Fold the Lattice Wall, {finish.day.name()}: {result}"
 }
 
 fn hints_used(has_hints: Bool) -> Str {

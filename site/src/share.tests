@@ -1,0 +1,56 @@
+import test_tabs { BrowserTab, css, role }
+import ./helpers { edit_address, finish_day, finish_day_slowly, follow_hint, message, open_muted }
+
+with test_tabs
+
+fn shared(tab: BrowserTab) -> List<Text> {
+  expect not message(tab).starts_with("Copied")
+  tab.press_in("Share", "enter")
+  expect message(tab).starts_with("Copied")
+  (tab.copied() else panic("Nothing was copied.")).lines().map(line => "{line}")
+}
+
+test "a finished day offers Share, which copies its result and a link that opens it" {
+  tab = open_muted(address: "/?from=mail#day=2027-03-01")
+  for _ in 0..5 { follow_hint(tab) }
+  expect tab.is_focused("Share") and tab.count(css(".tray button")) == 2
+  [result, link] = shared(tab) else panic("That isn't two lines.")
+  expect result == "Fold the Lattice Wall, 2027-03-01: 5 moves, par 5, with hints"
+  expect link.starts_with("http") and link.ends_with("/#day=2027-03-01")
+}
+
+test "Share tells of the finish that's showing, and not of the best" {
+  tab = open_muted(address: "/#day=2027-03-01")
+  finish_day_slowly(tab, "2027-03-01")
+  open_muted(address: "/#day=2027-03-01").press("h")
+  expect shared(tab)[0].ends_with(": 7 moves, par 5, no hints")
+  tab.press_in("Play again", "enter")
+  for key in ["h", "r"] { tab.press(key) }
+  tab.reload()
+  finish_day(tab, "2027-03-01")
+  expect shared(tab)[0].ends_with(": 5 moves, par 5, with hints")
+  tab.press("r")
+  finish_day_slowly(tab, "2027-03-01")
+  expect shared(tab)[0].ends_with(": 7 moves, par 5, with hints")
+  edit_address(tab, "day=2027-02-28")
+  finish_day(tab, "2027-02-28")
+  expect shared(tab)[0] == "Fold the Lattice Wall, 2027-02-28: 8 moves, par 8, no hints"
+}
+
+type RefusingCopier {}
+
+RefusingCopier is Copier {
+  fn write(self, _text: Str) -> Copier.write { :refused }
+}
+
+test "if copying is refused, the text is shown to select" with Copier = RefusingCopier {} {
+  tab = open_muted(address: "/#day=2027-03-01")
+  finish_day(tab, "2027-03-01")
+  tab.press("enter")
+  expect tab.is_focused(css("textarea")) and not message(tab).starts_with("Copied")
+  [result, link] = tab.value(css("textarea")).lines() else panic("That isn't two lines.")
+  expect result == "Fold the Lattice Wall, 2027-03-01: 5 moves, par 5, no hints"
+  expect link.ends_with("/#day=2027-03-01")
+  tab.press("escape")
+  expect tab.count(role(:dialog)) == 0 and tab.is_focused("Share")
+}
