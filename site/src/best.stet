@@ -3,6 +3,7 @@ import crc
 import json { Json }
 import time
 import ./day { Day }
+import ./game { stars_for }
 
 // `date` is the device's, when the last move was made.
 pub data Finish { day: Day, moves: Size, has_hints: Bool, date: time.Date }
@@ -41,6 +42,10 @@ pub fn Best.joined(self, other: Best) -> Best {
     },
     is_on_time: @is_on_time or other.is_on_time,
   }
+}
+
+pub fn stars_of(best: Best?, day: Day) -> Int {
+  if best is some(kept) { stars_for(kept.moves, day.par()) } else { 0 }
 }
 
 data KeptBest { best: Best, checksum: u32 }

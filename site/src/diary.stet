@@ -1,7 +1,9 @@
 // Keeps each day's best result, and whether its wall has shown a hint, under keys of their own.
 // They are read afresh each time, since another tab may have written them.
+import time
 import ./best { Best, Finish, best_in, text_of }
-import ./day { Day }
+import ./day { Day, first_number, last_number }
+import ./streak { streak }
 
 pub const prefix = "lattice-wall-day/"
 
@@ -29,6 +31,15 @@ pub fn record(finish: Finish) {
   best = Best.of(finish)
   @unsaved[finish.day] = best.joined(best_of(finish.day) else best)
   save(finish.day)
+}
+
+pub fn streak_on(today: time.Date) -> Size {
+  var on_time = Set<Int>()
+  for number in first_number..=min(today.day_number(), last_number) {
+    if best_of(Day { number })?.is_on_time == true { on_time.add(number) }
+  }
+
+  streak(on_time, today.day_number())
 }
 
 pub fn is_unsaved(day: Day) -> Bool { @unsaved.has(day) }

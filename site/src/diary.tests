@@ -8,10 +8,10 @@ with test_tabs
 
 const today = "2027-03-01"
 
-fn open_today() -> BrowserTab { open_muted(address: "/#day={today}") }
+fn open_on_today() -> BrowserTab { open_muted(address: "/#day={today}") }
 
 test "the page says what a hint costs before the first, and keeps both bests" {
-  tab = open_today()
+  tab = open_on_today()
   expect message(tab).starts_with("Hints are free, but") and best_shown(tab) == "No result yet"
   finish_day_slowly(tab, today)
   expect message(tab) == "Round the door in 7 moves, no hints. It can be done in 5."
@@ -31,7 +31,7 @@ fn keys_of(tab: BrowserTab, date: Str) -> List<Text> {
 type Between = undo | restart | play_again | reload | level | other_day | damage | closed_tab
 
 test "nothing that comes between a hint and a finish makes it one with no hints" {
-  var tab = open_today()
+  var tab = open_on_today()
   tab.press("h")
   match each(Between.all) {
     :undo => {
@@ -52,7 +52,7 @@ test "nothing that comes between a hint and a finish makes it one with no hints"
     }
     :closed_tab => {
       tab.close()
-      tab = open_today()
+      tab = open_on_today()
     }
   }
 
@@ -62,7 +62,7 @@ test "nothing that comes between a hint and a finish makes it one with no hints"
 }
 
 test "a hint in one tab marks another's later finish, and not its earlier one" {
-  (one, other) = (open_today(), open_today())
+  (one, other) = (open_on_today(), open_on_today())
   finish_day_slowly(one, today)
   other.press("h")
   expect message(one).contains("7 moves, no hints") and best_shown(other) == "Best 7, no hints"
@@ -77,7 +77,7 @@ test "a hint in one tab marks another's later finish, and not its earlier one" {
 }
 
 test "a hint counts even if this tab slept through the news of it" {
-  tab = open_today()
+  tab = open_on_today()
   tab.store(:local, "lattice-wall-day/hint/{today}", "shown", is_heard: false)
   finish_day(tab, today)
   expect best_shown(tab) == "Best 5, with hints"
@@ -97,7 +97,7 @@ test "a hint on a level or on another day doesn't count against this one" {
 }
 
 test "if the browser can't save, a hint and a result last in the tab, and are saved once it can" {
-  tab = open_today()
+  tab = open_on_today()
   tab.set_storage_full(true)
   tab.press("h")
   for date in ["2027-02-28", today] { edit_address(tab, "day={date}") }

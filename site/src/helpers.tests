@@ -346,3 +346,19 @@ pub fn finish_day_slowly(tab: BrowserTab, name: Str) {
 }
 
 pub fn best_shown(tab: BrowserTab) -> Text { tab.texts(css("#best")).join("") }
+
+// What the Today tile says, in the form "Monday 1 March 2027, Par 5, Streak 1, 3 stars".
+pub fn today_tile(tab: BrowserTab) -> Text {
+  tab.press("l")
+  facts = tab.texts(css("#today-date, #today-par, #streak"))
+    + ["{tab.count(css("#today .earned"))} stars"]
+    + tab.texts(css("#today small, #today .kept"))
+
+  tab.press("escape")
+  facts.join(", ")
+}
+
+pub fn open_today(tab: BrowserTab) {
+  tab.press("l")
+  tab.press_in(css("#today"), "enter")
+}

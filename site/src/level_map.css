@@ -26,10 +26,35 @@ h3 { margin: 0.1rem; color: #1c140e; font-size: 1.05rem; text-align: center; tex
 }
 
 .tile:hover { background: #fff }
-.tile[aria-current] { box-shadow: inset 0 0 0 3px var(--brace) }
+.tile[aria-current], .today[aria-current] { box-shadow: inset 0 0 0 3px var(--brace) }
 .tile svg { width: 85%; height: 3.5rem }
 .kept { padding: 0.05rem 0.5rem; border-radius: 1rem; background: #1259b8; color: #fff; font-size: 0.85em; font-weight: 600 }
 polygon { fill: #f0cf9a; stroke: #6b4226; stroke-width: 1.5; stroke-linejoin: round; vector-effect: non-scaling-stroke }
+
+.today {
+  display: flex;
+  align-items: center;
+  justify-content: center;
+  gap: 1rem;
+  width: 100%;
+  padding: 0.6rem 0.9rem;
+  border-radius: 0.9rem;
+  background: linear-gradient(var(--sky), var(--horizon) 75%, var(--near-grass));
+  color: #1c140e;
+  text-align: start;
+}
+
+.today:hover { filter: brightness(1.06) }
+.today svg { flex: none; width: 5.5rem; height: 4.5rem }
+.facts { display: grid; justify-items: start; gap: 0.1rem }
+.facts small { color: inherit }
+.heading { display: flex; align-items: center; gap: 0.6rem; font: 700 1.4rem/1.2 var(--font-heading) }
+
+/* The sheet opens at the wall that's being played, and Today stays in sight however far down that is. */
+@media (height >= 30rem) {
+  .map { scroll-padding-top: 10rem }
+  .daily { position: sticky; top: -1.5rem; z-index: 1; padding-block: 0.5rem; background: var(--paper) }
+}
 
 @media (width < 44rem) {
   .year { grid-template-columns: 1fr }

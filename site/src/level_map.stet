@@ -1,15 +1,36 @@
-// The year's levels, each with a picture of its outline, its best result and any game that's under
-// way.
+// Today's wall and the year's levels, each with a picture of its outline, its best result and any
+// game that's under way.
 import widgets/dialog
+import ./best { stars_of }
 import ./commands
+import ./day { Day }
+import ./device
+import ./diary
 import ./framing { camera_for }
 import ./geometry { pose_of }
 import ./levels { Level, Season }
 import ./play
+import ./puzzle { Puzzle }
 import ./stars { Stars }
 import ./wall_view { diamond }
+import ./words
 
 pub view LevelMap(on.close) {
+  var today = device.today()
+
+  // One long wait would miss midnight if the device slept, or its clock was changed.
+  task follow_the_date {
+    loop {
+      await sleep(1s)
+      @today = device.today()
+    }
+  }
+
+  fn choose(puzzle: Puzzle) {
+    commands.open(puzzle)
+    on.close()
+  }
+
   <dialog.Dialog class="map" aria-label="Levels" on.close={on.close()}>
     <header>
       <hgroup>
@@ -18,18 +39,19 @@ pub view LevelMap(on.close) {
       </hgroup>
       <button on.click={on.close()}>"Close"</button>
     </header>
+    <div class="daily">
+      if Day.on(@today) is some(day) {
+        <TodayTile key={day} day={day} on.choose={choose(:day(day))}/>
+      } else {
+        <p>"There's no wall for this device's date. The daily walls run from 2027 to 2099."</p>
+      }
+    </div>
     <div class="year">
       for season in Season.all {
         <section class={season.name}>
           <h3>{season.name}</h3>
           for level in Level.all if level.season == season {
-            <Tile
-              level={level}
-              on.choose={
-                commands.open(:level(level))
-                on.close()
-              }
-            />
+            <Tile level={level} on.choose={choose(:level(level))}/>
           }
         </section>
       }
@@ -38,9 +60,6 @@ pub view LevelMap(on.close) {
 }
 
 view Tile(level: Level, on.choose) {
-  live goal = level.new_game().goal
-  live pose = pose_of(@goal)
-  live size = @pose.extent
   var moves_so_far = play.moves_so_far(:level(level))
 
   <button
@@ -50,12 +69,7 @@ view Tile(level: Level, on.choose) {
     autofocus={play.puzzle == :level(level)}
     on.click={on.choose()}
   >
-    <svg
-      viewBox="{-@size.width / 2 - 10} {-@size.height - 10} {@size.width + 20} {@size.height + 20}"
-      aria-hidden="true"
-    >
-      for cell in @goal.lattice.cells key cell { <polygon points={diamond(@pose, cell)}/> }
-    </svg>
+    <Picture puzzle={:level(level)}/>
     <strong>"{level.number()}. {level.title}"</strong>
     <Stars earned={play.progress.stars(level)}/>
     <small>
@@ -65,8 +79,48 @@ view Tile(level: Level, on.choose) {
         "Par {level.par}"
       }
     </small>
-    if @moves_so_far > 0 {
-      <span class="kept">"{@moves_so_far.with_noun("move", "moves")} so far"</span>
-    }
+    <KeptMark moves={@moves_so_far}/>
   </button>
+}
+
+view TodayTile(day: Day, on.choose) {
+  var best = diary.best_of(day)
+  var streak = diary.streak_on(day.date())
+  var moves_so_far = play.moves_so_far(:day(day))
+
+  <button
+    id="today"
+    class="plain today {day.season().name}"
+    aria-current={if play.puzzle == :day(day) { "true" }}
+    autofocus={play.puzzle is :day(_)}
+    on.click={on.choose()}
+  >
+    <Picture puzzle={:day(day)}/>
+    <span class="facts">
+      <span class="heading"><strong>"Today"</strong><Stars earned={stars_of(@best, day)}/></span>
+      <span id="today-date">{words.title(:day(day))}</span>
+      <span>
+        <span id="today-par">"Par {day.par()}"</span>" · "<b id="streak">"Streak {@streak}"</b>
+      </span>
+      if @best is not none { <small>{words.describe_best(@best)}</small> }
+      <KeptMark moves={@moves_so_far}/>
+    </span>
+  </button>
+}
+
+view KeptMark(moves: Size) {
+  if moves > 0 { <span class="kept">{words.so_far(moves)}</span> }
+}
+
+view Picture(puzzle: Puzzle) {
+  live goal = puzzle.new_game().goal
+  live pose = pose_of(@goal)
+  live size = @pose.extent
+
+  <svg
+    viewBox="{-@size.width / 2 - 10} {-@size.height - 10} {@size.width + 20} {@size.height + 20}"
+    aria-hidden="true"
+  >
+    for cell in @goal.lattice.cells key cell { <polygon points={diamond(@pose, cell)}/> }
+  </svg>
 }

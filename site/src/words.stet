@@ -101,6 +101,8 @@ pub table hint_rule(has_shown_hint: Bool) -> Str {
   true  => `This day's wall has shown a hint, so every finish from now on says "with hints".`
 }
 
+pub fn so_far(moves: Size) -> Text { "{moves.with_noun("move", "moves")} so far" }
+
 pub fn describe_best(best: Best?) -> Text {
   kept = best else return "No result yet"
   match kept.without_hints {
