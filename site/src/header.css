@@ -44,6 +44,6 @@ nav :global(svg) { width: 1.35rem; height: 1.35rem }
   hgroup { flex-basis: 0; order: 0; text-align: start }
   h1 { font-size: 0.6rem }
   h2 { font-size: 1.1rem }
-  p { display: none }
+  p:not(#best) { display: none }
   nav { flex-direction: column }
 }

@@ -44,6 +44,11 @@ pub view Help(on.close) {
           "however far it goes. Adjusting your last move is free, and so are hints. "
           "Par earns three stars."
         </li>
+        <li>
+          <strong>"There's a new wall every day, "</strong>
+          "under Levels. Finish each by its own date to build a streak. "
+          "Once a day's wall has shown a hint, its later finishes say \"with hints\"."
+        </li>
       </ul>
       <shortcuts.Sheet class="keys" commands={keys.all}/>
     </div>

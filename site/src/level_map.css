@@ -1,5 +1,7 @@
 .map { width: min(52rem, 100vw - 1rem); max-width: none }
 
+.walls { display: grid; grid-template-columns: minmax(0, 1fr); gap: 0.5rem }
+
 .year { display: grid; grid-template-columns: repeat(4, 1fr); gap: 0.5rem }
 
 section {
@@ -54,6 +56,13 @@ polygon { fill: #f0cf9a; stroke: #6b4226; stroke-width: 1.5; stroke-linejoin: ro
 @media (height >= 30rem) {
   .map { scroll-padding-top: 10rem }
   .daily { position: sticky; top: -1.5rem; z-index: 1; padding-block: 0.5rem; background: var(--paper) }
+}
+
+@media (width >= 66rem) {
+  .map { width: min(72rem, 100vw - 1rem) }
+  .walls { grid-template: auto 1fr / 21rem minmax(0, 1fr); column-gap: 1.25rem }
+  .daily { position: static; padding: 0 }
+  .year { grid-area: 1 / 2 / 3 }
 }
 
 @media (width < 44rem) {

@@ -2,8 +2,9 @@
 // game that's under way.
 import widgets/dialog
 import ./best { stars_of }
+import ./calendar { Calendar }
 import ./commands
-import ./day { Day }
+import ./day { Day, first_number, last_number }
 import ./device
 import ./diary
 import ./framing { camera_for }
@@ -39,21 +40,29 @@ pub view LevelMap(on.close) {
       </hgroup>
       <button on.click={on.close()}>"Close"</button>
     </header>
-    <div class="daily">
-      if Day.on(@today) is some(day) {
-        <TodayTile key={day} day={day} on.choose={choose(:day(day))}/>
-      } else {
-        <p>"There's no wall for this device's date. The daily walls run from 2027 to 2099."</p>
-      }
-    </div>
-    <div class="year">
-      for season in Season.all {
-        <section class={season.name}>
-          <h3>{season.name}</h3>
-          for level in Level.all if level.season == season {
-            <Tile level={level} on.choose={choose(:level(level))}/>
-          }
-        </section>
+    <div class="walls">
+      <div class="daily">
+        if Day.on(@today) is some(day) {
+          <TodayTile key={day} day={day} on.choose={choose(:day(day))}/>
+        } else {
+          <p>"There's no wall for this device's date. The daily walls run from 2027 to 2099."</p>
+        }
+      </div>
+      <div class="year">
+        for season in Season.all {
+          <section class={season.name}>
+            <h3>{season.name}</h3>
+            for level in Level.all if level.season == season {
+              <Tile level={level} on.choose={choose(:level(level))}/>
+            }
+          </section>
+        }
+      </div>
+      if @today.day_number() >= first_number {
+        <Calendar
+          latest={Day { number: min(@today.day_number(), last_number) }}
+          on.choose={choose(:day(value))}
+        />
       }
     </div>
   </dialog.Dialog>
@@ -92,7 +101,7 @@ view TodayTile(day: Day, on.choose) {
     id="today"
     class="plain today {day.season().name}"
     aria-current={if play.puzzle == :day(day) { "true" }}
-    autofocus={play.puzzle is :day(_)}
+    autofocus={play.puzzle is :day(open) and open.number >= day.number}
     on.click={on.choose()}
   >
     <Picture puzzle={:day(day)}/>

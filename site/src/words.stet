@@ -1,6 +1,6 @@
 // The page's sentences, for things that need more than a fixed label.
 import time
-import ./best { Best, Finish }
+import ./best { Best, Finish, stars_of }
 import ./day { Day, first_day, last_day }
 import ./game { Move }
 import ./lattice { Cell, Lattice, Strip }
@@ -102,6 +102,16 @@ pub table hint_rule(has_shown_hint: Bool) -> Str {
 }
 
 pub fn so_far(moves: Size) -> Text { "{moves.with_noun("move", "moves")} so far" }
+
+pub fn describe_day(day: Day, best: Best?, moves_so_far: Size) -> Text {
+  var parts: List<Text> = [title(:day(day)), "Par {day.par()}"]
+  if best is not none {
+    parts.extend(["{stars_of(best, day)} of 3 stars", describe_best(best)])
+  }
+
+  if moves_so_far > 0 { parts.push("Unfinished, {so_far(moves_so_far)}") }
+  parts.join(". ")
+}
 
 pub fn describe_best(best: Best?) -> Text {
   kept = best else return "No result yet"

@@ -1,0 +1,18 @@
+.calendar { display: grid; align-content: start; gap: 0.3rem; width: 100%; max-width: 26rem; margin-inline: auto }
+.months { display: flex; align-items: center; justify-content: space-between }
+.months button { width: 2.75rem; height: 2.75rem; border-radius: 50% }
+h3 { margin: 0; font-size: 1.05rem }
+
+/* Every month takes the room of the longest, so that the buttons stay where they are. */
+.days { display: grid; grid-template: auto repeat(6, 2.75rem) / repeat(7, minmax(0, 1fr)); gap: 0.15rem; text-align: center }
+
+.day, .later { display: grid; place-content: start center; justify-items: center; padding: 0.3rem 0 0 }
+.day { position: relative; border-radius: 0.5rem; background: #f1e6cd; font-weight: 600 }
+.day:hover { background: #fff }
+.day[aria-current] { box-shadow: inset 0 0 0 2px var(--brace) }
+.day :global(.stars) { font-size: 0.7rem }
+.later { color: #9a8c74 }
+
+.unfinished { width: 0.55rem; height: 0.55rem; border-radius: 50%; background: #1259b8 }
+.day .unfinished { position: absolute; top: 0.2rem; right: 0.2rem }
+.legend { display: flex; align-items: center; justify-content: center; gap: 0.4rem }
