@@ -1,4 +1,4 @@
-import test_tabs { css, wait }
+import test_tabs { css }
 import ./helpers {
   braced_cells, clock_at, drawn_angles, edit_address, follow_hint, make_a_move, message, moves,
   open_level, open_muted, par, title,
@@ -72,11 +72,13 @@ test "editing the address closes a sheet and drops a hint, without loading the p
   expect tab.count(css("dialog")) == 0 and moves(tab) == "1"
 }
 
-test "following the hints finishes a week of walls in par" {
+test "following the hints finishes a week's walls in par, and the first, the last and a leap day's"
+    with Clock = clock_at("2099-12-31T09:00:00Z") {
   set_time_limit(120s)
   tab = open_muted()
-  for at, expected in [5, 5, 6, 6, 7, 7, 8] {
-    edit_address(tab, "day=2027-02-{22 + at}")
+  week = List.filled_by(7, at => ("2027-02-{22 + at}", [5, 5, 6, 6, 7, 7, 8][at]))
+  for (date, expected) in week + [("2027-01-01", 7), ("2028-02-29", 5), ("2099-12-31", 6)] {
+    edit_address(tab, "day={date}")
     for _ in 0..expected { follow_hint(tab) }
     expect par(tab) == "{expected}" and moves(tab) == "{expected}"
     expect tab.count(css(".result .earned")) == 3

@@ -1,5 +1,8 @@
 import test_tabs { css, wait }
-import ./helpers { are_apart, large_enough_tags, open_level, open_muted, swing_by_keys }
+import ./helpers {
+  are_apart, clock_at, edit_address, first_round, large_enough_tags, open_level, open_muted,
+  swing_by_keys, title,
+}
 
 with test_tabs
 
@@ -10,6 +13,17 @@ test "on a phone, each level starts with tags that are 28 pixels across and apar
   for level in 1..=12 {
     open_level(tab, level)
     expect are_apart(large_enough_tags(tab))
+  }
+}
+
+test "so does every day's wall" with Clock = clock_at("2028-03-01T09:00:00Z") {
+  set_time_limit(180s)
+  first = 63 * each(0..6)
+  tab = open_muted()
+  tab.resize(390, 800)
+  for day in first_round()[first..first + 63] {
+    edit_address(tab, "day={day.name()}")
+    expect title(tab).contains(" {day.date().day} ") and are_apart(large_enough_tags(tab))
   }
 }
 
