@@ -1,4 +1,5 @@
 // The hint that's showing, and the route that it came from.
+import ./diary
 import ./game { Move }
 import ./play
 import ./route { Leg, route }
@@ -10,6 +11,9 @@ var asked: Leg? = none
 pub live hint: Move? = if @asked is some(leg) { leg.move_from(play.game.wall) } else { none }
 
 pub fn ask() {
+  // A day's hint is noted before it can be shown.
+  claim if play.puzzle is :day(day) { diary.note_hint(day) called }
+
   play.note_hint()
   if next_leg() is none { @legs = route(play.game) }
   @asked = next_leg()

@@ -107,9 +107,7 @@ fn finish(puzzle: Puzzle, moves: Size) {
   match puzzle {
     :level(level) => @saved.change(it => it.record(level, moves))
     :day(day) => {
-      made = Finish { day, moves, has_hints: diary.has_shown_hint(day), date: device.today() }
-      diary.record(made)
-      @last_finish = made
+      @last_finish = diary.record(day, moves, device.today())
       read_diary()
     }
   }

@@ -17,6 +17,8 @@ pub fn game_for(puzzle: Puzzle) -> Game {
 }
 
 pub fn keep(puzzle: Puzzle, game: Game) {
+  claim before Storage.set(_, key, _) { key == key_for(puzzle) }
+
   text = if game.is_under_way() { some(text_of(game)) } else { none }
   if Storage.set(:local, key_for(puzzle), text) {
     _ = @unsaved.swap_remove(puzzle)
@@ -28,4 +30,8 @@ pub fn keep(puzzle: Puzzle, game: Game) {
   @unsaved[puzzle] = text
 }
 
-fn key_for(puzzle: Puzzle) -> Text { "lattice-wall-game/{puzzle.name()}" }
+pub fn key_for(puzzle: Puzzle) -> Text { "lattice-wall-game/{puzzle.name()}" }
+
+pub proof fn no_key_is_shared(one: Puzzle, other: Puzzle) {
+  claim one == other or key_for(one) != key_for(other)
+}
