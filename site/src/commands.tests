@@ -1,7 +1,7 @@
 import test_tabs { css }
 import ./helpers {
   braced_cells, clock_at, drawn_angles, edit_address, follow_hint, make_a_move, message, moves,
-  open_level, open_muted, par, title,
+  open_level, open_muted, open_today, par, title,
 }
 
 with test_tabs
@@ -83,4 +83,13 @@ test "following the hints finishes a week's walls in par, and the first, the las
     expect par(tab) == "{expected}" and moves(tab) == "{expected}"
     expect tab.count(css(".result .earned")) == 3
   }
+}
+
+test "a day opens from an address with an odd query, and a level clears it again" {
+  tab = open_muted(address: `/?from=a\b|c`)
+  open_today(tab)
+  expect title(tab) == "Monday 1 March 2027" and tab.address().ends_with("c#day=2027-03-01")
+  open_level(tab, 2)
+  tab.reload()
+  expect title(tab) == "2. The lambs' door" and not tab.address().contains("day")
 }

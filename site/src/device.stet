@@ -16,8 +16,10 @@ pub fn link_to(day: Day) -> Text {
 }
 
 pub fn show_in_address(puzzle: Puzzle) {
-  plain = router.url.cut('#').0
-  address = if puzzle is :day(day) { "{plain}#{fragment_for(day)}" } else { plain }
-  if address == router.url { return }
-  router.replace(Href.on_this_site(address) else panic("The page's own address is elsewhere."))
+  if puzzle is :day(day) {
+    router.replace("#day={day.name()}")
+  } else if not router.fragment().is_empty() {
+    // An address that's too odd to be a link keeps its bare `#`.
+    router.replace(Href.on_this_site(router.url.cut('#').0) else "#")
+  }
 }
