@@ -1,12 +1,12 @@
 # Fold the Lattice Wall
 
-A puzzle about the folding wall of a herder's felt house. Swing one strip of the lattice, and every strip that's braced to it follows. Twelve levels go through a year of folding the wall onto a cart and bending it round a doorway, in as few moves as you can.
+A puzzle about the folding wall of a herder's felt house. Swing one strip of the lattice, and every strip that's braced to it follows. Twelve levels go through a year of folding the wall onto a cart and bending it round a doorway, in as few moves as you can. There's also a new wall every day, with a streak to keep and a result to share.
 
 - **Swing a strip** by dragging any of its slats left or right. Its tag says how many notches it still needs, and every slat that will turn lights up first.
 - **Move a brace** by dragging it, or by clicking it and then a free diamond.
 - **Reach the dotted outline** in par for three stars. Undo and hints are free. It all works by touch or by keyboard, and `?` lists the keys.
 
-The browser keeps your best results, the level that you're on, and each level's half-played wall.
+The browser keeps your best results, the level that you're on, and the half-played wall of each level and day.
 
     stet run --watch    # serves it at http://127.0.0.1:8080, and needs Node 22.15 or later
     stet test           # some of the page tests need Chromium
@@ -57,17 +57,17 @@ The walls:
 
 Getting there:
 
-- The Levels sheet has a Today tile, and a calendar from January 2027 to today. Today is the device's local date.
+- The Levels sheet has a Today tile, and a calendar from January 2027 to today. Today is the device's local date. An open sheet follows the date, but shows what another tab has done with a day only when it's opened again.
 - A day's address ends `#day=2027-03-01`. Opening a level clears that, and the plain address opens the last level played. Opening a wall adds no step to the browser's history.
 - A link to tomorrow opens too. For a later day, or anything else after the `#`, the page says why there's no wall and shows the last level played. That address stays, so that it can be corrected, until another wall is chosen.
 - Midnight never swaps the wall under a player.
 
 Results:
 
-- Each day keeps its unfinished game as a level does, and both its best result and its best with no hints. Its stars are no part of the year's 36.
+- Each day keeps its unfinished game as a level does, and both its best result and its best with no hints. Those show under its title, on the Today tile and in the calendar's tooltip. Its stars are no part of the year's 36.
 - Once a day's wall has shown a hint, every later finish of it in that browser is "with hints". The tray says so before the first one. An earlier finish stays "no hints".
-- Damage to a day's game or result loses just that game or result. A damaged note of a hint still counts as a hint.
-- **If the browser can't save,** a day's hint and result last only in that tab, until a reload. Saving is tried again at each move on that day. If it never works, another tab or a reloaded page knows nothing of the hint, and can say "no hints". So can a browser whose data has been cleared.
+- Damage to a day's game or result loses just that game or result, though a day with no result is a gap in the streak. A damaged note of a hint still counts as a hint.
+- **If the browser can't save,** a day's hint and result last only in that tab, until a reload. A finish says so, and saving is tried again at each move on that day. Until it works, another tab or a reloaded page knows nothing of the hint, and can say "no hints". So can another browser, or one whose data has been cleared.
 - The streak counts consecutive days whose walls were finished on or before their own dates, with hints or without. It ends today, or yesterday while today's is unfinished, and is otherwise 0. A late finish earns stars, but neither mends a streak nor breaks one. Tomorrow's wall counts once its date has come.
 - Share copies two lines about the finish that's showing, which may not be the best. If copying is refused, the text is shown to select.
 
@@ -92,12 +92,20 @@ Results:
 - Whatever a text holds, any game that's read from it is unfinished, and came from its level's start by legal moves that each count once. So the rules above hold for it too.
 - Restart goes back to the start. Undo then gives back the whole unfinished game, even after another Restart, unless a move has been made. Undo never finishes a level.
 
+**Proved,** for the daily wall:
+
+- A day's link opens that day for anyone who's no more than a day behind it, and no link opens a day after tomorrow.
+- Asking for a hint on a day's wall notes it in the tab, and tries to save that note. A finish is recorded with no hints exactly when neither the tab nor the storage has such a note.
+- Joining a finish to a day's best keeps the fewest moves, and the fewest with no hints, to which a finish with hints adds nothing. A day is on time if either was finished on or before its date. A best reads back from its text exactly.
+- Given the days that were on time, the streak is the whole unbroken run that ends today, or else yesterday. Finding those days in the storage is only tested.
+- Saving a game, a result or a hint writes only under that day's or level's own keys, and no two share a key. That the page saves to the day that's open is only tested.
+
 **Proved,** for the angles in every frame of a glide, whatever the clock does:
 
 - Every diamond is at least a notch from flat, and every braced one has its exact angle.
 - A strip that's in place stays there. Any other gets nearer with each frame, and never goes past.
 
-The proofs stop at angles and moves. They don't cover which move a gesture asks for, what goes into the browser's storage and when, the task that steps through the frames, or how angles become SVG. They also take a wall's lists of diamonds and half diamonds as given.
+The proofs stop at angles and moves. They don't cover which move a gesture asks for, when the page saves or what the browser then keeps, the task that steps through the frames, or how angles become SVG. They also take a wall's lists of diamonds and half diamonds as given.
 
 **Only tested:**
 
@@ -110,27 +118,34 @@ The proofs stop at angles and moves. They don't cover which move a gesture asks 
 - Each level's game is saved at every change, and marked on the Levels sheet. A cleared game is gone after another level or a reload. Neither a reload nor a restart nor a damaged game changes a result.
 - Damage that leaves other legal moves is caught, by a checksum. It's no guard against someone who works out a new one.
 - Reading a level's diamonds and half diamonds from its sketch, and that diamonds which share a pin never overlap.
-- Any wall that fills the outline is done: no level's wall can fill it at other angles.
-- No level can be done in under par. A test tries every shorter way on all twelve, with its own model of the moves, which another test compares with the game's.
-- Every level can be solved in par by following the hints, and every doorway's outline clears its door. Hints also untangle randomly scrambled walls, though not always by the shortest way. Where their search finds no way, they retrace your moves until it does.
+- Any wall that fills the outline is done: no level's or day's wall can fill it at other angles.
+- No level or day can be done in under par. A test tries every shorter way on all twelve levels and all 378 daily walls, with its own model of the moves, which another test compares with the game's.
+- Every date up to 2099 has one of those 378, with its weekday's par. They keep to the rules above on errands, lattices, repeats and braces, and a checksum shows that none has changed.
+- Every level and day can be solved in par by following the hints, and every doorway's outline clears its door. Hints also untangle randomly scrambled walls, though not always by the shortest way. Where their search finds no way, they retrace your moves until it does.
+- A hint still counts after Undo, Restart, Play again, a reload or damage, and in another tab. Playing or damaging a day changes nothing else that's saved.
+- What Today, the calendar, Share and the address show and do, in other time zones and across midnight.
+- At 390 by 800, every wall starts with its numbered tags at least 28 pixels across, and no tag overlaps another.
 - How many stars a result earns, saving it, and fitting a phone.
 
-**Checked as it runs:** a level's start and outline are sound walls, the search for hints finds a way from the start, and each move of a hint is legal. The page panics if not.
+**Checked as it runs:** a level's or day's start and outline are sound walls, the search for hints finds a way from the start, and each move of a hint is legal. The page panics if not.
+
+**Measured by hand:** a day opens in under 0.1 seconds, or 0.75 with a result saved for every day up to 2099.
 
 **Not checked:** the sounds, and the other colors.
 
 ## The code
 
-It's all in site/src, apart from that script, which is in test/.
+It's all in site/src, apart from that script, which is in test/, and the program that found the daily walls, which is in maker/. That prints site/src/daily_walls.txt. Don't change that file, since people have played its walls.
 
 | Files | What they have |
 |-|-|
 | lattice, wall, game, visit, progress | The rules, with their claims |
 | kept, shelf | A half-played game as text, with its claims, and where the browser keeps it |
-| levels, sketch, solver, route | The puzzles, and the search for hints |
+| levels, day, daily, puzzle, sketch, solver, route | The puzzles, and the search for hints |
+| best, streak, link, diary | A day's results, streak and address, with their claims, and where the browser keeps results and hints |
 | glide | The angles in each frame, with their claims |
 | geometry, framing | Where things go, as plain functions |
-| play, hand, motion, hints, commands, keys, double_clicks, sound | The page's state |
+| play, hand, motion, hints, commands, keys, double_clicks, sound, device, share | The page's state |
 | The rest | The views, and their words |
 
-The page uses Stet's look, icons, dialog, shortcuts and tooltips. It leaves out extra/undo, whose history can't be counted or have its last step adjusted. It also leaves out extra/sortable, since braces move among skewed diamonds and not in a list, extra/zoomable, since the view fits itself and a drag is a swing, widgets/toasts, since the tray has a line for what the page has to say, and widgets/list_keys, since the two keys that pick a strip are listed with the other shortcuts.
+The page uses Stet's look, icons, dialog, shortcuts and tooltips. It leaves out extra/undo, whose history can't be counted or have its last step adjusted. It also leaves out extra/sortable, since braces move among skewed diamonds and not in a list, extra/data_table, since the calendar is a grid of buttons with nothing to sort or filter, extra/zoomable, since the view fits itself and a drag is a swing, widgets/toasts, since the tray has a line for what the page has to say, Share's confirmation included, and widgets/list_keys, since the two keys that pick a strip are listed with the other shortcuts, and Tab goes through the calendar as it does the levels.
