@@ -64,7 +64,7 @@ Getting there:
 
 Results:
 
-- Each day keeps its unfinished game as a level does, and both its best result and its best with no hints. Those show under its title, on the Today tile and in the calendar's tooltip. Its stars are no part of the year's 36.
+- Each day keeps its unfinished game as a level does, and both its best result and its best with no hints. Those show under its title, on the Today tile and when the pointer rests on it in the calendar. Its stars are no part of the year's 36.
 - Once a day's wall has shown a hint, every later finish of it in that browser is "with hints". The tray says so before the first one. An earlier finish stays "no hints".
 - Damage to a day's game or result loses just that game or result, though a day with no result is a gap in the streak. A damaged note of a hint still counts as a hint.
 - **If the browser can't save,** a day's hint and result last only in that tab, until a reload. A finish says so, and saving is tried again at each move on that day. Until it works, another tab or a reloaded page knows nothing of the hint, and can say "no hints". So can another browser, or one whose data has been cleared.

@@ -63,6 +63,7 @@ fn first_shown(latest: Day) -> Day {
   if play.puzzle is :day(day) and day.number < latest.number { day } else { latest }
 }
 
+// The best is in a plain title. A tooltip would open with the sheet's focus, and take its Escape.
 view DayButton(day: Day, is_today: Bool, ...button) {
   var best = diary.best_of(day)
   var moves_so_far = play.moves_so_far(:day(day))
@@ -73,7 +74,7 @@ view DayButton(day: Day, is_today: Bool, ...button) {
     class="plain day"
     aria-label={words.describe_day(day, @best, @moves_so_far)}
     aria-current={if @is_open { "true" }}
-    data-tip={if @best is not none { words.describe_best(@best) }}
+    title={if @best is not none { words.describe_best(@best) }}
     autofocus={@is_open and not is_today}
     ...
   >

@@ -49,6 +49,13 @@ test "each day shows its own stars and its unfinished game" {
   expect tab.name_of(day("2027-02-28"))
     == "Sunday 28 February 2027. Par 8. 3 of 3 stars. Best 8, no hints. Unfinished, 1 move so far"
 
+  expect tab.attribute(day("2027-02-01"), "title") == "Best 7, no hints"
+
+  // The focus is on a day with a result, and one Escape still closes the sheet.
+  expect tab.is_focused(day("2027-02-01"))
+  tab.press("escape")
+  expect tab.count(css("dialog")) == 0
+  tab.press("l")
   tab.press_in(day("2027-02-27"), "enter")
   expect title(tab) == "Saturday 27 February 2027" and moves(tab) == "1"
 }
