@@ -61,6 +61,8 @@ Getting there:
 - A day's address ends `#day=2027-03-01`. Opening a level clears that, and the plain address opens the last level played. Opening a wall adds no step to the browser's history.
 - A link to tomorrow opens too. For a later day, or anything else after the `#`, the page says why there's no wall and shows the last level played. That address stays, so that it can be corrected, until another wall is chosen.
 - Midnight never swaps the wall under a player.
+- Close stays in view however far the Levels sheet is scrolled.
+- A day's tray also says to drag the tags and the braces, until one of the twelve levels has been finished or a move has been made on that day's wall. Undo and Restart don't bring that back, unless a reload then finds the day with no game and no result.
 
 Results:
 
@@ -70,6 +72,21 @@ Results:
 - **If the browser can't save,** a day's hint and result last only in that tab, until a reload. A finish says so, and saving is tried again at each move on that day. Until it works, another tab or a reloaded page knows nothing of the hint, and can say "no hints". So can another browser, or one whose data has been cleared.
 - The streak counts consecutive days whose walls were finished on or before their own dates, with hints or without. It ends today, or yesterday while today's is unfinished, and is otherwise 0. A late finish earns stars, but neither mends a streak nor breaks one. Tomorrow's wall counts once its date has come.
 - Share copies two lines about the finish that's showing, which may not be the best. If copying is refused, the text is shown to select.
+
+## Show me how
+
+These must always hold:
+
+- What's shown goes from the wall's start to its outline, in exactly par legal moves.
+- Watching isn't finishing: it earns no star, best or streak, and costs none.
+
+The showing:
+
+- A finish over par, on a level or a day, offers Show me how. It plays a shortest solution from the start, two seconds a move: one with the tag or brace ringed and its strips lit, and one for the move.
+- Meanwhile the tray counts the moves and says each in words. Moves keeps the player's own count, and the wall takes no swing, brace move, hint or Undo.
+- The player's own finish comes back after the last move, or at once on Stop or Escape, with the focus on Show me how.
+- R, a sheet, another wall, a link with no wall and a reload each end the showing, and then do what they do on any finished wall.
+- **On a day's wall, watching counts as a hint,** since it gives away every move. The ticket didn't say, but otherwise a copied solution would be shared as "no hints". The tray says so beforehand. The finish that's showing and any earlier best stay as they were.
 
 ## The rules that it keeps
 
