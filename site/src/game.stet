@@ -199,7 +199,7 @@ pub fn stars_for(moves: Size, par: Size) -> Int {
   if moves <= par { 3 } else if moves <= par + 3 { 2 } else { 1 }
 }
 
-spec fn is_allowed(wall: Wall, move: Move) -> Bool {
+pub spec fn is_allowed(wall: Wall, move: Move) -> Bool {
   match move {
     :swing(strip, turn) => strip < wall.angles.size and has_room(wall, strip, turn)
     :shift(brace, to) =>
@@ -214,7 +214,7 @@ spec fn stops(refusal: Refusal, wall: Wall, move: Move) -> Bool {
   }
 }
 
-spec fn leads_to(before: Wall, move: Move, after: Wall) -> Bool {
+pub spec fn leads_to(before: Wall, move: Move, after: Wall) -> Bool {
   match move {
     :swing(strip, turn) => is_swing(before, strip, turn, after)
     :shift(brace, to) => is_shift(before, brace, to, after)
