@@ -1,16 +1,16 @@
-// Gold rings that point out a hint on the wall.
+// Gold rings that point out a move on the wall: a hint, or the next one of a showing.
 import ./game { Move }
 import ./geometry { Point }
 import ./motion
-import ./play
+import ./showing
 import ./tags { tag_center }
 
-pub view Beacons(hint: Move) {
+pub view Beacons(move: Move) {
   <g class="beacons" aria-hidden="true">
-    match hint {
+    match move {
       :swing(strip, _) => <Ring center={tag_center(strip)} is_on_tag={true}/>
       :shift(brace, to) => {
-        <Ring center={motion.pose.center(play.game.wall.braces[brace])}/>
+        <Ring center={motion.pose.center(showing.wall.braces[brace])}/>
         <Ring center={motion.pose.center(to)}/>
       }
     }

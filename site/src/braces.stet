@@ -4,6 +4,7 @@ import ./hand
 import ./lattice { Cell }
 import ./motion
 import ./play
+import ./showing
 import ./words
 
 // Panels go behind the slats.
@@ -33,11 +34,12 @@ pub view Studs() {
     <g
       id="brace-{brace}"
       class="stud"
-      class.previewed={cell != play.game.wall.braces[brace]}
+      class.previewed={cell != showing.wall.braces[brace]}
       transform="translate({center.x} {center.y})"
       role="button"
-      tabindex="0"
-      aria-label="Brace at {words.crossing(play.game.wall.braces[brace])}"
+      tabindex={if not showing.is_on { 0 }}
+      aria-disabled={showing.is_on}
+      aria-label="Brace at {words.crossing(showing.wall.braces[brace])}"
       aria-pressed={hand.brace == brace}
       on.pointerdown={hand.grab_brace(brace, event)}
       on.pointermove={}

@@ -5,17 +5,20 @@ import ./hand
 import ./hints
 import ./play
 import ./puzzle { Puzzle }
+import ./showing
 
 pub type Overlay = level_map | help | share
 
 pub var overlay: Overlay? = none
 
 pub fn show(overlay: Overlay?) {
+  showing.stop()
   hand.let_go()
   @overlay = overlay
 }
 
 pub fn undo() {
+  if showing.is_on { return }
   hand.let_go()
   hints.forget()
   play.undo()
@@ -28,6 +31,7 @@ pub fn open(puzzle: Puzzle) {
 }
 
 fn enter(puzzle: Puzzle) {
+  showing.stop()
   hand.let_go()
   hints.forget()
   play.open(puzzle)
@@ -50,9 +54,16 @@ task follow_the_address {
 }
 
 pub fn restart() {
+  showing.stop()
   hand.let_go()
   hints.forget()
   play.restart()
+}
+
+pub fn show_how() {
+  hand.let_go()
+  hints.forget()
+  showing.start()
 }
 
 // The hinted strip or brace is put in hand, ready for a key or a click.

@@ -3,6 +3,7 @@ import ./game { Move, wall_after }
 import ./geometry { Point }
 import ./lattice { Cell, Strip }
 import ./play
+import ./showing
 import ./sound
 
 const pixels_per_notch = 26.0
@@ -56,14 +57,14 @@ live preview: Move? = match (@grip?.held, @brace, @aim) {
 // The wall as it would be if the player let go now. A refused move would leave it as it is.
 pub live wall = match @preview {
   some(move) => wall_after(play.game.wall, move) catch _ { play.game.wall }
-  none => play.game.wall
+  none => showing.wall
 }
 
 // The strips that would swing, or that the brace in hand would tie together.
 pub live lit: List<Strip> = match (@strip, @brace) {
   (some(strip), _) => @wall.linked_to(strip)
   (_, some(brace)) => @wall.linked_to(@wall.braces[brace].rising)
-  else => []
+  else => showing.lit
 }
 
 pub fn turn_left(strip: Strip) -> Int { play.game.goal.angles[strip] - @wall.angles[strip] }
@@ -127,7 +128,7 @@ pub fn nudge(direction: Int) {
 pub fn offer_brace(brace: Size) { choose(:brace(brace, true)) }
 
 pub fn toggle_brace(brace: Size) {
-  if @grip is not none { return }
+  if @grip is not none or play.is_solved { return }
   choose(if @choice == :brace(brace, false) { :nothing } else { :brace(brace, false) })
 }
 

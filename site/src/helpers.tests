@@ -262,6 +262,11 @@ pub fn solve_first_level(tab: BrowserTab) {
   for (strip, notches) in [(0, -2), (2, -2), (3, 2), (5, 2)] { swing_by_keys(tab, strip, notches) }
 }
 
+// It takes 5 moves, where par is 4.
+pub fn solve_first_level_slowly(tab: BrowserTab) {
+  for (strip, turn) in [(0, -1), (2, -2), (0, -1), (3, 2), (5, 2)] { make(tab, :swing(strip, turn)) }
+}
+
 // Asks for a hint, and does what its words say.
 pub fn follow_hint(tab: BrowserTab) {
   tab.click("Hint")
@@ -301,7 +306,7 @@ pub fn clock_at(moment: Str) -> FakeClock {
 }
 
 // Makes a move by keyboard. It's the same however the wall is drawn, so it needs no real browser.
-fn make(tab: BrowserTab, move: Move) {
+pub fn make(tab: BrowserTab, move: Move) {
   match move {
     :swing(strip, turn) => {
       tab.press_in(tag(strip), "enter")

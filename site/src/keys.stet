@@ -3,6 +3,7 @@ import widgets/shortcuts { Command }
 import ./commands
 import ./hand
 import ./play
+import ./showing
 
 pub type Shortcut = left | right | previous | next | let_go | undo | restart | hint | levels | help
 
@@ -29,7 +30,7 @@ pub fn press(event: KeyEvent) {
     :right => hand.nudge(1)
     :previous => pick_strip(-1)
     :next => pick_strip(1)
-    :let_go => hand.let_go()
+    :let_go => if showing.is_on { showing.stop() } else { hand.let_go() }
     :undo => commands.undo()
     :restart => commands.restart()
     :hint => commands.hint()

@@ -5,15 +5,22 @@ import ./glide { Stance }
 import ./hand
 import ./play
 import ./puzzle { Puzzle }
+import ./showing
 
-data Frame { puzzle: Puzzle, stance: Stance }
+data Frame { puzzle: Puzzle, is_showing: Bool, stance: Stance }
 
 var last_frame: Frame? = none
 
-live at_rest = Frame { puzzle: play.puzzle, stance: Stance.of(hand.wall) }
+live at_rest = Frame {
+  puzzle: play.puzzle,
+  is_showing: showing.is_on,
+  stance: Stance.of(hand.wall),
+}
 
+// The wall jumps as a showing starts or ends, since a glide would look like one of its moves.
 live stance = match @last_frame {
-  some(frame) if frame.puzzle == play.puzzle => frame.stance.fitted_to(hand.wall)
+  some(frame) if frame.puzzle == play.puzzle and frame.is_showing == showing.is_on =>
+    frame.stance.fitted_to(hand.wall)
   else => @at_rest.stance
 }
 
@@ -35,7 +42,7 @@ task follow_the_wall {
   var then = await Window.next_frame()
   loop {
     now = await Window.next_frame()
-    @last_frame = Frame { puzzle: play.puzzle, stance: @stance.glided(hand.wall, now - then) }
+    @last_frame = Frame { ..@at_rest, stance: @stance.glided(hand.wall, now - then) }
     then = now
   }
 }

@@ -95,11 +95,7 @@ pub fn make(move: Move) {
   // A hint that couldn't be saved goes before the game that it helped.
   if @puzzle is :day(day) { diary.save(day) }
   shelf.keep(@puzzle, @game)
-  match move {
-    :swing(strip, _) => sound.notch(@game.wall.angles[strip])
-    :shift(_, _) => sound.brace()
-  }
-
+  sound.made(move, @game.wall)
   if @is_solved { finish(@puzzle, @game.move_count()) }
 }
 

@@ -1,6 +1,8 @@
 // A few soft sounds, made on the spot.
 import browser
 import storage
+import ./game { Move }
+import ./wall { Wall }
 
 live muted = storage.slot("lattice-wall-muted", false)
 pub live is_muted = @muted.value
@@ -13,7 +15,13 @@ pub fn toggle() { @muted.set(not @is_muted) }
 // The click is higher the further clockwise the strip has turned.
 pub fn notch(angle: Int) { pluck(520 * (F64(angle) / 24).exp2(), seconds: 0.06) }
 
-pub fn brace() { pluck(260, seconds: 0.14) }
+// `wall` is as the move has left it.
+pub fn made(move: Move, wall: Wall) {
+  match move {
+    :swing(strip, _) => notch(wall.angles[strip])
+    :shift(_, _) => pluck(260, seconds: 0.14)
+  }
+}
 
 pub fn refusal() { pluck(98, seconds: 0.2) }
 

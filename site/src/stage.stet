@@ -6,6 +6,7 @@ import ./hand
 import ./motion
 import ./play
 import ./props { Cart, Doorway }
+import ./showing
 import ./wall_view { Outline, WallView }
 
 pub view Stage() {
@@ -14,7 +15,8 @@ pub view Stage() {
 
   <svg
     class="stage {play.puzzle.errand().name}"
-    class.solved={play.is_solved}
+    class.solved={play.is_solved and not showing.is_on}
+    class.showing={showing.is_on}
     viewBox="{@camera.left} {@camera.top} {@camera.width} {@camera.height}"
     style.--view-width={@camera.width}
     style.--view-height={@camera.height}

@@ -4,6 +4,7 @@ import ./hand
 import ./lattice { Strip }
 import ./motion
 import ./play
+import ./showing
 import ./words
 
 live top_slats = List.filled_by(@lattice.strip_count, strip => strip_slats(@lattice, strip)[0])
@@ -14,7 +15,7 @@ pub fn tag_center(strip: Strip) -> Point { motion.pose.along(@top_slats[strip], 
 pub view Tag(strip: Strip) {
   live center = tag_center(strip)
   live turn = hand.turn_left(strip)
-  live linked = play.game.wall.linked_to(strip)
+  live linked = showing.wall.linked_to(strip)
 
   <g
     id="strip-{strip}"
@@ -23,7 +24,8 @@ pub view Tag(strip: Strip) {
     class.done={@turn == 0}
     transform="translate({@center.x} {@center.y})"
     role="button"
-    tabindex="0"
+    tabindex={if not showing.is_on { 0 }}
+    aria-disabled={showing.is_on}
     aria-label={words.describe_strip(strip, @turn, @linked)}
     on.focus={hand.focus_strip(strip)}
     on.keydown.enter={hand.choose_strip(strip)}

@@ -21,6 +21,9 @@
 .buttons { display: flex; justify-content: center; gap: 0.5rem }
 .buttons button { min-height: 2.75rem }
 
+.step { display: block; font: 700 1.25rem/1.3 var(--font-heading); font-variant-numeric: lining-nums }
+.stop { grid-column: 1 / -1 }
+
 .result { display: flex; justify-content: center; font-size: 2.5rem; animation: pop 500ms ease-out }
 @keyframes pop { 0% { scale: 0 } 70% { scale: 1.2 } }
 
@@ -28,10 +31,12 @@
   .tray { grid-template: 1fr 2.75rem 2.75rem / 1fr; height: 11.25rem; margin-bottom: 0.5rem }
   .message { font-size: 0.9rem }
   .buttons button { flex: 1 }
+  .message:has(.step) { grid-row: span 2 }
 }
 
 @media (height < 30rem) {
   .tray { gap: 0 0.5rem; height: 4.75rem; margin-bottom: 0.25rem; padding: 0.25rem 0.5rem }
   .message { font-size: 0.8rem }
+  .step { display: inline; font-size: 1rem }
   .buttons button { min-height: 2.25rem; padding-inline: 0.5rem }
 }

@@ -6,6 +6,7 @@ import ./hints
 import ./levels { advice }
 import ./play
 import ./share
+import ./showing
 import ./stars { Stars }
 import ./swinger { Swinger }
 import ./words
@@ -17,10 +18,16 @@ pub view Tray() {
       class.refused={play.refusal is not none or play.no_wall is not none}
       role="status"
     >
-      {@message}
-      if play.is_solved and play.entry?.is_unsaved == true { " This result couldn't be saved." }
-      if hints.hint is some(:shift(_, to)) {
-        <span class="sr-only">" That's at {words.crossing(to)}."</span>
+      if showing.step is some(step) {
+        <strong class="step">"Move {step.number} of {play.puzzle.par()}"</strong>
+        " {words.narrate(step.move)}"
+        <span class="sr-only">" {words.locate(step.move)}"</span>
+      } else {
+        {@message}
+        if play.is_solved and play.entry?.is_unsaved == true { " This result couldn't be saved." }
+        if hints.hint is some(hint) and hint is :shift(_, _) {
+          <span class="sr-only">" {words.locate(hint)}"</span>
+        }
       }
     </p>
     if play.is_solved { <Result/> } else { <Controls/> }
@@ -57,19 +64,39 @@ view Controls() {
 }
 
 view Result() {
+  // The focus comes back from a showing to Show me how, so that a late Enter can't leave the wall.
+  var was_watched = false
+
+  fn watch() {
+    @was_watched = true
+    commands.show_how()
+  }
+
+  if showing.is_on {
+    <div class="buttons stop">
+      <button autofocus on.click={showing.stop()}><Icon name={icons.square}/>"Stop"</button>
+    </div>
+    return
+  }
+
   <div class="result"><Stars earned={stars_for(play.game.move_count(), play.puzzle.par())}/></div>
   <div class="buttons">
     <button on.click={commands.restart()}><Icon name={icons.rotate_ccw}/>"Play again"</button>
+    if showing.is_offered {
+      <button autofocus={@was_watched} on.click={watch()}>
+        <Icon name={icons.play}/>"Show me how"
+      </button>
+    }
     if play.day_finish is some(finish) {
-      <button class="primary" autofocus on.click={share.copy_result(finish)}>
+      <button class="primary" autofocus={not @was_watched} on.click={share.copy_result(finish)}>
         <Icon name={icons.share_2}/>"Share"
       </button>
     } else if play.puzzle is :level(level) and level.next() is some(next) {
-      <button class="primary" autofocus on.click={commands.open(:level(next))}>
+      <button class="primary" autofocus={not @was_watched} on.click={commands.open(:level(next))}>
         "Next level"<Icon name={icons.arrow_right}/>
       </button>
     } else {
-      <button class="primary" autofocus on.click={commands.show(:level_map)}>
+      <button class="primary" autofocus={not @was_watched} on.click={commands.show(:level_map)}>
         "See your year"
       </button>
     }

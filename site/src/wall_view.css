@@ -20,6 +20,6 @@ line { stroke-linecap: round }
 .lit .edge { stroke: #0c2f5e }
 
 /* A finished wall is left alone, and one that's round a door gets its felt. */
-:global(.solved) .wall { pointer-events: none }
+:global(.solved) .wall, :global(.showing) .wall { pointer-events: none }
 :global(.solved) .outline { opacity: 0; transition: opacity 400ms }
 :global(.solved.doorway) .cell { fill: #fdf6e3; fill-opacity: 1; transition: fill-opacity 900ms }

@@ -7,6 +7,7 @@ import ./hints
 import ./lattice { Cell, Strip }
 import ./motion
 import ./play
+import ./showing
 import ./tags { Tag }
 
 live lattice = play.game.goal.lattice
@@ -36,11 +37,11 @@ pub view WallView() {
       <circle class="pin" cx={point.x} cy={point.y} r="3.6"/>
     }
     if hand.brace is some(brace) { <Openings brace={brace}/> }
-    if not play.is_solved {
+    if showing.is_on or not play.is_solved {
       for strip in 0..@lattice.strip_count { <Tag strip={strip}/> }
       <Studs/>
     }
-    if hints.hint is some(hint) { <Beacons hint={hint}/> }
+    if (showing.next_move else hints.hint) is some(move) { <Beacons move={move}/> }
     if hand.brace is some(brace) { <Places brace={brace}/> }
   </g>
 }

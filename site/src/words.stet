@@ -127,3 +127,18 @@ pub fn suggest(move: Move) -> Text {
     :shift(_, _) => "Hint: move the ringed brace to the other ring."
   }
 }
+
+pub fn narrate(move: Move) -> Text {
+  match move {
+    :swing(_, turn) => "Swing the ringed tag {notches(turn)}."
+    :shift(_, _) => "Move the ringed brace to the other ring."
+  }
+}
+
+// What the rings show, for a screen reader.
+pub fn locate(move: Move) -> Text {
+  match move {
+    :swing(strip, _) => "That's strip {letter(strip)}."
+    :shift(_, to) => "That's at {crossing(to)}."
+  }
+}

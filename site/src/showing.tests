@@ -1,0 +1,113 @@
+import test_tabs { BrowserTab, css, wait }
+import ./helpers {
+  braced_cells, drawn_angles, first_angles, first_braces, lit_strips, make, message, move_brace,
+  moves, open_level, open_muted, drawn_slats, shape_name, skewed_corners, solve_first_level_slowly,
+  spot_of, tag,
+}
+
+with test_tabs
+
+const first_goal: List<Int> = [-60, -60, -60, -60, 60, 60, 60, 60]
+
+fn buttons(tab: BrowserTab) -> List<Text> { tab.texts(css(".tray button")) }
+
+fn counter(tab: BrowserTab) -> Text { tab.texts(css(".step")).join("") }
+
+fn stars(tab: BrowserTab) -> Int { tab.count(css(".result .earned")) }
+
+fn watch(tab: BrowserTab) { tab.press_in("Show me how", "enter") }
+
+fn is_ringed(tab: BrowserTab, target: Str) -> Bool {
+  spot_of(tab, css(".beacon:first-child")).is_at(spot_of(tab, target))
+}
+
+// A finished wall has no studs, so this goes by the panels alone.
+fn finished_braces(tab: BrowserTab) -> List<Text> {
+  List.filled_by(tab.count(css(".brace")), brace => {
+    panel = ".brace:nth-of-type({brace + 1})"
+    shape_name(drawn_slats(tab), skewed_corners(tab, css(panel), css("{panel} .panel")))
+  })
+}
+
+test "Show me how points out each move for a second, makes it, and then gives the finish back" {
+  tab = open_muted()
+  solve_first_level_slowly(tab)
+  expect buttons(tab) == ["Play again", "Show me how", "Next level"] and stars(tab) == 2
+  wait(1s)
+  tab.click("Show me how")
+  var angles = first_angles
+  expect drawn_angles(tab) == angles and braced_cells(tab) == first_braces
+  for at, (name, lit, side) in [
+    ("A", [0, 1, 4][..], "left"),
+    ("C", [2], "left"),
+    ("D", [3, 6, 7], "right"),
+    ("F", [5], "right"),
+  ] {
+    words = "Move {at + 1} of 4 Swing the ringed tag 2 notches {side}. That's strip {name}."
+    wait(900ms)
+    expect message(tab) == words and drawn_angles(tab) == angles and lit_strips(tab) == lit
+    expect tab.count(css(".beacon")) == 1 and is_ringed(tab, tag(lit[0]))
+    before = angles[lit[0]]
+    for strip in lit {
+      angles[strip] += if side == "left" { -30 } else { 30 }
+    }
+
+    wait(170ms)
+    expect 0 < (drawn_angles(tab)[lit[0]] - before).abs() < 30
+    wait(830ms)
+    expect message(tab) == words and drawn_angles(tab) == angles and lit_strips(tab) == []
+    expect tab.count(css(".beacon, .solved, .result")) == 0
+    expect buttons(tab) == ["Stop"] and moves(tab) == "5"
+    wait(100ms)
+  }
+
+  wait(100ms)
+  expect angles == first_goal and drawn_angles(tab) == first_goal
+  expect buttons(tab) == ["Play again", "Show me how", "Next level"] and stars(tab) == 2
+  expect message(tab) == "On the cart in 5 moves. It can be done in 4."
+  expect tab.count(css(".solved")) == 1 and tab.count(css(".tag")) == 0
+  tab.press("l")
+  expect tab.texts(css("#level-1 small, #total")) == ["2 of 36 stars", "Best 5, par 4"]
+  expect tab.count(css(".kept")) == 0
+}
+
+test "neither an unfinished wall nor a finish in par offers it" {
+  tab = open_muted()
+  for (strip, turn) in [(0, -2), (2, -2), (3, 2), (5, 2)] {
+    expect buttons(tab).has("Hint") and not buttons(tab).has("Show me how")
+    make(tab, :swing(strip, turn))
+  }
+
+  expect buttons(tab) == ["Play again", "Next level"]
+  tab.press("r")
+  for strip in [0, 2, 0, 2, 0] { make(tab, :swing(strip, -1)) }
+  expect moves(tab) == "5" and not buttons(tab).has("Show me how")
+}
+
+test "it shows a brace's move, and Escape or Stop brings back the player's own braces" {
+  tab = open_muted()
+  open_level(tab, 2)
+  make(tab, :swing(2, 1))
+  move_brace(tab, "B and D", "A and D")
+  make(tab, :swing(2, 1))
+  make(tab, :swing(0, -2))
+  watch(tab)
+  expect braced_cells(tab) == ["BD", "CF"] and lit_strips(tab) == [1, 3]
+  expect message(tab) == "Move 1 of 3 Move the ringed brace to the other ring. That's at A and D."
+  expect tab.count(css(".beacon")) == 2 and is_ringed(tab, css("#brace-0"))
+  second_ring = spot_of(tab, css(".beacon:last-child"))
+  wait(1500ms)
+  expect braced_cells(tab) == ["AD", "CF"] and spot_of(tab, css("#brace-0")).is_at(second_ring)
+  wait(1s)
+  expect counter(tab) == "Move 2 of 3" and lit_strips(tab) == [0, 3]
+  wait(4s)
+  watch(tab)
+  wait(500ms)
+  expect counter(tab) == "Move 1 of 3" and tab.is_focused("Stop")
+  tab.press(each("escape", "enter"))
+  for _ in 0..=20 {
+    expect drawn_angles(tab) == [-75, -45, -15, 15, 45, 75] and finished_braces(tab) == ["AD", "CF"]
+    expect moves(tab) == "4" and stars(tab) == 2 and tab.is_focused("Show me how")
+    wait(500ms)
+  }
+}
