@@ -1,4 +1,4 @@
-.brace, .stud { cursor: grab; outline: none }
+.brace, .stud { cursor: grab; outline: none; opacity: 1 }
 .panel { fill: var(--brace); transition: fill 120ms }
 .lifted .panel { fill: #f0702f }
 .scroll { fill: none; stroke: #f6d37a; stroke-width: 2.5; stroke-linejoin: round }

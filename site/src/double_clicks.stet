@@ -7,6 +7,7 @@ import browser
 import ./commands
 import ./play
 import ./puzzle { Puzzle }
+import ./showing
 
 const longest_gap = 500ms
 
@@ -14,10 +15,10 @@ const longest_gap = 500ms
 const mouse_slip = 10.0
 const finger_slip = 30.0
 
-data Screen { puzzle: Puzzle, is_solved: Bool, overlay: commands.Overlay? }
+data Screen { puzzle: Puzzle, is_solved: Bool, is_showing: Bool, overlay: commands.Overlay? }
 data Click { event: MouseEvent, time: MonotonicTime, aimed_at: Screen }
 
-live screen = Screen { puzzle: play.puzzle, is_solved: play.is_solved, overlay: commands.overlay }
+live screen = Screen { puzzle: play.puzzle, is_solved: play.is_solved, is_showing: showing.is_on, overlay: commands.overlay }
 
 var last_click: Click? = none
 var is_stray = false

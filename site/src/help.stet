@@ -45,6 +45,10 @@ pub view Help(on.close) {
           "Par earns three stars."
         </li>
         <li>
+          <strong>"Over par? Press Show me how "</strong>
+          "to watch a shortest way. It changes no result, but on a day's wall it counts as a hint."
+        </li>
+        <li>
           <strong>"There's a new wall every day, "</strong>
           "under Levels. Finish each by its own date to build a streak. "
           "Once a day's wall has shown a hint, its later finishes say \"with hints\"."

@@ -14,3 +14,9 @@ test "How to play draws each of the ruler's marks beside its meaning" {
     "A notch that's out of reach for now",
   ]
 }
+
+test "How to play mentions Show me how" {
+  tab = open_muted()
+  tab.press("?")
+  expect tab.has_text(css("dialog"), "Press Show me how to watch a shortest way.")
+}

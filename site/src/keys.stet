@@ -12,7 +12,7 @@ pub const all: List<Command<Shortcut>> = [
   Command { id: :next, label: "Pick the next strip", keys: "down" },
   Command { id: :left, label: "Swing left", keys: "left" },
   Command { id: :right, label: "Swing right", keys: "right" },
-  Command { id: :let_go, label: "Let go", keys: "escape" },
+  Command { id: :let_go, label: "Let go, or stop watching", keys: "escape" },
   Command { id: :undo, label: "Undo", keys: "z" },
   Command { id: :restart, label: "Restart", keys: "r" },
   Command { id: :hint, label: "Hint", keys: "h" },

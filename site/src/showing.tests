@@ -1,8 +1,8 @@
-import test_tabs { BrowserTab, css, wait }
+import test_tabs { BoundingBox, BrowserTab, css, role, wait }
 import ./helpers {
-  braced_cells, drawn_angles, first_angles, first_braces, lit_strips, make, message, move_brace,
-  moves, open_level, open_muted, drawn_slats, shape_name, skewed_corners, solve_first_level_slowly,
-  spot_of, tag,
+  are_apart, braced_cells, click_at, is_inside, middle_of, drawn_angles, first_angles, first_braces,
+  lit_strips, make, message, move_brace, moves, open_level, open_muted, drawn_slats, shape_name,
+  skewed_corners, solve_first_level_slowly, spot_of, tag,
 }
 
 with test_tabs
@@ -27,6 +27,23 @@ fn finished_braces(tab: BrowserTab) -> List<Text> {
     panel = ".brace:nth-of-type({brace + 1})"
     shape_name(drawn_slats(tab), skewed_corners(tab, css(panel), css("{panel} .panel")))
   })
+}
+
+// The page's words, and the corners of every diamond and brace. It's quicker than measuring slats.
+fn picture(tab: BrowserTab) -> List<Text?> {
+  cells = List.filled_by(tab.count(css(".cell")), at => css(".cell:nth-child({at + 1})"))
+  braces = List.filled_by(tab.count(css(".brace")), at => css(".brace:nth-of-type({at + 1})"))
+  cells.map(cell => tab.attribute(cell, "points"))
+    + braces.map(brace => tab.attribute(brace, "transform"))
+    + [some(tab.screen())]
+}
+
+fn expect_nothing_moves(tab: BrowserTab) {
+  before = picture(tab)
+  for _ in 0..10 {
+    wait(1s)
+    expect picture(tab) == before
+  }
 }
 
 test "Show me how points out each move for a second, makes it, and then gives the finish back" {
@@ -105,9 +122,69 @@ test "it shows a brace's move, and Escape or Stop brings back the player's own b
   wait(500ms)
   expect counter(tab) == "Move 1 of 3" and tab.is_focused("Stop")
   tab.press(each("escape", "enter"))
-  for _ in 0..=20 {
-    expect drawn_angles(tab) == [-75, -45, -15, 15, 45, 75] and finished_braces(tab) == ["AD", "CF"]
-    expect moves(tab) == "4" and stars(tab) == 2 and tab.is_focused("Show me how")
-    wait(500ms)
+  expect drawn_angles(tab) == [-75, -45, -15, 15, 45, 75] and finished_braces(tab) == ["AD", "CF"]
+  expect moves(tab) == "4" and stars(tab) == 2 and tab.is_focused("Show me how")
+  expect_nothing_moves(tab)
+}
+
+test "Tab and Enter start it, Tab passes the wall by, and a late Enter only starts it again" {
+  tab = open_muted()
+  solve_first_level_slowly(tab)
+  expect tab.is_focused("Next level")
+  for key in ["shift+tab", "enter"] { tab.press(key) }
+  expect tab.is_focused("Stop")
+  tab.press("shift+tab")
+  expect tab.is_focused(role(:button, "How to play"))
+  tab.press("tab")
+  wait(9s)
+  tab.press("enter")
+  expect counter(tab) == "Move 1 of 4"
+}
+
+test "a double click neither stops what it has started, nor starts what it has stopped" {
+  tab = open_muted()
+  solve_first_level_slowly(tab)
+  pixel = middle_of(tab, "Show me how")
+  for expected in ["Move 1 of 4", ""] {
+    for _ in 0..2 {
+      click_at(tab, pixel)
+      wait(150ms)
+      expect counter(tab) == expected
+    }
+
+    wait(1s)
   }
+}
+
+fn expect_buttons_on_screen(tab: BrowserTab, width: Int, height: Int) {
+  screen = BoundingBox { x: 0, y: 0, width: F64(width), height: F64(height) }
+  expect tab.bounding_boxes(css("button")).all(box => is_inside(box, screen))
+  tray = tab.bounding_box(css(".tray"))
+  parts = tab.bounding_boxes(css(".tray button, .message"))
+  expect parts.all(box => is_inside(box, tray)) and are_apart(parts)
+  expect buttons(tab).all(label => not tab.overflows_horizontally(label))
+}
+
+test "on a phone, every button is on the screen throughout, and Stop is where Show me how was" {
+  set_time_limit(120s)
+  tab = open_muted()
+  (width, height) = each((390, 800), (320, 640), (667, 375))
+  tab.resize(width, height)
+  solve_first_level_slowly(tab)
+  expect_buttons_on_screen(tab, width, height)
+  offer = tab.bounding_box("Show me how")
+  tab.tap("Show me how")
+  wait(500ms)
+  for move in 1..=4 {
+    expect counter(tab) == "Move {move} of 4" and tab.bounding_box("Stop") == offer
+    expect_buttons_on_screen(tab, width, height)
+    wait(2s)
+  }
+
+  expect stars(tab) == 2
+  expect_buttons_on_screen(tab, width, height)
+  tab.tap("Show me how")
+  wait(1s)
+  tab.tap("Stop")
+  expect stars(tab) == 2
 }

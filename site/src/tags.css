@@ -1,4 +1,5 @@
-.tag { cursor: ew-resize; outline: none; color: var(--ink) }
+/* The look would fade a tag that takes no press, but a showing needs it to be read. */
+.tag { cursor: ew-resize; outline: none; color: var(--ink); opacity: 1 }
 .sized { scale: var(--tag-scale) }
 .face { transition: scale 150ms }
 .disc { fill: var(--paper); stroke: #4a2c17; stroke-width: 2.5 }

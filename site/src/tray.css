@@ -21,8 +21,11 @@
 .buttons { display: flex; justify-content: center; gap: 0.5rem }
 .buttons button { min-height: 2.75rem }
 
-.step { display: block; font: 700 1.25rem/1.3 var(--font-heading); font-variant-numeric: lining-nums }
-.stop { grid-column: 1 / -1 }
+.step { margin-right: 0.4em; font: 700 1.25rem/1 var(--font-heading); font-variant-numeric: lining-nums }
+progress { justify-self: center; width: 80% }
+.three { align-self: end }
+#show-how { min-width: 8.5rem }
+.only-stop button:not(#show-how) { visibility: hidden }
 
 .result { display: flex; justify-content: center; font-size: 2.5rem; animation: pop 500ms ease-out }
 @keyframes pop { 0% { scale: 0 } 70% { scale: 1.2 } }
@@ -31,12 +34,17 @@
   .tray { grid-template: 1fr 2.75rem 2.75rem / 1fr; height: 11.25rem; margin-bottom: 0.5rem }
   .message { font-size: 0.9rem }
   .buttons button { flex: 1 }
-  .message:has(.step) { grid-row: span 2 }
+  .step { display: block; margin: 0 0 0.25rem }
+
+  /* Three buttons fit only without their icons. */
+  .three button { flex: auto; padding-inline: 0.25rem }
+  .three :global(svg) { display: none }
+  #show-how { flex: 0 0 38%; min-width: 0 }
 }
 
 @media (height < 30rem) {
   .tray { gap: 0 0.5rem; height: 4.75rem; margin-bottom: 0.25rem; padding: 0.25rem 0.5rem }
   .message { font-size: 0.8rem }
-  .step { display: inline; font-size: 1rem }
+  .step { font-size: 1rem }
   .buttons button { min-height: 2.25rem; padding-inline: 0.5rem }
 }

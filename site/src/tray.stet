@@ -63,40 +63,40 @@ view Controls() {
   </div>
 }
 
+// Show me how turns into Stop, and its neighbors keep their room. So a press on Stop that comes too
+// late, by pointer or by key, can't clear the finish or leave the wall.
 view Result() {
-  // The focus comes back from a showing to Show me how, so that a late Enter can't leave the wall.
-  var was_watched = false
-
-  fn watch() {
-    @was_watched = true
-    commands.show_how()
+  if showing.step is some(step) {
+    <progress
+      aria-hidden="true"
+      max={play.puzzle.par()}
+      value={step.number - Int(not step.is_made)}
+    ></progress>
+  } else {
+    <div class="result"><Stars earned={stars_for(play.game.move_count(), play.puzzle.par())}/></div>
   }
-
-  if showing.is_on {
-    <div class="buttons stop">
-      <button autofocus on.click={showing.stop()}><Icon name={icons.square}/>"Stop"</button>
-    </div>
-    return
-  }
-
-  <div class="result"><Stars earned={stars_for(play.game.move_count(), play.puzzle.par())}/></div>
-  <div class="buttons">
+  <div class="buttons" class.three={showing.is_offered} class.only-stop={showing.is_on}>
     <button on.click={commands.restart()}><Icon name={icons.rotate_ccw}/>"Play again"</button>
     if showing.is_offered {
-      <button autofocus={@was_watched} on.click={watch()}>
-        <Icon name={icons.play}/>"Show me how"
+      <button
+        id="show-how"
+        autofocus={showing.is_on}
+        on.click={if showing.is_on { showing.stop() } else { commands.show_how() }}
+      >
+        <Icon name={if showing.is_on { icons.square } else { icons.play }}/>
+        if showing.is_on { "Stop" } else { "Show me how" }
       </button>
     }
     if play.day_finish is some(finish) {
-      <button class="primary" autofocus={not @was_watched} on.click={share.copy_result(finish)}>
+      <button class="primary" autofocus on.click={share.copy_result(finish)}>
         <Icon name={icons.share_2}/>"Share"
       </button>
     } else if play.puzzle is :level(level) and level.next() is some(next) {
-      <button class="primary" autofocus={not @was_watched} on.click={commands.open(:level(next))}>
+      <button class="primary" autofocus on.click={commands.open(:level(next))}>
         "Next level"<Icon name={icons.arrow_right}/>
       </button>
     } else {
-      <button class="primary" autofocus={not @was_watched} on.click={commands.show(:level_map)}>
+      <button class="primary" autofocus on.click={commands.show(:level_map)}>
         "See your year"
       </button>
     }
