@@ -7,6 +7,7 @@ import ./keys
 import ./level_map { LevelMap }
 import ./play
 import ./share { BrowserCopier, Copier, ShareSheet }
+import ./showing
 import ./stage { Stage }
 import ./tray { Tray }
 
@@ -26,6 +27,7 @@ view Page() {
     if commands.overlay == :share and play.day_finish is some(finish) {
       <ShareSheet finish={finish} on.close={commands.show(none)}/>
     }
-    <tooltips.Tooltips/>
+    // An open tooltip would take the Escape that's meant to stop a showing.
+    if not showing.is_on { <tooltips.Tooltips/> }
   </main>
 }

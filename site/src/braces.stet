@@ -37,7 +37,7 @@ pub view Studs() {
       class.previewed={cell != showing.wall.braces[brace]}
       transform="translate({center.x} {center.y})"
       role="button"
-      tabindex={if not showing.is_on { 0 }}
+      tabindex={if showing.is_on { -1 } else { 0 }}
       aria-disabled={showing.is_on}
       aria-label="Brace at {words.crossing(showing.wall.braces[brace])}"
       aria-pressed={hand.brace == brace}

@@ -1,8 +1,9 @@
 import test_tabs { BoundingBox, BrowserTab, css, role, wait }
 import ./helpers {
-  are_apart, braced_cells, click_at, is_inside, middle_of, drawn_angles, first_angles, first_braces,
-  lit_strips, make, message, move_brace, moves, open_level, open_muted, drawn_slats, shape_name,
-  skewed_corners, solve_first_level_slowly, spot_of, tag,
+  are_apart, braced_cells, edit_address, make_a_move, pull_tag, click_at, is_inside, middle_of,
+  drawn_angles, first_angles, first_braces, lit_strips, make, message, move_brace, moves,
+  open_level, open_muted, drawn_slats, shape_name, skewed_corners, solve_first_level_slowly,
+  spot_of, tag,
 }
 
 with test_tabs
@@ -29,13 +30,15 @@ fn finished_braces(tab: BrowserTab) -> List<Text> {
   })
 }
 
-// The page's words, and the corners of every diamond and brace. It's quicker than measuring slats.
+// The corners of every diamond and brace, with the page's words and highlights. It's quicker than
+// measuring slats.
 fn picture(tab: BrowserTab) -> List<Text?> {
   cells = List.filled_by(tab.count(css(".cell")), at => css(".cell:nth-child({at + 1})"))
   braces = List.filled_by(tab.count(css(".brace")), at => css(".brace:nth-of-type({at + 1})"))
   cells.map(cell => tab.attribute(cell, "points"))
     + braces.map(brace => tab.attribute(brace, "transform"))
-    + [some(tab.screen())]
+    + tab.texts(css("main > header, .stage, .tray")).map(text => some(text))
+    + [some("{tab.count(css(".beacon, .lit, .lifted, .place"))} marks")]
 }
 
 fn expect_nothing_moves(tab: BrowserTab) {
@@ -187,4 +190,109 @@ test "on a phone, every button is on the screen throughout, and Stop is where Sh
   wait(1s)
   tab.tap("Stop")
   expect stars(tab) == 2
+}
+
+// Stops half a second into the showing's second move.
+fn watch_first_level(tab: BrowserTab) {
+  solve_first_level_slowly(tab)
+  watch(tab)
+  wait(2500ms)
+  expect counter(tab) == "Move 2 of 4"
+}
+
+test "drags, taps and keys change nothing in what's shown, or in the finish behind it" {
+  set_time_limit(120s)
+  tab = open_muted()
+  watch_first_level(tab)
+  before = picture(tab)
+  pull_tag(tab, 5, 2)
+  expect picture(tab) == before
+  tab.pointer_up()
+  for at, target in [css("#brace-0"), css(".cell:nth-child(2)")] {
+    (x, y) = middle_of(tab, target)
+    tab.point_at(css("main"), x, y)
+    if at == 0 { tab.pointer_down() }
+  }
+
+  expect picture(tab) == before
+  tab.pointer_up()
+  click_at(tab, middle_of(tab, css("#brace-1")))
+  for key in ["down", "left", "up", "right", "z", "control+z", "h"] { tab.press(key) }
+
+  // A screen reader can still reach the wall.
+  for target in [tag(5), css("#brace-0")] { tab.press_in(target, "enter") }
+  expect picture(tab) == before and lit_strips(tab) == [2]
+  wait(6s)
+  expect moves(tab) == "5" and stars(tab) == 2 and finished_braces(tab) == first_braces
+
+  // Undo works on the finish again.
+  tab.press("z")
+  expect moves(tab) == "4" and braced_cells(tab) == first_braces
+}
+
+test "R or a reload ends it, and leaves the level at its start with its best" {
+  tab = open_muted()
+  watch_first_level(tab)
+  if each(false, true) { tab.reload() } else { tab.press("r") }
+  wait(500ms)
+  expect moves(tab) == "0" and drawn_angles(tab) == first_angles and counter(tab) == ""
+  expect tab.count(css(".beacon")) == 0 and lit_strips(tab) == []
+  expect_nothing_moves(tab)
+  tab.press("l")
+  expect tab.texts(css("#level-1 small")) == ["Best 5, par 4"]
+}
+
+test "a sheet ends it, and the finish is there when the sheet closes" {
+  tab = open_muted()
+  watch_first_level(tab)
+  tab.press(each("l", "?"))
+  expect tab.count(css("dialog")) == 1 and tab.count(css(".step")) == 0
+  tab.press("escape")
+  expect tab.count(css("dialog")) == 0 and stars(tab) == 2 and drawn_angles(tab) == first_goal
+  expect tab.is_focused("Show me how")
+  expect_nothing_moves(tab)
+}
+
+test "a day's address ends it, and that day keeps its own game" {
+  tab = open_muted(address: "/#day=2027-02-27")
+  make_a_move(tab)
+  tab.press("escape")
+  wait(1s)
+  kept = picture(tab)
+  open_level(tab, 1)
+  watch_first_level(tab)
+  edit_address(tab, "day=2027-02-27")
+  expect moves(tab) == "1" and picture(tab) == kept
+  expect_nothing_moves(tab)
+}
+
+test "a link with no wall ends it, and says why" {
+  tab = open_muted()
+  watch_first_level(tab)
+  edit_address(tab, "day=soon")
+  expect message(tab).starts_with("There's no wall") and stars(tab) == 2
+  expect_nothing_moves(tab)
+}
+
+test "a showing that's stopped and started again keeps its own time" {
+  tab = open_muted()
+  watch_first_level(tab)
+  for key in ["escape", "enter"] { tab.press(key) }
+  for move in 1..=4 {
+    wait(1900ms)
+    expect counter(tab) == "Move {move} of 4"
+    wait(100ms)
+  }
+}
+
+test "one Escape stops it, even from a button that has a tooltip" {
+  tab = open_muted()
+  watch_first_level(tab)
+  tab.press("shift+tab")
+  wait(500ms)
+  tab.press("escape")
+  expect stars(tab) == 2
+  tab.press("shift+tab")
+  wait(500ms)
+  expect tab.count(role(:tooltip)) == 1
 }

@@ -24,7 +24,7 @@ pub view Tag(strip: Strip) {
     class.done={@turn == 0}
     transform="translate({@center.x} {@center.y})"
     role="button"
-    tabindex={if not showing.is_on { 0 }}
+    tabindex={if showing.is_on { -1 } else { 0 }}
     aria-disabled={showing.is_on}
     aria-label={words.describe_strip(strip, @turn, @linked)}
     on.focus={hand.focus_strip(strip)}
