@@ -1,9 +1,9 @@
 import test_tabs { BoundingBox, BrowserTab, css, role, wait }
 import ./helpers {
-  are_apart, braced_cells, edit_address, make_a_move, pull_tag, click_at, is_inside, middle_of,
-  drawn_angles, first_angles, first_braces, lit_strips, make, message, move_brace, moves,
-  open_level, open_muted, drawn_slats, shape_name, skewed_corners, solve_first_level_slowly,
-  spot_of, tag,
+  are_apart, best_shown, finish_day, finish_day_slowly, today_tile, braced_cells, edit_address,
+  make_a_move, pull_tag, click_at, is_inside, middle_of, drawn_angles, first_angles, first_braces,
+  lit_strips, make, message, move_brace, moves, open_level, open_muted, drawn_slats, shape_name,
+  skewed_corners, solve_first_level_slowly, spot_of, tag,
 }
 
 with test_tabs
@@ -163,7 +163,7 @@ fn expect_buttons_on_screen(tab: BrowserTab, width: Int, height: Int) {
   screen = BoundingBox { x: 0, y: 0, width: F64(width), height: F64(height) }
   expect tab.bounding_boxes(css("button")).all(box => is_inside(box, screen))
   tray = tab.bounding_box(css(".tray"))
-  parts = tab.bounding_boxes(css(".tray button, .message"))
+  parts = tab.bounding_boxes(css(".tray button, .lines"))
   expect parts.all(box => is_inside(box, tray)) and are_apart(parts)
   expect buttons(tab).all(label => not tab.overflows_horizontally(label))
 }
@@ -295,4 +295,89 @@ test "one Escape stops it, even from a button that has a tooltip" {
   tab.press("shift+tab")
   wait(500ms)
   expect tab.count(role(:tooltip)) == 1
+}
+
+fn all_saved(tab: BrowserTab) -> List<(Text, Text?)> {
+  tab.stored_keys(:local).map(key => (key, tab.stored(:local, key)))
+}
+
+test "watching a level saves nothing" {
+  tab = open_muted()
+  solve_first_level_slowly(tab)
+  before = all_saved(tab)
+  watch(tab)
+  wait(9s)
+  expect all_saved(tab) == before and tab.count(css("#watching-rule")) == 0
+}
+
+test "a day's showing has par moves, and leaves its stars, its best, the streak and the address" {
+  tab = open_muted(address: "/#day=2027-02-28")
+  tab.set_frame_rate(4)
+  for (strip, turn) in [(0, -1), (1, -1), (2, -1), (1, -4)] { make(tab, :swing(strip, turn)) }
+  move_brace(tab, "A and D", "B and D")
+  make(tab, :swing(0, -1))
+  move_brace(tab, "C and F", "B and E")
+  for strip in [1, 5] { make(tab, :swing(strip, 3)) }
+  expect moves(tab) == "9" and buttons(tab) == ["Play again", "Show me how", "Share"]
+  wait(1s)
+  (outline, before) = (drawn_angles(tab), all_saved(tab))
+  watch(tab)
+  for move in 1..=8 {
+    wait(1900ms)
+    expect counter(tab) == "Move {move} of 8" and (drawn_angles(tab) == outline) == (move == 8)
+    wait(100ms)
+  }
+
+  wait(1s)
+  expect stars(tab) == 2 and best_shown(tab) == "Best 9, no hints"
+  expect today_tile(tab) == "Monday 1 March 2027, Par 5, Streak 0, 0 stars"
+  expect tab.address() == "/#day=2027-02-28"
+  expect all_saved(tab).filter(((key, _)) => not key.contains("/hint/")) == before
+}
+
+test "watching a day is a hint for later finishes, as the tray warns, but not for the one before" {
+  tab = open_muted(address: "/#day=2027-03-01")
+  finish_day_slowly(tab, "2027-03-01")
+  expect tab.is_visible("Watching counts as a hint for later finishes.")
+  watch(tab)
+  tab.press("escape")
+  expect message(tab) == "Round the door in 7 moves, no hints. It can be done in 5."
+  expect tab.count(css("#watching-rule")) == 0
+  tab.press_in("Share", "enter")
+  expect tab.copied()?.contains("7 moves, par 5, no hints") == true
+  expect today_tile(tab) == "Monday 1 March 2027, Par 5, Streak 1, 2 stars, Best 7, no hints"
+
+  // Share's confirmation doesn't hide the moves.
+  watch(tab)
+  expect message(tab).starts_with("Move 1 of 5")
+  if each(false, true) { tab.reload() } else { tab.press("r") }
+  finish_day(tab, "2027-03-01")
+  expect message(tab).starts_with("Round the door in 5 moves, with hints.")
+  expect best_shown(tab) == "Best 5, and 7 with no hints"
+}
+
+test "a showing and another tab's play of the same day leave each other alone" {
+  (one, other) = (open_muted(address: "/#day=2027-03-01"), open_muted(address: "/#day=2027-03-01"))
+  finish_day_slowly(one, "2027-03-01")
+  watch(one)
+  wait(2500ms)
+  finish_day(other, "2027-03-01")
+  other.press("r")
+  make_a_move(other)
+  expect counter(one) == "Move 2 of 5" and counter(other) == ""
+  wait(8s)
+  expect moves(one) == "7" and best_shown(one) == "Best 5, and 7 with no hints"
+  other.reload()
+  expect moves(other) == "1"
+}
+
+test "on a phone, a day's finish has room for the warning, even if it couldn't be saved" {
+  tab = open_muted(address: "/#day=2027-03-01")
+  tab.set_storage_full(true)
+  finish_day_slowly(tab, "2027-03-01")
+  expect message(tab).ends_with("saved.") and tab.is_visible(css("#watching-rule"))
+  for (width, height) in [(390, 800), (320, 640), (667, 375)] {
+    tab.resize(width, height)
+    expect_buttons_on_screen(tab, width, height)
+  }
 }

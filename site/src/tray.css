@@ -7,7 +7,7 @@
   gap: 0.5rem 1.5rem;
   justify-self: center;
   width: min(46rem, 100% - 1rem);
-  height: 7.25rem;
+  min-height: 7.25rem;
   margin-bottom: 0.75rem;
   padding: 0.6rem 1rem;
   border-radius: 1rem;
@@ -15,7 +15,8 @@
   box-shadow: 0 0.4rem 1.5rem #3324192e;
 }
 
-.message { grid-column: 1 / -1; margin: 0; text-align: center; line-height: 1.3 }
+.lines { display: grid; grid-column: 1 / -1; text-align: center }
+.message, .lines small { margin: 0; line-height: 1.3 }
 .message.refused { color: #b00d26; font-weight: 600 }
 
 .buttons { display: flex; justify-content: center; gap: 0.5rem }
@@ -31,7 +32,7 @@ progress { justify-self: center; width: 80% }
 @keyframes pop { 0% { scale: 0 } 70% { scale: 1.2 } }
 
 @media (width < 44rem) and (height >= 30rem) {
-  .tray { grid-template: 1fr 2.75rem 2.75rem / 1fr; height: 11.25rem; margin-bottom: 0.5rem }
+  .tray { grid-template: 1fr 2.75rem 2.75rem / 1fr; min-height: 11.25rem; margin-bottom: 0.5rem }
   .message { font-size: 0.9rem }
   .buttons button { flex: 1 }
   .step { display: block; margin: 0 0 0.25rem }
@@ -43,7 +44,7 @@ progress { justify-self: center; width: 80% }
 }
 
 @media (height < 30rem) {
-  .tray { gap: 0 0.5rem; height: 4.75rem; margin-bottom: 0.25rem; padding: 0.25rem 0.5rem }
+  .tray { gap: 0 0.5rem; min-height: 4.75rem; margin-bottom: 0.25rem; padding: 0.25rem 0.5rem }
   .message { font-size: 0.8rem }
   .step { font-size: 1rem }
   .buttons button { min-height: 2.25rem; padding-inline: 0.5rem }

@@ -13,25 +13,34 @@ import ./words
 
 pub view Tray() {
   <section class="tray" aria-label="Controls">
-    <p
-      class="message"
-      class.refused={play.refusal is not none or play.no_wall is not none}
-      role="status"
-    >
-      if showing.step is some(step) {
-        <strong class="step">"Move {step.number} of {play.puzzle.par()}"</strong>
-        " {words.narrate(step.move)}"
-        <span class="sr-only">" {words.locate(step.move)}"</span>
-      } else {
-        {@message}
-        if play.is_solved and play.entry?.is_unsaved == true { " This result couldn't be saved." }
-        if hints.hint is some(hint) and hint is :shift(_, _) {
-          <span class="sr-only">" {words.locate(hint)}"</span>
-        }
+    <div class="lines">
+      <Message/>
+      if showing.is_offered and play.entry?.has_shown_hint == false {
+        <small id="watching-rule">"Watching counts as a hint for later finishes."</small>
       }
-    </p>
+    </div>
     if play.is_solved { <Result/> } else { <Controls/> }
   </section>
+}
+
+view Message() {
+  <p
+    class="message"
+    class.refused={play.refusal is not none or play.no_wall is not none}
+    role="status"
+  >
+    if showing.step is some(step) {
+      <strong class="step">"Move {step.number} of {play.puzzle.par()}"</strong>
+      " {words.narrate(step.move)}"
+      <span class="sr-only">" {words.locate(step.move)}"</span>
+    } else {
+      {@message}
+      if play.is_solved and play.entry?.is_unsaved == true { " This result couldn't be saved." }
+      if hints.hint is some(hint) and hint is :shift(_, _) {
+        <span class="sr-only">" {words.locate(hint)}"</span>
+      }
+    }
+  </p>
 }
 
 live message: Text = if play.no_wall is some(reason) {
@@ -80,6 +89,7 @@ view Result() {
     if showing.is_offered {
       <button
         id="show-how"
+        aria-describedby={if play.entry?.has_shown_hint == false { "watching-rule" }}
         autofocus={showing.is_on}
         on.click={if showing.is_on { showing.stop() } else { commands.show_how() }}
       >
