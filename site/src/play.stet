@@ -36,10 +36,20 @@ live other_tabs = storage.watch(diary.prefix, on.outside_change: read_diary())
 // A hint that another tab shows afterward doesn't change this.
 var last_finish: Finish? = none
 
+// The walls that this tab knows to have had a move, even if it's been taken back since.
+var played = Set<Puzzle>()
+
 pub live game = @visit.game
 pub live can_undo = @visit.can_undo()
 pub live is_solved = @game.is_solved()
 pub live day_finish = if @is_solved { @last_finish } else { none }
+
+// Someone who came by a day's link may never have seen the first levels' advice.
+pub live is_newcomer = @entry is some(entry)
+  and entry.best is none
+  and @game.move_count() == 0
+  and not @played.has(@puzzle)
+  and not @progress.has_finished_a_level()
 
 pub fn open(puzzle: Puzzle) {
   @puzzle = puzzle
@@ -65,17 +75,22 @@ pub fn note_hint() {
   read_diary()
 }
 
+fn keep_game() {
+  @played.add(@puzzle)
+  shelf.keep(@puzzle, @game)
+}
+
 // These save only if there's something new to keep, since another tab may have this puzzle too.
 pub fn undo() {
   if not @can_undo { return }
   @visit.undo()
-  shelf.keep(@puzzle, @game)
+  keep_game()
 }
 
 pub fn restart() {
   was_under_way = @game.is_under_way()
   @visit.restart()
-  if was_under_way { shelf.keep(@puzzle, @game) }
+  if was_under_way { keep_game() }
 }
 
 // The count of a puzzle's unfinished game, or 0 if it has none.
@@ -94,7 +109,7 @@ pub fn make(move: Move) {
 
   // A hint that couldn't be saved goes before the game that it helped.
   if @puzzle is :day(day) { diary.save(day) }
-  shelf.keep(@puzzle, @game)
+  keep_game()
   sound.made(move, @game.wall)
   if @is_solved { finish(@puzzle, @game.move_count()) }
 }

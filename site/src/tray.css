@@ -16,7 +16,8 @@
 }
 
 .lines { display: grid; grid-column: 1 / -1; text-align: center }
-.message, .lines small { margin: 0; line-height: 1.3 }
+.lines p, .lines small { margin: 0; line-height: 1.3 }
+#first-advice { font-weight: 700 }
 .message.refused { color: #b00d26; font-weight: 600 }
 
 .buttons { display: flex; justify-content: center; gap: 0.5rem }
@@ -33,7 +34,7 @@ progress { justify-self: center; width: 80% }
 
 @media (width < 44rem) and (height >= 30rem) {
   .tray { grid-template: 1fr 2.75rem 2.75rem / 1fr; min-height: 11.25rem; margin-bottom: 0.5rem }
-  .message { font-size: 0.9rem }
+  .lines p { font-size: 0.9rem }
   .buttons button { flex: 1 }
   .step { display: block; margin: 0 0 0.25rem }
 
@@ -45,7 +46,7 @@ progress { justify-self: center; width: 80% }
 
 @media (height < 30rem) {
   .tray { gap: 0 0.5rem; min-height: 4.75rem; margin-bottom: 0.25rem; padding: 0.25rem 0.5rem }
-  .message { font-size: 0.8rem }
+  .lines p { font-size: 0.8rem }
   .step { font-size: 1rem }
   .buttons button { min-height: 2.25rem; padding-inline: 0.5rem }
 }

@@ -14,6 +14,7 @@ import ./words
 pub view Tray() {
   <section class="tray" aria-label="Controls">
     <div class="lines">
+      if play.is_newcomer { <p id="first-advice">"Drag the tags and the braces."</p> }
       <Message/>
       if showing.is_offered and play.entry?.has_shown_hint == false {
         <small id="watching-rule">"Watching counts as a hint for later finishes."</small>
