@@ -1,7 +1,7 @@
 import test_tabs { BrowserTab, css, wait }
 import ./helpers {
-  clock_at, edit_address, finish_day, finish_day_slowly, make_a_move, moves, open_muted, open_today,
-  title,
+  clock_at, edit_address, is_inside, are_apart, finish_day, finish_day_slowly, make_a_move, moves,
+  open_muted, open_today, title,
 }
 
 with test_tabs
@@ -102,10 +102,11 @@ test "on a phone, the sheet needs no sideways scrolling, and each day is under i
   wait(600ms)
   for _ in 0..2 { tab.tap("Previous month") }
   expect not tab.overflows_horizontally(css("dialog"))
+    and not tab.overflows_horizontally(css(".walls"))
     and not tab.overflows_horizontally(css("html"))
 
   // Today stays in sight when the sheet has been scrolled.
-  expect tab.bounding_box(css("#today")).y >= 0
+  expect tab.bounding_box(css("#today")).y >= tab.bounding_box(css(".walls")).y >= 0
   friday = tab.bounding_box(css(".days small", text: "Fri"))
   for name in ["2027-01-01", "2027-01-29"] {
     expect tab.bounding_box(day(name)).x.is_near(friday.x, 0.5)
@@ -113,4 +114,20 @@ test "on a phone, the sheet needs no sideways scrolling, and each day is under i
 
   tab.tap(day("2027-01-31"))
   expect title(tab) == "Sunday 31 January 2027"
+}
+
+test "on a phone, the sheet opens with both an earlier day and Close in view" {
+  tab = open_muted(address: "/#day=2027-02-25")
+  (width, height) = each((390, 800), (320, 640), (667, 375))
+  tab.resize(width, height)
+  tab.tap("Levels")
+  wait(600ms)
+  sheet = tab.bounding_box(css("dialog"))
+  expect sheet.y >= 0 and sheet.y + sheet.height <= F64(height)
+  expect is_inside(tab.bounding_box("Close"), sheet)
+  expect is_inside(tab.bounding_box(day("2027-02-25")), tab.bounding_box(css(".walls")))
+  expect is_inside(tab.bounding_box(css(".walls")), sheet)
+  expect are_apart(tab.bounding_boxes(css("dialog header, #today, #day-2027-02-25")))
+  tab.tap("Close")
+  expect tab.count(css("dialog")) == 0
 }

@@ -1,6 +1,15 @@
-.map { width: min(52rem, 100vw - 1rem); max-width: none }
+.map { width: min(52rem, 100vw - 1rem); max-width: none; padding-bottom: 0 }
+.map[open] { display: flex; flex-direction: column }
 
-.walls { display: grid; grid-template-columns: minmax(0, 1fr); gap: 0.5rem }
+/* Only the walls scroll, so Close stays in view. The padding leaves room for a focus ring. */
+.walls {
+  display: grid;
+  grid-template-columns: minmax(0, 1fr);
+  gap: 0.5rem;
+  margin: -0.5rem -0.5rem 0;
+  padding: 0.5rem 0.5rem 1.5rem;
+  overflow-y: auto;
+}
 
 .year { display: grid; grid-template-columns: repeat(4, 1fr); gap: 0.5rem }
 
@@ -54,14 +63,14 @@ polygon { fill: #f0cf9a; stroke: #6b4226; stroke-width: 1.5; stroke-linejoin: ro
 
 /* The sheet opens at the wall that's being played, and Today stays in sight however far down that is. */
 @media (height >= 30rem) {
-  .map { scroll-padding-top: 10rem }
-  .daily { position: sticky; top: -1.5rem; z-index: 1; padding-block: 0.5rem; background: var(--paper) }
+  .walls { scroll-padding-top: 10rem }
+  .daily { position: sticky; top: -0.5rem; z-index: 1; margin: -0.5rem -0.5rem 0; padding: 0.5rem; background: var(--paper) }
 }
 
 @media (width >= 66rem) {
   .map { width: min(72rem, 100vw - 1rem) }
   .walls { grid-template: auto 1fr / 21rem minmax(0, 1fr); column-gap: 1.25rem }
-  .daily { position: static; padding: 0 }
+  .daily { position: static; margin: 0; padding: 0 }
   .year { grid-area: 1 / 2 / 3 }
 }
 
