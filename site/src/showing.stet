@@ -1,5 +1,6 @@
 // Show me how: a solution that plays by itself, in front of the player's finished game. That game
 // is left as it is, so it's back as soon as the showing ends.
+import ./diary
 import ./game { Move }
 import ./lattice { Strip }
 import ./play
@@ -33,7 +34,13 @@ pub live lit: List<Strip> = match @next_move {
 pub action start() {
   skip if running
 
-  // A solution gives away all that the hints would.
+  // A solution gives away all that the hints would, so a day notes it as one.
+  claim if old play.puzzle is :day(day) { diary.note_hint(day) called }
+
+  // Watching isn't finishing. It makes no move, and that note is all that it saves.
+  claim play.make never called and diary.record never called
+  claim never uses Storage.set except [diary.note_hint]
+
   play.note_hint()
   solution = Solution.of(play.puzzle)
   for at, move in solution.moves {
