@@ -1,6 +1,6 @@
 import test_tabs { BrowserTab, css, wait }
 import ./helpers {
-  clock_at, edit_address, is_inside, are_apart, finish_day, finish_day_slowly, make_a_move, moves,
+  are_apart, clock_at, edit_address, finish_day, finish_day_slowly, is_inside, make_a_move, moves,
   open_muted, open_today, title,
 }
 

@@ -18,7 +18,12 @@ const finger_slip = 30.0
 data Screen { puzzle: Puzzle, is_solved: Bool, is_showing: Bool, overlay: commands.Overlay? }
 data Click { event: MouseEvent, time: MonotonicTime, aimed_at: Screen }
 
-live screen = Screen { puzzle: play.puzzle, is_solved: play.is_solved, is_showing: showing.is_on, overlay: commands.overlay }
+live screen = Screen {
+  puzzle: play.puzzle,
+  is_solved: play.is_solved,
+  is_showing: showing.is_on,
+  overlay: commands.overlay,
+}
 
 var last_click: Click? = none
 var is_stray = false

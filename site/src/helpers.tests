@@ -271,7 +271,9 @@ pub fn solve_first_level(tab: BrowserTab) {
 
 // It takes 5 moves, where par is 4.
 pub fn solve_first_level_slowly(tab: BrowserTab) {
-  for (strip, turn) in [(0, -1), (2, -2), (0, -1), (3, 2), (5, 2)] { make(tab, :swing(strip, turn)) }
+  for (strip, turn) in [(0, -1), (2, -2), (0, -1), (3, 2), (5, 2)] {
+    make(tab, :swing(strip, turn))
+  }
 }
 
 // Asks for a hint, and does what its words say.

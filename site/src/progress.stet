@@ -16,7 +16,9 @@ pub fn Progress.stars(self, level: Level) -> Int {
 
 pub fn Progress.total_stars(self) -> Int { Level.all.sum(level => @stars(level)) }
 
-pub fn Progress.has_finished_a_level(self) -> Bool { Level.all.any(level => @best(level) is not none) }
+pub fn Progress.has_finished_a_level(self) -> Bool {
+  Level.all.any(level => @best(level) is not none)
+}
 
 pub fn Progress.record(edit self, level: Level, moves: Size) {
   claim @best(level) == min(moves, (old self).best(level) else moves)

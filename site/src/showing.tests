@@ -1,9 +1,9 @@
 import test_tabs { BoundingBox, BrowserTab, css, role, wait }
 import ./helpers {
-  are_apart, best_shown, finish_day, finish_day_slowly, today_tile, braced_cells, edit_address,
-  make_a_move, pull_tag, click_at, is_inside, middle_of, drawn_angles, first_angles, first_braces,
-  lit_strips, make, message, move_brace, moves, open_level, open_muted, drawn_slats, shape_name,
-  skewed_corners, solve_first_level_slowly, spot_of, tag,
+  are_apart, best_shown, braced_cells, click_at, drawn_angles, drawn_slats, edit_address,
+  finish_day, finish_day_slowly, first_angles, first_braces, follow_hint, is_inside, lit_strips,
+  make, make_a_move, message, middle_of, move_brace, moves, open_level, open_muted, pull_tag,
+  shape_name, skewed_corners, solve_first_level_slowly, spot_of, tag, today_tile,
 }
 
 with test_tabs
@@ -380,4 +380,22 @@ test "on a phone, a day's finish has room for the warning, even if it couldn't b
     tab.resize(width, height)
     expect_buttons_on_screen(tab, width, height)
   }
+}
+
+test "the last and largest level is shown to its outline, and its buttons fit a phone" {
+  set_time_limit(120s)
+  tab = open_muted()
+  tab.set_frame_rate(4)
+  tab.resize(390, 800)
+  open_level(tab, 12)
+  make_a_move(tab)
+  tab.press_in(css("#brace-0"), "enter")
+  tab.press_in(css(".place:last-child"), "enter")
+  while tab.count(css(".solved")) == 0 { follow_hint(tab) }
+  expect buttons(tab) == ["Play again", "Show me how", "See your year"]
+  expect_buttons_on_screen(tab, 390, 800)
+  watch(tab)
+  wait(17900ms)
+  expect counter(tab) == "Move 9 of 9" and tab.count(css(".tag.done")) == 10
+  expect drawn_angles(tab) == [-90, -90, -45, -30, -30, 30, 30, 45, 90, 90]
 }
