@@ -4,7 +4,7 @@ A puzzle about the folding wall of a herder's felt house. Swing one strip of the
 
 - **Swing a strip** by dragging any of its slats left or right. Its tag says how many notches it still needs, and every slat that will turn lights up first.
 - **Move a brace** by dragging it, or by clicking it and then a free diamond.
-- **Reach the dotted outline** in par for three stars. Undo and hints are free. It all works by touch or by keyboard, and `?` lists the keys.
+- **Reach the dotted outline** in par for three stars. Undo and hints are free, and after a finish over par, Show me how plays a shortest way. It all works by touch or by keyboard, and `?` lists the keys.
 
 The browser keeps your best results, the level that you're on, and the half-played wall of each level and day.
 
@@ -24,7 +24,7 @@ It's written in Stet, whose pages are experimental. It has only been tried in Ch
 - A drag that's held within 16 pixels of the screen's left or right edge goes on swinging, a notch every 0.6 seconds, as far as is allowed.
 - With a brace in hand, a press goes to a free diamond's dashed ring first, then to a stud or a tag, and then to the rest of a free diamond.
 - A brace hint puts the focus on its brace, which stays in hand wherever Tab goes. A brace that you've picked up yourself is let go when a tag gets the focus.
-- If a click opens or finishes a level, or opens or closes a sheet, another at the same spot within half a second does nothing.
+- If a click opens or finishes a level, opens or closes a sheet, or starts or stops a showing, another at the same spot within half a second does nothing.
 - A swing of any size is one move, and so is moving a brace. Swinging the same strips again, or moving the same brace again, adjusts that move and costs nothing.
 - A level is done when every strip has the outline's angle, wherever the braces are.
 - Par is the shortest solution there is. Up to three moves more earn two stars.
@@ -84,7 +84,8 @@ The showing:
 
 - A finish over par, on a level or a day, offers Show me how. It plays a shortest solution from the start, two seconds a move: one with the tag or brace ringed and its strips lit, and one for the move.
 - Meanwhile the tray counts the moves and says each in words. Moves keeps the player's own count, and the wall takes no swing, brace move, hint or Undo.
-- The player's own finish comes back after the last move, or at once on Stop or Escape, with the focus on Show me how.
+- The player's own finish comes back after the last move, or at once on Stop or Escape. Stop takes the place of Show me how, so a press that comes too late only starts it again.
+- There are no tooltips meanwhile, since an open one would take the Escape.
 - R, a sheet, another wall, a link with no wall and a reload each end the showing, and then do what they do on any finished wall.
 - **On a day's wall, watching counts as a hint,** since it gives away every move. The ticket didn't say, but otherwise a copied solution would be shared as "no hints". The tray says so beforehand. The finish that's showing and any earlier best stay as they were.
 
@@ -117,6 +118,11 @@ The showing:
 - Given the days that were on time, the streak is the whole unbroken run that ends today, or else yesterday. Finding those days in the storage is only tested.
 - Saving a game, a result or a hint writes only under that day's or level's own keys, and no two share a key. That the page saves to the day that's open is only tested.
 
+**Proved,** for Show me how:
+
+- Each move of a solution is legal, and leads from the wall that's kept before it to the one after. The first of those is the start.
+- The showing itself makes no move in the player's game, and records no result. It notes a hint on a day's wall, and saves nothing else.
+
 **Proved,** for the angles in every frame of a glide, whatever the clock does:
 
 - Every diamond is at least a notch from flat, and every braced one has its exact angle.
@@ -139,12 +145,15 @@ The proofs stop at angles and moves. They don't cover which move a gesture asks 
 - No level or day can be done in under par. A test tries every shorter way on all twelve levels and all 378 daily walls, with its own model of the moves, which another test compares with the game's.
 - Every date up to 2099 has one of those 378, with its weekday's par. They keep to the rules above on errands, lattices, repeats and braces, and a checksum shows that none has changed.
 - Every level and day can be solved in par by following the hints, and every doorway's outline clears its door. Hints also untangle randomly scrambled walls, though not always by the shortest way. Where their search finds no way, they retrace your moves until it does.
+- Every level's and day's solution is a game that a player could finish in exactly par.
+- When Show me how is offered, that the page draws and names its solution's moves in order and on time, what ends it, and that the player's drags and keys change nothing meanwhile. Afterward the stars, bests, streak and kept games are as they were.
+- When a day says to drag the tags and the braces, and that Close stays in view on the Levels sheet.
 - A hint still counts after Undo, Restart, Play again, a reload or damage, and in another tab. Playing or damaging a day changes nothing else that's saved.
 - What Today, the calendar, Share and the address show and do, in other time zones and across midnight.
 - At 390 by 800, every wall starts with its numbered tags at least 28 pixels across, and no tag overlaps another.
 - How many stars a result earns, saving it, and fitting a phone.
 
-**Checked as it runs:** a level's or day's start and outline are sound walls, the search for hints finds a way from the start, and each move of a hint is legal. The page panics if not.
+**Checked as it runs:** a level's or day's start and outline are sound walls, the search for hints finds a way from the start, each move of a hint is legal, and a solution that's shown ends on the outline in exactly par moves. The page panics if not.
 
 **Measured by hand:** a day opens in under 0.1 seconds, or 0.75 with a result saved for every day up to 2099.
 
@@ -159,10 +168,11 @@ It's all in site/src, apart from that script, which is in test/, and the program
 | lattice, wall, game, visit, progress | The rules, with their claims |
 | kept, shelf | A half-played game as text, with its claims, and where the browser keeps it |
 | levels, day, daily, puzzle, sketch, solver, route | The puzzles, and the search for hints |
+| solution | What Show me how plays, with its claims |
 | best, streak, link, diary | A day's results, streak and address, with their claims, and where the browser keeps results and hints |
 | glide | The angles in each frame, with their claims |
 | geometry, framing | Where things go, as plain functions |
-| play, hand, motion, hints, commands, keys, double_clicks, sound, device, share | The page's state |
+| play, hand, motion, hints, showing, commands, keys, double_clicks, sound, device, share | The page's state |
 | The rest | The views, and their words |
 
 The page uses Stet's look, icons, dialog, shortcuts and tooltips. It leaves out extra/undo, whose history can't be counted or have its last step adjusted. It also leaves out extra/sortable, since braces move among skewed diamonds and not in a list, extra/data_table, since the calendar is a grid of buttons with nothing to sort or filter, extra/zoomable, since the view fits itself and a drag is a swing, widgets/toasts, since the tray has a line for what the page has to say, Share's confirmation included, and widgets/list_keys, since the two keys that pick a strip are listed with the other shortcuts, and Tab goes through the calendar as it does the levels.
