@@ -100,35 +100,36 @@ The showing:
 - A refusal's reason is true: the diamond that it names would go flat or inside out, and the end stop is blamed only if no diamond is in the way.
 - A strip's reach takes in every swing that's allowed, and no other. A pull of any number of notches goes all the way if it may, and otherwise to the last notch that's allowed.
 - A brace can move to any free diamond and nowhere else, and that changes no angle and no other brace. Each is always in a diamond of its own, and no move or undo changes how many there are.
-- Undo puts back the wall, and the count, from before the last counted move. One legal move leads back to that wall too.
-- The count is honest: that many single moves do lead here from the start, and a move adds at most one.
+- Undo puts back the wall, and the count, from before the last counted move.
+- The count is honest: the wall can be reached from its start in that many moves, and no move adds more than one.
 - A level is done exactly when every strip has the outline's angle. Recording a result never takes away a star, and changes no other level's best.
 
 **Proved,** for half-played walls:
 
-- Any unfinished game reads back from its text exactly, with its count and all that Undo could take back.
-- Whatever a text holds, any game that's read from it is unfinished, and came from its level's start by legal moves that each count once. So the rules above hold for it too.
-- Restart goes back to the start. Undo then gives back the whole unfinished game, even after another Restart, unless a move has been made. Undo never finishes a level.
+- An unfinished game is saved as text, and reads back from that text exactly, with its count and all that Undo could take back.
+- However that text is damaged, any game that opens from it is unfinished, and came from its level's start by legal moves that each count once. So the rules above hold for it too.
+- Restart goes back to the start. Undo then gives back the whole unfinished game, even after another Restart, until you make a move, open another wall or reload. Undo never finishes a level.
 
 **Proved,** for the daily wall:
 
-- A day's link opens that day for anyone who's no more than a day behind it, and no link opens a day after tomorrow.
-- Asking for a hint on a day's wall notes it in the tab, and tries to save that note. A finish is recorded with no hints exactly when neither the tab nor the storage has such a note.
-- Joining a finish to a day's best keeps the fewest moves, and the fewest with no hints, to which a finish with hints adds nothing. A day is on time if either was finished on or before its date. A best reads back from its text exactly.
+- A day's link opens that day for anyone who's no more than a day behind it, and no link opens a day that's later than tomorrow.
+- Asking for a hint on a day's wall notes it in the tab, and tries to save that note. A finish counts as "with hints" exactly when this tab has such a note or finds a saved one. That it looks for a saved one, so that a hint still counts after a reload or in another tab, is only tested.
+- Adding a finish to a day's result keeps the fewest moves, and the fewest of any finish with no hints. The day is on time if any finish came on or before its date. That the page adds each finish to the saved result in this way, and doesn't just replace it, is only tested.
+- A day's result reads back exactly from the text that it's saved as.
 - Given the days that were on time, the streak is the whole unbroken run that ends today, or else yesterday. Finding those days in the storage is only tested.
-- Saving a game, a result or a hint writes only under that day's or level's own keys, and no two share a key. That the page saves to the day that's open is only tested.
+- Each unfinished game, and each day's result and hint, is saved in a place of its own, so saving one can't overwrite another. That the page saves to the wall that's open is only tested. The twelve levels' results are saved together, and aren't part of this proof.
 
 **Proved,** for Show me how:
 
-- Each move of a solution is legal, and leads from the wall that's kept before it to the one after. The first of those is the start.
-- The showing itself makes no move in the player's game, and records no result. It notes a hint on a day's wall, and saves nothing else.
+- A solution begins at the wall's start, and each of its moves is legal and follows on from the one before. That it ends on the outline in exactly par is checked each time that it's shown.
+- Watching makes no move in the player's game, and earns no result. On a day's wall it counts as a hint. It saves nothing but a day's note of a hint, and the player's own result for that day if that couldn't be saved before.
 
 **Proved,** for the angles in every frame of a glide, whatever the clock does:
 
 - Every diamond is at least a notch from flat, and every braced one has its exact angle.
 - A strip that's in place stays there. Any other gets nearer with each frame, and never goes past.
 
-The proofs stop at angles and moves. They don't cover which move a gesture asks for, when the page saves or what the browser then keeps, the task that steps through the frames, or how angles become SVG. They also take a wall's lists of diamonds and half diamonds as given.
+The proofs don't cover which move a gesture asks for, when the page saves or what the browser then keeps, the task that steps through the frames, or how angles become SVG. They also take a wall's lists of diamonds and half diamonds as given.
 
 **Only tested:**
 
