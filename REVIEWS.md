@@ -36,3 +36,49 @@ README.md names each of these gaps, and each was seen.
 - On a phone, the notice "Your changes couldn't be saved" covers a finished level's three buttons while it's up.
 - On a phone, the calendar's stars hang 2 pixels below their day's button.
 - The twelve levels' results are saved as one text. With its last character cut off, the sheet shows 0 of 36 stars.
+
+## 2027-01-09, second review, at 93f3e21
+
+One small bug, in dragging a brace, which loses nothing. This review looked where the first didn't. The code is the same, so the first one's bug and questions still stand.
+
+### Tried
+
+All but the first were on the built page in Chromium.
+
+- Par, by a separate exhaustive search. It's the shortest solution on all 12 levels and 378 daily walls.
+- All 390 walls, played by their hints at 390 by 800 under reduced motion, and 130 of them on a phone on its side. Each move was a touch drag, unless it needed the screen's edge. All finished in par.
+- Three of the hardest days out of 30,000 random tangles, with 51 to 162 moves made. The slowest hint took 0.8 seconds, and the hints led home.
+- Walls that pass through themselves, which README.md allows.
+- Saves from three earlier versions of the page. The stars, games, a day's best and its hint all came back.
+- The game's keys while Levels or How to play is open, a held Enter, Caps Lock, a second finger, and the right button during a drag.
+- Share with the clipboard allowed, refused and missing, and Undo and a second finish after it.
+- Summer time and a change of time zone under an open sheet, a link that was too soon until its day came, and clocks set to 1970, 2026, 2099 and 2100.
+- A frozen tab that wakes and finishes a level after another tab has finished a different one. Both results were kept.
+- Dark mode, high contrast, large text and zoom.
+
+### Bug
+
+**Where the wall overlaps itself, a brace that's dragged to a free diamond's ring can go to another diamond, or nowhere.**
+
+- Input: on level 4, swing A seven notches left, G seven right and H six right. Drag the brace at CE to the middle of CH's dashed ring, and let go.
+- Right answer: the brace is at CH. README.md says that a brace is moved by dragging or by clicking, that it can move to any free diamond, and that a free diamond's ring comes first for a press. Clicking the brace and then that same spot does put it at CH.
+- What it did: the brace went to AF, and Moves went from 3 to 4.
+
+It can also make a hint fail:
+
+- Input: with the device's date at 5 June 2027, open `#day=2027-06-05`. Swing B six notches left and D six right, and press Hint. It says "move the ringed brace to the other ring". Drag that brace to the middle of the other ring, by mouse or by touch.
+- Right answer: the brace goes from DG to AE, as the hint says.
+- What it did: nothing moved, and no reason was given. Dragging the brace at DF there instead says "That diamond already has a brace", though AE is free.
+
+It's rare. Searching up to three swings from each level's start, and two from each day's, found it on those two walls and on 14 August 2027's.
+
+### For the owner to decide
+
+Neither the spec nor a ticket asks for these, but each was seen and could shut a player out.
+
+1. **On a phone with large text, buttons go off the screen, and the page doesn't scroll to them.** Set the browser's font size to 24 pixels, and open 28 February. At 390 by 800, Swing right is wholly off the screen, and so is most of Hint. At 390 by 664, a finish over par has Share wholly off it. At 20 pixels, the buttons fit at both sizes.
+2. **High contrast (forced colors) hides some marks.** The ruler shows only its goal ring, with nothing for where the strip is or what it can reach, and its key in How to play is the same. The calendar's legend loses its dot. In the light theme, the open day's number is white on cream.
+
+### Also seen, and not counted as a bug
+
+- With a Russian keyboard layout, the Z key doesn't undo.
