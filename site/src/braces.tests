@@ -2,7 +2,7 @@ import test_tabs { BoundingBox, BrowserTab, css, wait }
 import ./helpers {
   braced_cells, carry, drawn_angles, first_braces, lit_strips, message, middle_of, moves,
   open_muted, swing_by_keys, panel_cells, drawn_slats, shape_name, skewed_corners, Spot, click_at,
-  number_at, open_level, tag,
+  number_at, open_level, tag, make, clock_at,
 }
 
 with test_tabs
@@ -215,4 +215,53 @@ test "a press on a stud takes that brace, even where it juts into a free diamond
   stud = disc_in(tab.bounding_box("Brace at C and F"))
   click_at(tab, (stud.center.x - 0.68 * stud.radius, stud.center.y + 0.68 * stud.radius))
   expect moves(tab) == "2" and tab.attribute("Brace at C and F", "aria-pressed") == "true"
+}
+
+// Where the wall passes through itself, CH's ring is over AF too.
+fn open_tangled_level() -> BrowserTab {
+  tab = open_muted()
+  open_level(tab, 4)
+  for (strip, turn) in [(0, -7), (6, 7), (7, 6)] { make(tab, :swing(strip, turn)) }
+  wait(1s)
+  tab
+}
+
+test "a brace that's dragged to a ring goes there, though another diamond lies over it" {
+  tab = open_tangled_level()
+  tab.hover("Brace at C and E")
+  tab.pointer_down()
+  (x, y) = middle_of(tab, "Move the brace to C and H")
+  tab.point_at(css("main"), x, y)
+  expect panel_cells(tab) == ["CH", "DF", "BE", "BF"]
+  tab.pointer_up()
+  expect braced_cells(tab) == ["CH", "DF", "BE", "BF"] and moves(tab) == "4"
+}
+
+test "a hint is followed by dragging to its ring, though a braced diamond lies over that"
+    with Clock = clock_at("2027-06-05T09:00:00Z") {
+  tab = open_muted(address: "/#day=2027-06-05")
+  for (strip, turn) in [(1, -6), (3, 6)] { make(tab, :swing(strip, turn)) }
+  tab.click("Hint")
+  wait(1s)
+  (from, to) = (middle_of(tab, "Brace at D and G"), middle_of(tab, css(".beacon:nth-child(2)")))
+  if each("mouse", "finger") == "mouse" {
+    carry(tab, "Brace at D and G", to)
+    tab.pointer_up()
+  } else {
+    tab.finger_down(css("main"), from.0, from.1)
+    tab.finger_move(css("main"), to.0, to.1)
+    tab.finger_up()
+  }
+
+  expect braced_cells(tab) == ["DF", "AE", "DH"] and moves(tab) == "3"
+}
+
+test "Enter puts a brace where it's shown, though the pointer chose that and not the focus" {
+  tab = open_muted()
+  pick_up_first_brace(tab)
+  tab.focus("Move the brace to C and F")
+  tab.hover("Move the brace to C and G")
+  expect panel_cells(tab) == ["CG", "DG", "AE", "DH"]
+  tab.press(each("enter", "space"))
+  expect braced_cells(tab) == ["CG", "DG", "AE", "DH"]
 }
