@@ -1,9 +1,16 @@
+import random
 import test_tabs { BoundingBox, BrowserTab, css, wait }
+import ./game { Game }
+import ./geometry { Point, Pose, pose_of }
 import ./helpers {
   braced_cells, carry, drawn_angles, first_braces, lit_strips, message, middle_of, moves,
   open_muted, swing_by_keys, panel_cells, drawn_slats, shape_name, skewed_corners, Spot, click_at,
   number_at, open_level, tag, make, clock_at,
 }
+import ./kept { text_of }
+import ./lattice { Cell }
+import ./levels { Level }
+import ./shelf
 
 with test_tabs
 
@@ -264,4 +271,79 @@ test "Enter puts a brace where it's shown, though the pointer chose that and not
   expect panel_cells(tab) == ["CG", "DG", "AE", "DH"]
   tab.press(each("enter", "space"))
   expect braced_cells(tab) == ["CG", "DG", "AE", "DH"]
+}
+
+type Crowding = in_another_diamond | by_another_ring
+
+// The free diamonds whose rings are crowded in this way.
+fn crowded_cells(game: Game, crowding: Crowding) -> List<Cell> {
+  (pose, free) = (pose_of(game.wall), game.wall.free_cells())
+  free.filter(cell => {
+    center = pose.center(cell)
+    game.wall.lattice.cells.filter(other => other != cell).any(other => {
+      match crowding {
+        :in_another_diamond => pose.covers(other, center)
+        :by_another_ring => free.has(other) and pose.center(other).distance_to(center) < 26
+      }
+    })
+  })
+}
+
+// Plays at random, with long pulls, until two of the rings are crowded.
+fn tangled(level: Level, crowding: Crowding) -> Game {
+  var dice = random.new(level.number())
+  for _ in 0..200 {
+    var game = level.new_game()
+    for _ in 0..40 {
+      free = game.wall.free_cells()
+      game.play(:shift(dice.below(game.wall.braces.size), free[dice.below(free.size)]))
+      strip = dice.below(game.wall.angles.size)
+      game.play(:swing(strip, game.wall.pulled(strip, dice.below(45) - 22).0))
+      if game.is_solved() { break }
+      if crowded_cells(game, crowding).size >= 2 { return game }
+    }
+  }
+
+  panic("This level doesn't tangle.")
+}
+
+// Points of a ring, from its middle out to its dashes and a gap between them.
+fn points_on_ring(pose: Pose, cell: Cell) -> List<Point> {
+  [(0.0, 0.0), (-9.0, 0.0), (0.0, 9.0), (13.4, 2.6), (12.0, 6.6)].map(((x, y)) => {
+    pose.center(cell).plus(Point { x, y })
+  })
+}
+
+test "on a tangled wall, a drag to any spot of a ring ends where it's shown, and where a click does" {
+  set_time_limit(180s)
+  (level, crowding) = each(
+    (Level.home, Crowding.in_another_diamond),
+    (Level.wide_arch, Crowding.by_another_ring),
+    (Level.low_load, Crowding.by_another_ring),
+  )
+
+  game = tangled(level, crowding)
+  tab = open_muted()
+  tab.set_reduced_motion(true)
+  tab.store(:local, shelf.key_for(:level(level)), text_of(game))
+  open_level(tab, level.number())
+  stud = css("#brace-0")
+  home = tab.attribute(stud, "transform")
+  cells = crowded_cells(game, crowding)[..2]
+  for point in cells.flat_map(cell => points_on_ring(pose_of(game.wall), cell)) {
+    pick_up_first_brace(tab)
+    tab.point_at(css(".stage"), point.x, point.y)
+    tab.pointer_down()
+    tab.pointer_up()
+    clicked = tab.attribute(stud, "transform")
+    expect clicked != home
+    tab.press("z")
+    tab.hover(stud)
+    tab.pointer_down()
+    tab.point_at(css(".stage"), point.x, point.y)
+    expect tab.attribute(stud, "transform") == clicked
+    tab.pointer_up()
+    expect tab.attribute(stud, "transform") == clicked
+    tab.press("z")
+  }
 }
