@@ -22,7 +22,8 @@ It's written in Stet, whose pages are experimental. It has only been tried in Ch
 - Distant parts of a tangled wall may pass through each other, and the wall may pass through the door or the cart's rails.
 - A drag that goes too far stops at the last notch that's allowed, and letting go makes that much of the swing.
 - A drag that's held within 16 pixels of the screen's left or right edge goes on swinging, a notch every 0.6 seconds, as far as is allowed.
-- With a brace in hand, a press goes to a free diamond's dashed ring first, then to a stud or a tag, and then to the rest of a free diamond.
+- With a brace in hand, a press goes to a free diamond's dashed ring first, then to a stud or a tag, and then to the rest of a free diamond. A brace that's dragged to a ring goes where a click on that spot would send it, even where the wall overlaps itself.
+- A brace lands where its preview showed it. So Enter on a ring takes the diamond that the pointer has since moved to, if there is one.
 - A brace hint puts the focus on its brace, which stays in hand wherever Tab goes. A brace that you've picked up yourself is let go when a tag gets the focus.
 - If a click opens or finishes a level, opens or closes a sheet, or starts or stops a showing, another at the same spot within half a second does nothing.
 - A swing of any size is one move, and so is moving a brace. Swinging the same strips again, or moving the same brace again, adjusts that move and costs nothing.

@@ -1,5 +1,5 @@
 // A brace is a painted panel that fills its diamond, with a stud to pick it up by.
-import ./geometry { Point }
+import ./geometry { Point, ring_radius }
 import ./hand
 import ./lattice { Cell }
 import ./motion
@@ -83,9 +83,11 @@ pub view Places(brace: Size) {
       on.focus={hand.aim_at(cell)}
       on.blur={hand.aim_at(none)}
       on.click={place(brace, cell)}
-      on.keydown.enter={place(brace, cell)}
-      on.keydown.space.prevent={place(brace, cell)}
+      on.keydown.enter={place(brace, hand.aim else cell)}
+      on.keydown.space.prevent={place(brace, hand.aim else cell)}
     >
+      // Without this, a click would fall through the gaps between the dashes.
+      <ellipse cx={center.x} cy={center.y} rx={ring_radius} ry={ring_radius} fill="transparent"/>
       <circle cx={center.x} cy={center.y} r="13"/>
     </g>
   }

@@ -8,6 +8,9 @@ pub const slat_length = 100.0
 // Tags are off center, so that those on two slats that fold together pass each other.
 pub const tag_place = 0.68
 
+// This reaches the outer edge of a free diamond's dashed ring.
+pub const ring_radius = 14.5
+
 pub data Point { x: F64, y: F64 }
 
 pub fn Point.plus(self, other: Point) -> Point { Point { x: @x + other.x, y: @y + other.y } }
@@ -106,10 +109,15 @@ pub fn Pose.center(self, cell: Cell) -> Point {
   corners[0].toward(corners[2], 0.5)
 }
 
-// A thin diamond is hard to hit, so a point that's close to its center counts as inside.
-pub fn Pose.cell_at(self, lattice: Lattice, point: Point) -> Cell? {
-  if lattice.cells.first_where(cell => @covers(cell, point)) is some(cell) { return cell }
-  lattice.cells.first_where(cell => @center(cell).distance_to(point) < slat_length / 3)
+// The diamond that a brace is dropped in. A wall may overlap itself, so the free diamonds' rings
+// come first, as they do for a click, and of those the last, which is drawn in front.
+pub fn Pose.cell_at(self, wall: Wall, point: Point) -> Cell? {
+  ringed = wall.free_cells().last_where(cell => @center(cell).distance_to(point) <= ring_radius)
+  if ringed is not none { return ringed }
+  if wall.lattice.cells.first_where(cell => @covers(cell, point)) is some(cell) { return cell }
+
+  // A thin diamond is hard to hit, so a point that's close to its center counts as inside.
+  wall.lattice.cells.first_where(cell => @center(cell).distance_to(point) < slat_length / 3)
 }
 
 pub fn Pose.covers(self, cell: Cell, point: Point) -> Bool {

@@ -29,8 +29,8 @@ var grip: Grip? = none
 var choice = Choice.nothing
 var hovered: Strip? = none
 
-// The cell that the brace in hand is over.
-var aim: Cell? = none
+// The cell that the brace in hand is over. The pointer may have chosen it, or the focus.
+pub var aim: Cell? = none
 
 // The strip that a drag, a key or a button would swing.
 pub live strip: Strip? = match (@grip?.held, @choice) {

@@ -51,5 +51,5 @@ pub view Stage() {
 fn drag(event: PointerEvent) {
   screen = Extent { width: event.width, height: event.height }
   point = motion.camera.point_at(Point { x: event.x, y: event.y }, screen)
-  hand.drag(event, point, motion.pose.cell_at(play.game.wall.lattice, point))
+  hand.drag(event, point, motion.pose.cell_at(play.game.wall, point))
 }
