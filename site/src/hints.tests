@@ -1,6 +1,6 @@
 import test_tabs { BrowserTab, css, role, wait }
 import ./helpers {
-  braced_cells, click_at, follow_hint, lit_strips, open_level, message, middle_of, moves,
+  braced_cells, carry, click_at, follow_hint, lit_strips, open_level, message, middle_of, moves,
   open_muted, solve_first_level, swing_by_keys, tag,
 }
 
@@ -160,4 +160,12 @@ test "a tag still takes its strip from a hinted brace by Enter, Space or an arro
   tab.click("Hint")
   tab.press_in(tag(0), each("enter", "space", "down"))
   expect lit_strips(tab) == [0] and tab.count(css(".place")) == 0 and moves(tab) == "0"
+}
+
+test "a refusal isn't read out with the place of the hint that's still up" {
+  tab = open_second_level()
+  tab.click("Hint")
+  carry(tab, "Brace at B and D", middle_of(tab, "Brace at C and F"))
+  tab.pointer_up()
+  expect message(tab) == "That diamond already has a brace." and tab.count(css(".beacon")) == 2
 }
