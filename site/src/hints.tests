@@ -1,7 +1,7 @@
 import test_tabs { BrowserTab, css, role, wait }
 import ./helpers {
-  braced_cells, carry, click_at, follow_hint, lit_strips, open_level, message, middle_of, moves,
-  open_muted, solve_first_level, swing_by_keys, tag,
+  braced_cells, carry, click_at, edit_address, follow_hint, lit_strips, open_level, message,
+  middle_of, moves, open_muted, pull_tag, solve_first_level, swing_by_keys, tag,
 }
 
 with test_tabs
@@ -168,4 +168,28 @@ test "a refusal isn't read out with the place of the hint that's still up" {
   carry(tab, "Brace at B and D", middle_of(tab, "Brace at C and F"))
   tab.pointer_up()
   expect message(tab) == "That diamond already has a brace." and tab.count(css(".beacon")) == 2
+}
+
+type Interruption = flat_diamond | taken_diamond | set_down | bad_link | nothing
+
+test "whatever else the tray has to say, a hint's place is given with the hint and only with it" {
+  tab = open_second_level()
+  tab.press("h")
+  interruption = each(Interruption.all)
+  match interruption {
+    :flat_diamond => pull_tag(tab, 0, 20)
+    :taken_diamond => {
+      carry(tab, "Brace at B and D", middle_of(tab, "Brace at C and F"))
+      tab.pointer_up()
+    }
+    :set_down => click_at(tab, (60, 600))
+    :bad_link => edit_address(tab, "day=soon")
+    :nothing => {}
+  }
+
+  expect tab.count(css(".beacon")) == 2
+  expect message(tab).starts_with("Hint:") == (interruption == :nothing)
+  expect message(tab).contains("That's at") == message(tab).starts_with("Hint:")
+  tab.press("escape")
+  expect message(tab) == "Hint: move the ringed brace to the other ring. That's at A and D."
 }
