@@ -35,29 +35,29 @@ view Message() {
       " {words.narrate(step.move)}"
       <span class="sr-only">" {words.locate(step.move)}"</span>
     } else {
-      {@message}
+      <Sentence/>
       if play.is_solved and play.entry?.is_unsaved == true { " This result couldn't be saved." }
-      if hints.hint is some(hint) and hint is :shift(_, _) {
-        <span class="sr-only">" {words.locate(hint)}"</span>
-      }
     }
   </p>
 }
 
-live message: Text = if play.no_wall is some(reason) {
-  words.no_wall(reason)
-} else if share.is_copied {
-  "Copied your result and this day's link. Paste them to a friend."
-} else if play.is_solved {
-  words.praise(play.puzzle, play.game.move_count(), play.day_finish)
-} else if play.refusal is some(refusal) {
-  words.explain(refusal, play.game.wall.lattice)
-} else if hints.hint is some(hint) {
-  words.suggest(hint)
-} else if play.puzzle is :level(level) {
-  advice(level)
-} else {
-  words.hint_rule(play.entry?.has_shown_hint == true)
+view Sentence() {
+  if play.no_wall is some(reason) {
+    {words.no_wall(reason)}
+  } else if share.is_copied {
+    "Copied your result and this day's link. Paste them to a friend."
+  } else if play.is_solved {
+    {words.praise(play.puzzle, play.game.move_count(), play.day_finish)}
+  } else if play.refusal is some(refusal) {
+    {words.explain(refusal, play.game.wall.lattice)}
+  } else if hints.hint is some(hint) {
+    {words.suggest(hint)}
+    if hint is :shift(_, _) { <span class="sr-only">" {words.locate(hint)}"</span> }
+  } else if play.puzzle is :level(level) {
+    {advice(level)}
+  } else {
+    {words.hint_rule(play.entry?.has_shown_hint == true)}
+  }
 }
 
 view Controls() {
