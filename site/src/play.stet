@@ -3,7 +3,7 @@ import storage
 import ./best { Best, Finish }
 import ./device
 import ./diary
-import ./game { Move }
+import ./game { Game, Move }
 import ./link { NoWall }
 import ./progress { Progress }
 import ./puzzle { Puzzle }
@@ -75,22 +75,23 @@ pub fn note_hint() {
   read_diary()
 }
 
-fn keep_game() {
+fn keep_game(shown: Game) {
   @played.add(@puzzle)
-  shelf.keep(@puzzle, @game)
+  shelf.keep(@puzzle, @game, shown)
 }
 
 // These save only if there's something new to keep, since another tab may have this puzzle too.
 pub fn undo() {
   if not @can_undo { return }
+  shown = @game
   @visit.undo()
-  keep_game()
+  keep_game(shown)
 }
 
 pub fn restart() {
-  was_under_way = @game.is_under_way()
+  shown = @game
   @visit.restart()
-  if was_under_way { keep_game() }
+  if shown.is_under_way() { keep_game(shown) }
 }
 
 // The count of a puzzle's unfinished game, or 0 if it has none.
@@ -102,6 +103,7 @@ pub fn moves_so_far(puzzle: Puzzle) -> Size {
 pub fn make(move: Move) {
   if @is_solved { return }
   show_refusal(none)
+  shown = @game
   @visit.play(move) catch refusal {
     show_refusal(refusal)
     return
@@ -109,7 +111,7 @@ pub fn make(move: Move) {
 
   // A hint that couldn't be saved goes before the game that it helped.
   if @puzzle is :day(day) { diary.save(day) }
-  keep_game()
+  keep_game(shown)
   sound.made(move, @game.wall)
   if @is_solved { finish(@puzzle, @game.move_count()) }
 }

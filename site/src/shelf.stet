@@ -16,8 +16,14 @@ pub fn game_for(puzzle: Puzzle) -> Game {
   game_in(text else return start, start) else start
 }
 
-pub fn keep(puzzle: Puzzle, game: Game) {
+// `shown` is the game that this tab had before the change.
+pub fn keep(puzzle: Puzzle, game: Game, shown: Game) {
   claim before Storage.set(_, key, _) { key == key_for(puzzle) }
+
+  // It looks first, and never replaces or removes a game that this tab wasn't showing.
+  claim before Storage.set(area, key, _) {
+    last Storage.get(area, key) returned saved and has_no_other_game(saved, puzzle, shown)
+  }
 
   text = if game.is_under_way() { some(text_of(game)) } else { none }
   if Storage.set(:local, key_for(puzzle), text) {
@@ -28,6 +34,12 @@ pub fn keep(puzzle: Puzzle, game: Game) {
   // An older save mustn't come back in place of the game as it was left.
   _ = Storage.set(:local, key_for(puzzle), none)
   @unsaved[puzzle] = text
+}
+
+spec fn has_no_other_game(saved: Text?, puzzle: Puzzle, shown: Game) -> Bool {
+  if saved is some(text) and game_in(text, puzzle.new_game()) is some(game) {
+    game == shown or game.move_count() == 0
+  }
 }
 
 pub fn key_for(puzzle: Puzzle) -> Text { "lattice-wall-game/{puzzle.name()}" }
