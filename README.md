@@ -39,7 +39,21 @@ It's written in Stet, whose pages are experimental. It has only been tried in Ch
 - A kept game comes back exactly as it was left, or not at all. One that's damaged, or has an illegal move, is dropped alone: its level opens at the start, and the stars and the other games stay.
 - No reload, restart or damaged game loses or invents a best result.
 - If the browser can't save, play goes on. The game then lasts until a reload, and no older save comes back in its place.
-- If two tabs play the same level, each has its own game while it stays there, and the one that changed last is kept.
+
+## Several tabs
+
+These must always hold:
+
+- While the browser can save, no move replaces a kept game that its tab wasn't showing.
+- Following another tab never earns or loses a result.
+
+Following:
+
+- When another tab changes the kept game of the unfinished wall that's open, this one shows what a reload would: the new game with its count and Undo, or the start if that was finished or cleared. It drops its hint and whatever is in hand, and makes no sound.
+- A finish or a showing stays on the screen. If another tab has since begun that wall, Play again or Undo opens that game.
+- A tab that was asleep catches up when it comes back into view. If a move, Undo or Restart comes first, that only brings it up to date.
+- **If the browser can't save,** each tab keeps its own game until a reload, and doesn't follow the others. Once there's room, the first tab to save its game leads, and the others' unsaved games of that wall are lost.
+- A browser has no lock on what it saves, so if two tabs move within a few milliseconds of each other, one of those two moves may be lost.
 
 ## The daily wall
 
@@ -58,7 +72,7 @@ The walls:
 
 Getting there:
 
-- The Levels sheet has a Today tile, and a calendar from January 2027 to today. Today is the device's local date. An open sheet follows the date, but shows what another tab has done with a day only when it's opened again.
+- The Levels sheet has a Today tile, and a calendar from January 2027 to today. Today is the device's local date. An open sheet follows the date, but shows another tab's games, and its results for a day, only when it's opened again.
 - A day's address ends `#day=2027-03-01`. Opening a level clears that, and the plain address opens the last level played. Opening a wall adds no step to the browser's history.
 - A link to tomorrow opens too. For a later day, or anything else after the `#`, the page says why there's no wall and shows the last level played. That address stays, so that it can be corrected, until another wall is chosen.
 - Midnight never swaps the wall under a player.

@@ -26,7 +26,12 @@ pub fn undo() {
 
 // If the puzzle is already under way, it carries on as it is.
 pub fn open(puzzle: Puzzle) {
-  if puzzle != play.puzzle or play.is_solved { enter(puzzle) }
+  if puzzle != play.puzzle or play.is_solved {
+    enter(puzzle)
+  } else {
+    play.catch_up_if_unfinished()
+  }
+
   device.show_in_address(puzzle)
 }
 
@@ -69,6 +74,7 @@ pub fn show_how() {
 // The hinted strip or brace is put in hand, ready for a key or a click.
 pub fn hint() {
   if play.is_solved { return }
+  play.catch_up_if_unfinished()
   hand.let_go()
   hints.ask()
   match hints.hint {

@@ -4,6 +4,8 @@ import ./best { Best, Finish }
 import ./device
 import ./diary
 import ./game { Game, Move }
+import ./hand
+import ./hints
 import ./link { NoWall }
 import ./progress { Progress }
 import ./puzzle { Puzzle }
@@ -31,7 +33,8 @@ pub var no_wall: NoWall? = none
 pub data Entry { best: Best?, has_shown_hint: Bool, is_unsaved: Bool }
 
 pub var entry = entry_for(@puzzle)
-live other_tabs = storage.watch(diary.prefix, on.outside_change: read_diary())
+live other_diaries = storage.watch(diary.prefix, on.outside_change: read_diary())
+live other_games = storage.watch(shelf.prefix, on.outside_change: catch_up_if_unfinished())
 
 // A hint that another tab shows afterward doesn't change this.
 var last_finish: Finish? = none
@@ -56,6 +59,9 @@ pub fn open(puzzle: Puzzle) {
   @visit = Visit(shelf.game_for(puzzle))
   @last_finish = none
   read_diary()
+
+  // A game that couldn't be saved may have been overtaken since.
+  _ = catch_up()
   if puzzle is :level(level) { @saved.change(it => it.last_level = level.name) }
 }
 
@@ -75,33 +81,62 @@ pub fn note_hint() {
   read_diary()
 }
 
+// Takes on what another tab has done with this wall, and returns whether there was anything. A tab
+// that's asleep hears nothing, so each change to the game asks first, and is dropped if there was.
+fn catch_up() -> Bool {
+  // Following is silent, earns no result, and changes no game or result that's saved.
+  claim sound.pluck never called and finish never called
+  claim never uses Storage.set except [shelf.has_room_for]
+
+  newer = shelf.newer_game(@puzzle, @game) else return false
+
+  // Letting go would clear this, though the player has done nothing.
+  reason = @no_wall
+  hand.let_go()
+  hints.forget()
+  @no_wall = reason
+  @played.add(@puzzle)
+  @visit = Visit(newer)
+  read_diary()
+  true
+}
+
+// A finish stays on the screen until the player leaves it.
+pub fn catch_up_if_unfinished() {
+  if not @is_solved { _ = catch_up() }
+}
+
+task catch_up_on_waking {
+  loop {
+    await Window.wait_for(["visibilitychange"])
+    catch_up_if_unfinished()
+  }
+}
+
 fn keep_game(shown: Game) {
   @played.add(@puzzle)
   shelf.keep(@puzzle, @game, shown)
 }
 
-// These save only if there's something new to keep, since another tab may have this puzzle too.
 pub fn undo() {
-  if not @can_undo { return }
+  if catch_up() or not @can_undo { return }
   shown = @game
   @visit.undo()
   keep_game(shown)
 }
 
 pub fn restart() {
+  if catch_up() { return }
   shown = @game
   @visit.restart()
   if shown.is_under_way() { keep_game(shown) }
 }
 
 // The count of a puzzle's unfinished game, or 0 if it has none.
-pub fn moves_so_far(puzzle: Puzzle) -> Size {
-  if puzzle != @puzzle { return shelf.game_for(puzzle).move_count() }
-  if @is_solved { 0 } else { @game.move_count() }
-}
+pub fn moves_so_far(puzzle: Puzzle) -> Size { shelf.game_for(puzzle).move_count() }
 
 pub fn make(move: Move) {
-  if @is_solved { return }
+  if @is_solved or catch_up() { return }
   show_refusal(none)
   shown = @game
   @visit.play(move) catch refusal {

@@ -107,11 +107,11 @@ test "if the browser can't save, play goes on, and a reload brings back no older
   expect moves(tab) == "2"
 }
 
-test "two tabs keep each other's games, and on one level the last to move is kept" {
+test "two tabs keep each other's games, and on one level they share one" {
   (one, other) = (open_muted(), open_muted())
   swing_by_keys(one, 0, -2)
-  for key in ["z", "r"] { other.press(key) }
   open_level(other, 2)
+  for key in ["z", "r"] { other.press(key) }
   swing_by_keys(other, 0, 1)
   swing_by_keys(one, 2, -2)
   for tab in [one, other] {
@@ -120,7 +120,7 @@ test "two tabs keep each other's games, and on one level the last to move is kep
 
   open_level(other, 1)
   swing_by_keys(other, 3, 1)
-  expect moves(one) == "2" and moves(other) == "3"
+  expect moves(one) == "3" and moves(other) == "3"
   one.reload()
   expect moves(one) == "3" and drawn_angles(one) == [-60, -60, -60, -75, 60, 30, 45, 45]
 }

@@ -1,9 +1,11 @@
 // Several tabs of one browser.
 import random
-import test_tabs { BrowserTab, css, wait }
+import test_tabs { BrowserTab, becomes_true, css, wait }
 import ./game { Game, Move }
 import ./helpers {
-  drawn_angles, first_angles, kept_marks, make, message, move_brace, moves, open_level, open_muted,
+  best_shown, braced_cells, carry, drawn_angles, edit_address, finish_day_slowly, first_angles,
+  make_a_move, middle_of, pull_tag, solve_first_level_slowly, kept_marks, make, message, move_brace,
+  moves, open_level, open_muted,
 }
 import ./kept { text_of }
 import ./puzzle { Puzzle }
@@ -125,4 +127,109 @@ test "a tab that slept through another's moves shows them at its next act, and r
   }
 
   expect tab.stored(:local, key) == newer and moves(tab) == "3"
+}
+
+test "a tab that follows drops its hint, its cleared game and what's in hand, and no others do" {
+  (one, other) = (open_muted(), open_muted())
+  make(one, :swing(5, 1))
+  for key in ["r", "h"] { one.press(key) }
+  open_level(other, 2)
+  make_a_move(other)
+  expect one.count(css(".beacon")) == 1 and one.count(css(".ruler")) == 1 and one.is_enabled("Undo")
+  open_level(other, 1)
+  make(other, :swing(2, -1))
+  other.press("z")
+  expect one.count(css(".beacon")) == 0
+    and one.count(css(".ruler")) == 0
+    and one.is_disabled("Undo")
+}
+
+test "a drag that another tab interrupts comes to nothing" {
+  (one, other) = (open_muted(), open_muted())
+  if each("strip", "brace") == "strip" {
+    pull_tag(one, 0, -2)
+  } else {
+    carry(one, "Brace at B and E", middle_of(one, css(".cell:nth-child(2)")))
+  }
+
+  make(other, :swing(5, 1))
+  expect becomes_true(1s, () => moves(one) == "1")
+  one.pointer_up()
+  expect moves(one) == "1" and game_shown(one) == game_shown(other)
+}
+
+test "a showing plays on while another tab begins that wall, and R then opens its game" {
+  (one, other) = (open_muted(), open_muted())
+  solve_first_level_slowly(one)
+  one.press_in("Show me how", "enter")
+  make(other, :swing(2, -1))
+  one.press("z")
+  expect one.is_visible("Stop") and moves(one) == "5"
+  one.press("r")
+  expect game_shown(one) == game_shown(other) and moves(one) == "1"
+}
+
+test "a day's game is followed too, and its finish is the other tab's alone" {
+  (one, other) = (open_muted(address: "/#day=2027-03-01"), open_muted(address: "/#day=2027-03-01"))
+  make_a_move(other)
+  expect game_shown(one) == game_shown(other) and moves(one) == "1"
+  other.press("z")
+  finish_day_slowly(other, "2027-03-01")
+  expect moves(one) == "0" and not one.is_visible("Share") and best_shown(one) == "Best 7, no hints"
+}
+
+test "following leaves the reason that a link has no wall" {
+  (one, other) = (open_muted(address: "/#day=soon"), open_muted())
+  make_a_move(other)
+  expect moves(one) == "1" and message(one).starts_with("There's no wall at that link")
+}
+
+test "a sleeping tab's move doesn't bring back a game that has been finished or cleared" {
+  tab = open_muted()
+  swing_all(tab, [(0, -2), (2, -2), (3, 2), (5, 1)])
+  tab.store(:local, shelf.key_for(:level(:first_fold)), none, is_heard: false)
+  tab.press("right")
+  expect moves(tab) == "0"
+  tab.press("l")
+  expect tab.texts(css("#total")) == ["0 of 36 stars"]
+}
+
+test "a tab that comes back into view shows what it slept through" {
+  tab = open_muted()
+  tab.hide()
+  newer = text_of(played(:level(:first_fold), [:swing(0, -1)]))
+  tab.store(:local, shelf.key_for(:level(:first_fold)), newer, is_heard: false)
+  tab.show()
+  expect moves(tab) == "1"
+}
+
+test "while the browser can't save, each tab keeps its own game, and then the first to save leads" {
+  (one, other) = (open_muted(), open_muted())
+  swing_all(one, [(0, -1), (2, -2)])
+  one.set_storage_full(true)
+  swing_all(one, [(0, -1), (3, 2)])
+  expect moves(one) == "4" and moves(other) == "2"
+  make(other, :swing(5, 1))
+  expect moves(one) == "4" and moves(other) == "3"
+  is_away = each(false, true)
+  if is_away { open_level(one, 2) }
+  one.set_storage_full(false)
+  make(other, :swing(3, 1))
+  if is_away { open_level(one, 1) }
+  expect game_shown(one) == game_shown(other)
+  other.press("r")
+  expect moves(one) == "0"
+}
+
+test "a tab with no room for its game plays on, and leaves another's that did fit" {
+  tab = open_muted()
+  tab.set_storage_full(true)
+  swing_all(tab, [(0, -1), (2, -2)])
+  key = shelf.key_for(:level(:first_fold))
+  shorter = text_of(played(:level(:first_fold), [:swing(5, 1)]))
+  tab.store(:local, key, shorter)
+  make(tab, :swing(3, 2))
+  expect moves(tab) == "3" and tab.stored(:local, key) == shorter
+  tab.press("r")
+  expect moves(tab) == "0" and tab.stored(:local, key) == shorter
 }
