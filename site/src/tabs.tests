@@ -4,8 +4,8 @@ import test_tabs { BrowserTab, becomes_true, css, wait }
 import ./game { Game, Move }
 import ./helpers {
   best_shown, braced_cells, carry, drawn_angles, edit_address, finish_day_slowly, first_angles,
-  make_a_move, middle_of, pull_tag, solve_first_level_slowly, kept_marks, make, message, move_brace,
-  moves, open_level, open_muted,
+  make_a_move, middle_of, pull_tag, solve_first_level_slowly, title, kept_marks, make, message,
+  move_brace, moves, open_level, open_muted,
 }
 import ./kept { text_of }
 import ./puzzle { Puzzle }
@@ -232,4 +232,18 @@ test "a tab with no room for its game plays on, and leaves another's that did fi
   expect moves(tab) == "3" and tab.stored(:local, key) == shorter
   tab.press("r")
   expect moves(tab) == "0" and tab.stored(:local, key) == shorter
+}
+
+test "a reload stays on its own level, and a new tab opens the last that was chosen or moved on" {
+  (one, other) = (open_muted(), open_muted())
+  open_level(other, 5)
+  swing_all(one, [(0, -1), (2, -2)])
+  third = open_muted()
+  expect title(third) == "1. First fold" and moves(third) == "2"
+  other.reload()
+  expect title(other) == "5. A tight bundle"
+  open_level(other, 6)
+  one.reload()
+  expect title(one) == "1. First fold" and moves(one) == "2"
+  expect title(open_muted()) == "6. The wide arch"
 }
