@@ -247,3 +247,37 @@ test "a reload stays on its own level, and a new tab opens the last that was cho
   expect title(one) == "1. First fold" and moves(one) == "2"
   expect title(open_muted()) == "6. The wide arch"
 }
+
+type Deed = choose_another | choose_the_same | move | play_a_day | hint_and_reload
+
+test "whatever two tabs do, no reload changes a wall, and a new tab opens the level last played" {
+  tabs = [open_muted(), open_muted()]
+  open_level(tabs[1], 2)
+  var last = title(tabs[1])
+  for at, tab in tabs {
+    deed = each(Deed.all)
+    match deed {
+      :choose_another => open_level(tab, at + 3)
+      :choose_the_same => open_level(tab, at + 1)
+      :move => make_a_move(tab)
+      :play_a_day => {
+        edit_address(tab, "day=2027-02-2{at}")
+        make_a_move(tab)
+      }
+      :hint_and_reload => {
+        tab.press("h")
+        tab.reload()
+      }
+    }
+
+    if deed is :choose_another | :choose_the_same | :move { last = title(tab) }
+  }
+
+  for tab in tabs {
+    before = title(tab)
+    tab.reload()
+    expect title(tab) == before
+  }
+
+  expect title(open_muted()) == last
+}
