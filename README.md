@@ -47,6 +47,11 @@ These must always hold:
 - While the browser can save, no move replaces a kept game that its tab wasn't showing.
 - Following another tab never earns or loses a result.
 
+Which wall opens:
+
+- A reload stays on its tab's own wall. A new tab at the plain address opens the level that was last chosen or moved on, in any tab.
+- Undo, and a Restart that clears a game, count as moving on a level. A hint, a reload and following another tab don't.
+
 Following:
 
 - When another tab changes the kept game of the unfinished wall that's open, this one shows what a reload would: the new game with its count and Undo, or the start if that was finished or cleared. It drops its hint and whatever is in hand, and makes no sound.
@@ -73,8 +78,8 @@ The walls:
 Getting there:
 
 - The Levels sheet has a Today tile, and a calendar from January 2027 to today. Today is the device's local date. An open sheet follows the date, but shows another tab's games, and its results for a day, only when it's opened again.
-- A day's address ends `#day=2027-03-01`. Opening a level clears that, and the plain address opens the last level played. Opening a wall adds no step to the browser's history.
-- A link to tomorrow opens too. For a later day, or anything else after the `#`, the page says why there's no wall and shows the last level played. That address stays, so that it can be corrected, until another wall is chosen.
+- A day's address ends `#day=2027-03-01`. Opening a level clears that, and going from a day to the plain address opens the level that a new tab would. Opening a wall adds no step to the browser's history.
+- A link to tomorrow opens too. For a later day, or anything else after the `#`, the page says why there's no wall and shows a level: the tab's own, if it was on one. That address stays, so that it can be corrected, until another wall is chosen.
 - Midnight never swaps the wall under a player.
 - Close stays in view however far the Levels sheet is scrolled.
 - A day's tray also says to drag the tags and the braces, until one of the twelve levels has been finished or a move has been made on that day's wall. Undo and Restart don't bring that back, unless a reload then finds the day with no game and no result.

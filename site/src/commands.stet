@@ -1,5 +1,6 @@
 // The things that buttons do. Each first drops what's in hand, which may not outlast the change.
 import router
+import ./bookmarks
 import ./device
 import ./hand
 import ./hints
@@ -32,6 +33,7 @@ pub fn open(puzzle: Puzzle) {
     play.catch_up_if_unfinished()
   }
 
+  bookmarks.note_played(puzzle)
   device.show_in_address(puzzle)
 }
 
@@ -50,7 +52,7 @@ task follow_the_address {
   wanted: Puzzle = match (link, play.puzzle) {
     (:day(day), _) => :day(day)
     (_, :level(level)) => :level(level)
-    (_, :day(_)) => :level(play.progress.level())
+    (_, :day(_)) => :level(play.last_level)
   }
 
   if wanted != play.puzzle or link is :no_wall(_) { show(none) }

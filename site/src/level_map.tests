@@ -1,4 +1,4 @@
-import test_tabs { css, wait }
+import test_tabs { css, open_blank_tab, wait }
 import ./helpers {
   drawn_angles, first_angles, follow_hint, moves, open_level, open_muted, solve_first_level,
   swing_by_keys, tag,
@@ -51,9 +51,9 @@ test "two tabs keep each other's results" {
 
 test "a save that's damaged or from other levels opens the first level" {
   for text in ["not JSON", `{"last_level":"gone","fewest_moves":{"gone":1}}`] {
-    tab = open_muted()
-    tab.store(:local, "lattice-wall", text)
-    tab.reload()
+    tab = open_blank_tab()
+    for key in ["lattice-wall", "lattice-wall-last-level"] { tab.store(:local, key, text) }
+    tab.visit("/")
     expect drawn_angles(tab) == first_angles
     tab.click("Levels")
     expect tab.texts(css("#total")) == ["0 of 36 stars"]

@@ -1,6 +1,7 @@
 // The puzzle that's being played, and what the page has to say about the last thing that was tried.
 import storage
 import ./best { Best, Finish }
+import ./bookmarks
 import ./device
 import ./diary
 import ./game { Game, Move }
@@ -16,11 +17,18 @@ import ./wall { Refusal }
 
 live saved = storage.slot("lattice-wall", Progress {})
 pub live progress = @saved.value
+pub live last_level = bookmarks.latest else @progress.level()
 
 pub var puzzle: Puzzle = if device.link() is :day(day) {
   :day(day)
 } else {
-  :level(@progress.level())
+  :level(bookmarks.own else @last_level)
+}
+
+task stay_through_a_reload {
+  restart on @puzzle
+
+  bookmarks.note_open(@puzzle)
 }
 
 var visit = Visit(shelf.game_for(@puzzle))
@@ -62,7 +70,6 @@ pub fn open(puzzle: Puzzle) {
 
   // A game that couldn't be saved may have been overtaken since.
   _ = catch_up()
-  if puzzle is :level(level) { @saved.change(it => it.last_level = level.name) }
 }
 
 fn entry_for(puzzle: Puzzle) -> Entry? {
@@ -116,6 +123,7 @@ task catch_up_on_waking {
 fn keep_game(shown: Game) {
   @played.add(@puzzle)
   shelf.keep(@puzzle, @game, shown)
+  bookmarks.note_played(@puzzle)
 }
 
 pub fn undo() {

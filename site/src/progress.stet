@@ -3,6 +3,7 @@ import json { Json }
 import ./game { stars_for }
 import ./levels { Level }
 
+// Only earlier versions of the page wrote `last_level`. It stands in until there's a bookmark.
 pub data Progress { last_level: Text = "", fewest_moves: Map<Text, Size> = Map() }
 Progress is Json
 

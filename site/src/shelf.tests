@@ -1,5 +1,5 @@
 import random
-import test_tabs { BrowserTab, css, wait }
+import test_tabs { BrowserTab, css, open_blank_tab, wait }
 import ./helpers {
   braced_cells, drawn_angles, first_angles, first_braces, follow_hint, kept_marks, move_brace,
   moves, open_level, open_muted, solve_first_level, swing_by_keys, tag,
@@ -76,10 +76,10 @@ test "a kept game that's damaged or illegal is dropped alone" {
 }
 
 test "results that were saved before games were kept still open" {
-  tab = open_muted()
+  tab = open_blank_tab()
   saved = `{"last_level":"lambs_door","fewest_moves":{"first_fold":4,"home":11}}`
   tab.store(:local, "lattice-wall", saved)
-  tab.reload()
+  tab.visit("/")
   expect tab.texts(css("header h2")) == ["2. The lambs' door"] and kept_marks(tab) == []
   expect results(tab) == ["5 of 36 stars", "Best 4, par 4", "Best 11, par 9"]
 }

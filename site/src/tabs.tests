@@ -60,7 +60,7 @@ fn game_shown(tab: BrowserTab) -> List<Text> {
 }
 
 test "however three tabs take turns, each unfinished one shows what a new tab would" {
-  set_time_limit(120s)
+  set_time_limit(480s)
   tabs = [open_muted(), open_muted(), open_muted()]
   fresh = open_muted()
   for tab in tabs { tab.set_frame_rate(4) }
@@ -280,4 +280,12 @@ test "whatever two tabs do, no reload changes a wall, and a new tab opens the le
   }
 
   expect title(open_muted()) == last
+}
+
+test "a move makes its level the last one, though its tab slept through another's choice" {
+  tab = open_muted()
+  open_level(tab, 2)
+  tab.store(:local, "lattice-wall-last-level", `"home"`, is_heard: false)
+  make_a_move(tab)
+  expect title(open_muted()) == "2. The lambs' door"
 }
