@@ -81,11 +81,42 @@ async function checkMarks(page) {
   await expectPlain(page, "#day-2027-02-28 > span", forText);
 }
 
+// Any text has to be readable, and so has any mark that the usual colors show.
+async function expectNothingHidden(page, theme, part) {
+  const leaves = `${part} :not(:has(*), svg *, :disabled, .sr-only)`;
+  await setColors(page, "none", theme);
+  const usual = await look(page, leaves);
+  await setColors(page, "active", theme);
+  const hidden = (await look(page, leaves)).filter((ink, at) => {
+    return usual[at].contrast > 1.2 && ink.contrast < (ink.name.startsWith("<") ? forMarks : forText);
+  });
+
+  assert.deepEqual(hidden.map((ink) => ink.name), [], `These are hidden in the ${theme} theme.`);
+}
+
+// Each kind of wall is the open one in turn, with an unfinished game.
+async function checkEveryScreen(page, theme) {
+  for (const address of ["/", "/#day=2027-03-01", "/#day=2027-02-26"]) {
+    await page.visit(address);
+    await page.press("h");
+    for (const strip of ["#strip-0", "#strip-1"]) await page.pressIn(strip, "ArrowLeft");
+    await expectNothingHidden(page, theme, "main");
+    await page.press("l");
+    await expectNothingHidden(page, theme, "dialog");
+    await page.press("Escape");
+  }
+
+  await page.press("?");
+  await expectNothingHidden(page, theme, "dialog");
+}
+
 await withChromium(async (openPage) => {
   for (const theme of ["light", "dark"]) {
-    const page = await openPage();
-    await setColors(page, "active", theme);
-    await checkMarks(page);
-    await page.close();
+    for (const check of [checkEveryScreen, checkMarks]) {
+      const page = await openPage();
+      await setColors(page, "active", theme);
+      await check(page, theme);
+      await page.close();
+    }
   }
 });
