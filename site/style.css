@@ -61,6 +61,11 @@ dialog { background: var(--paper) }
 dialog header { display: flex; justify-content: space-between; align-items: start; gap: 1rem }
 dialog header h2 { margin: 0; font-size: 1.5rem }
 
+/* The look would put the theme's highlighted text on our own cream, so the open wall gets a frame. */
+@media (forced-colors: active) {
+  dialog button.plain[aria-current] { forced-color-adjust: auto; color: ButtonText; border: 3px solid Highlight }
+}
+
 .spring {
   --sky: #9ccbe6; --horizon: #f8ecd6; --sun: #fff8dc; --peaks: #b3bfd6; --hills: #a9c6a4;
   --grass: #b4cf85; --near-grass: #9dbf72; --tuft: #7da357;

@@ -29,6 +29,7 @@ function inkIn(selector) {
     return {
       name: element.textContent || element.outerHTML,
       contrast: contrasts.reduce((most, contrast) => Math.max(most, contrast)),
+      width: count((at) => at % width),
       height: count((at) => Math.floor(at / width)),
     };
   });
@@ -56,14 +57,18 @@ async function expectPlain(page, selector, least) {
   return ink;
 }
 
-// The marks differ in height, so telling them apart doesn't depend on the theme's colors.
+// The marks differ in size, so telling them apart doesn't depend on the theme's colors.
 async function expectFourMarks(page, ruler) {
-  const heights = [];
+  const seen = [];
   for (const mark of [":not(.free, .here, .goal)", ".free:not(.here, .goal)", ".goal", ".here"]) {
-    heights.push((await expectPlain(page, `${ruler} span${mark}`, forMarks)).height);
-  }
+    const ink = await expectPlain(page, `${ruler} span${mark}`, forMarks);
+    for (const other of seen) {
+      const difference = Math.hypot(ink.width - other.width, ink.height - other.height);
+      assert(difference >= 5, `${ink.name} is too like ${other.name}.`);
+    }
 
-  assert(heights.every((height, at) => height >= (heights[at - 1] ?? 0) + 3), `${heights}`);
+    seen.push(ink);
+  }
 }
 
 async function checkMarks(page) {

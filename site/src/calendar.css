@@ -16,3 +16,7 @@ h3 { margin: 0; font-size: 1.05rem }
 .unfinished { width: 0.55rem; height: 0.55rem; border-radius: 50%; background: #1259b8 }
 .day .unfinished { position: absolute; top: 0.2rem; right: 0.2rem }
 .legend { display: flex; align-items: center; justify-content: center; gap: 0.4rem }
+
+@media (forced-colors: active) {
+  .unfinished { background: CanvasText }
+}

@@ -12,3 +12,10 @@
 
 .ruler-key { display: grid; grid-template-columns: 1.5rem 1fr; align-items: center; gap: 0.1rem 0.5rem; margin: 0.3rem 0 0 }
 .ruler-key dt, .ruler-key dd, .ruler-key .ruler { margin: 0 }
+
+/* Forced colors take away any background that isn't one of their own. */
+@media (forced-colors: active) {
+  .ruler span::before { width: 3px; background: CanvasText }
+  .ruler .free::before { background: CanvasText }
+  .ruler .here::before { width: 7px; background: Highlight }
+}
