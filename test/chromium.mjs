@@ -114,7 +114,7 @@ async function openPage(send, site) {
       }
     },
     async press(key) {
-      const event = { key, windowsVirtualKeyCode: keyCodes[key] };
+      const event = { key, windowsVirtualKeyCode: keyCodes[key], text: key === "Enter" ? "\r" : "" };
       await command("Input.dispatchKeyEvent", { type: "keyDown", ...event });
       await command("Input.dispatchKeyEvent", { type: "keyUp", ...event });
     },
