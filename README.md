@@ -29,6 +29,7 @@ It's written in Stet, whose pages are experimental. It has only been tried in Ch
 - A swing of any size is one move, and so is moving a brace. Swinging the same strips again, or moving the same brace again, adjusts that move and costs nothing.
 - A level is done when every strip has the outline's angle, wherever the braces are.
 - Par is the shortest solution there is. Up to three moves more earn two stars.
+- With a browser font of over 16 pixels, a phone's rows wrap and the page scrolls down, from the scenery too. Buttons with words lose their icons, and Today scrolls with the rest of the Levels sheet. The calendar's weekdays and stars grow only as far as seven days fit across.
 - With forced colors, the ruler's marks and the calendar's dot take the theme's colors, and the open wall has a frame on the Levels sheet. The scene keeps its own.
 - A tag with a number is at least 28 pixels across, however small the wall is drawn.
 

@@ -61,6 +61,28 @@ dialog { background: var(--paper) }
 dialog header { display: flex; justify-content: space-between; align-items: start; gap: 1rem }
 dialog header h2 { margin: 0; font-size: 1.5rem }
 
+/* This is a small screen whose browser has a font of over 16 pixels. A query can't compare two
+   lengths, so it asks for a width that's impossible at 16, and certain at any more. */
+@media (width < calc((1rem - 16px) * 10000)) and ((width < 44rem) or (height < 30rem)) {
+  :root { --text: large; --spacing: 4px }
+}
+
+/* With large text, rows wrap and the page scrolls down. What has no words doesn't grow with them. */
+@container style(--text: large) {
+  /* The scene keeps the height at which a wall's tags start apart, unless that hides the tray. */
+  main { grid-template-rows: auto minmax(min(400px, 66svh), 1fr) auto; height: auto; min-height: 100dvh }
+
+  /* A finger scrolls the page from the scenery, and never from the wall, which has to be a block
+     for `touch-action` to apply. */
+  .stage { touch-action: pan-y }
+  .wall { display: block; touch-action: none }
+
+  dialog { width: min(27rem, 100vw - 16px); max-width: none; max-height: calc(100dvh - 16px); padding: 12px }
+  dialog header { flex-wrap: nowrap; gap: 8px }
+  dialog header h2 { font-size: 1.15rem }
+  dialog header button { min-height: 2rem; padding-inline: 12px }
+}
+
 /* The look would put the theme's highlighted text on our own cream, so the open wall gets a frame. */
 @media (forced-colors: active) {
   dialog button.plain[aria-current] { forced-color-adjust: auto; color: ButtonText; border: 3px solid Highlight }

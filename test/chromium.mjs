@@ -57,11 +57,12 @@ function setClock(moment) {
 }
 
 async function settleWith(selector) {
-  do await new Promise(requestAnimationFrame);
-  while (
-    !document.querySelector(selector) ||
-    document.getAnimations().some((animation) => animation.effect.getTiming().iterations === 1)
-  );
+  const deadline = performance.now() + 30_000;
+  const ends = (animation) => animation.effect.getTiming().iterations === 1;
+  do {
+    if (performance.now() > deadline) throw new Error(`The page didn't settle with ${selector}.`);
+    await new Promise(requestAnimationFrame);
+  } while (!document.querySelector(selector) || document.getAnimations().some(ends));
 }
 
 function middleOf(selector) {

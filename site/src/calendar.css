@@ -17,6 +17,17 @@ h3 { margin: 0; font-size: 1.05rem }
 .day .unfinished { position: absolute; top: 0.2rem; right: 0.2rem }
 .legend { display: flex; align-items: center; justify-content: center; gap: 0.4rem }
 
+/* Seven days have to fit across, so their names and stars grow only as far as that allows. */
+@container style(--text: large) {
+  .months button { width: 48px; height: 48px; min-height: 0 }
+  h3 { text-align: center }
+  .days { gap: 2px }
+  .days small { font-size: min(var(--small), 4.6vw) }
+  .day, .later { gap: 0.2rem; padding-top: 10px; line-height: 1.2 }
+  .day :global(.stars) { font-size: min(0.6rem, 3vw) }
+  .day .unfinished { top: 2px; right: 2px; width: 9px; height: 9px }
+}
+
 @media (forced-colors: active) {
   .unfinished { background: CanvasText }
 }

@@ -47,3 +47,17 @@ nav :global(svg) { width: 1.35rem; height: 1.35rem }
   p:not(#best) { display: none }
   nav { flex-direction: column }
 }
+
+@container style(--text: large) {
+  header { gap: 8px; height: auto; padding: 8px 8px 0 }
+  .score { gap: 12px; padding: 4px 10px; border-radius: 16px }
+  nav { flex-direction: row; gap: 4px }
+  nav button { width: 48px; height: 48px; min-height: 0; border-radius: 16px }
+  nav :global(svg) { width: 24px; height: 24px }
+
+  @media (orientation: portrait) {
+    header { flex-wrap: wrap }
+    hgroup { flex-basis: 100%; order: 1; text-align: center }
+    p:not(#best) { display: block }
+  }
+}

@@ -7,3 +7,7 @@ strong { color: var(--brace) }
 @media (width < 44rem) {
   .parts { grid-template-columns: 1fr }
 }
+
+@container style(--text: large) {
+  .help { width: min(48rem, 100vw - 16px) }
+}

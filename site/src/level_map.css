@@ -80,3 +80,18 @@ polygon { fill: #f0cf9a; stroke: #6b4226; stroke-width: 1.5; stroke-linejoin: ro
   h3 { grid-column: 1 / -1 }
   .tile { font-size: 0.78rem }
 }
+
+/* A tile has its picture beside its words, and Today scrolls away, since it would cover too much. */
+@container style(--text: large) {
+  .map { width: min(52rem, 100vw - 16px) }
+  .walls { margin: -8px -8px 0; padding: 8px 8px 16px; scroll-padding-top: 0 }
+  .daily { position: static; margin: 0; padding: 0 }
+  .year { grid-template-columns: 1fr }
+  section { grid-template: none / repeat(auto-fit, minmax(min(10rem, 100%), 1fr)); gap: 6px; padding: 6px }
+  h3 { grid-column: 1 / -1 }
+  .tile { grid-template-columns: 72px 1fr; justify-items: start; gap: 0 8px; padding: 8px; text-align: start }
+  .tile > svg { grid-row: span 4; align-self: center; width: 100%; height: 56px }
+  .today { gap: 8px; padding: 8px }
+  .today > svg { width: 56px; height: 56px }
+  .heading { flex-wrap: wrap; gap: 0 8px; font-size: 1.15rem }
+}

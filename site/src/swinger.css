@@ -13,6 +13,12 @@
 .ruler-key { display: grid; grid-template-columns: 1.5rem 1fr; align-items: center; gap: 0.1rem 0.5rem; margin: 0.3rem 0 0 }
 .ruler-key dt, .ruler-key dd, .ruler-key .ruler { margin: 0 }
 
+@container style(--text: large) {
+  .swinger { flex: 1 1 13rem; gap: 8px; min-width: 0; min-height: 3.1rem }
+  .swinger button { width: 48px; height: 48px; min-height: 0 }
+  .ruler { height: 24px }
+}
+
 /* Forced colors take away any background that isn't one of their own. */
 @media (forced-colors: active) {
   .ruler span::before { width: 3px; background: CanvasText }

@@ -50,3 +50,23 @@ progress { justify-self: center; width: 80% }
   .step { font-size: 1rem }
   .buttons button { min-height: 2.25rem; padding-inline: 0.5rem }
 }
+
+@container style(--text: large) {
+  .tray { display: flex; flex-wrap: wrap; gap: 8px; width: min(46rem, 100% - 16px); margin-bottom: 8px; padding: 10px }
+
+  /* There's room for the longest message, so that the buttons stay put when it changes. */
+  .lines { flex-basis: 100%; align-content: center; min-height: calc(var(--lines) * 1.2rem); --lines: 3 }
+  .lines p { font-size: 0.9rem }
+  @media (width < 27rem) { .lines { --lines: 4 } }
+  @media (width < 19rem) { .lines { --lines: 5 } }
+  @media (width < 15rem) { .lines { --lines: 6 } }
+
+  .result, progress { flex: 1 1 11rem; min-width: 0 }
+  .result { font-size: 2rem }
+  progress { height: 0.5rem; margin: 0.75rem 0 }
+
+  .buttons { flex: auto; flex-wrap: wrap; gap: 8px }
+  .buttons button { flex: auto; min-height: 2.25rem; padding-inline: 8px }
+  .buttons :global(svg) { display: none }
+  #show-how { flex: 1 0 auto; width: 7.5rem; min-width: 0 }
+}
