@@ -10,7 +10,7 @@ The browser keeps your best results, the level that you're on, and the half-play
 
     stet run --watch    # serves it at http://127.0.0.1:8080, and needs Node 22.15 or later
     stet test           # some of the page tests need Chromium
-    stet test --scripts # also checks the highlight in a picture of the built page
+    stet test --scripts # also checks the built page's highlight, large text and forced colors
     stet prove
 
 It's written in Stet, whose pages are experimental. It has only been tried in Chromium.
@@ -37,7 +37,7 @@ It's written in Stet, whose pages are experimental. It has only been tried in Ch
 
 - Each level keeps its own unfinished game, through a reload and through visits to other levels. That's the angles, the braces, the count and all that Undo could take back, but not a hint or what's in hand.
 - The Levels sheet marks each level that has such a game, with its count. A finished game isn't kept, so that level opens at its start.
-- Restart clears an unfinished game without asking. Undo brings all of it back, until you make a move, open another level or reload. A second Restart doesn't lose that chance, and nor does a hint or a refused move. Undo doesn't bring back a finished game after Play again.
+- Restart clears an unfinished game without asking. Undo brings all of it back, until you make a move, open another level or reload, or another tab changes that game. A second Restart doesn't lose that chance, and nor does a hint or a refused move. Undo doesn't bring back a finished game after Play again.
 - A kept game comes back exactly as it was left, or not at all. One that's damaged, or has an illegal move, is dropped alone: its level opens at the start, and the stars and the other games stay.
 - No reload, restart or damaged game loses or invents a best result.
 - If the browser can't save, play goes on. The game then lasts until a reload, and no older save comes back in its place.
@@ -109,7 +109,7 @@ The showing:
 - The player's own finish comes back after the last move, or at once on Stop or Escape. Stop takes the place of Show me how, so a press that comes too late only starts it again.
 - There are no tooltips meanwhile, since an open one would take the Escape.
 - R, a sheet, another wall, a link with no wall and a reload each end the showing, and then do what they do on any finished wall.
-- **On a day's wall, watching counts as a hint,** since it gives away every move. The ticket didn't say, but otherwise a copied solution would be shared as "no hints". The tray says so beforehand. The finish that's showing and any earlier best stay as they were.
+- **On a day's wall, watching counts as a hint,** since it gives away every move. Otherwise a copied solution would be shared as "no hints". The tray says so beforehand. The finish that's showing and any earlier best stay as they were.
 
 ## The rules that it keeps
 
@@ -130,7 +130,12 @@ The showing:
 
 - An unfinished game is saved as text, and reads back from that text exactly, with its count and all that Undo could take back.
 - However that text is damaged, any game that opens from it is unfinished, and came from its level's start by legal moves that each count once. So the rules above hold for it too.
-- Restart goes back to the start. Undo then gives back the whole unfinished game, even after another Restart, until you make a move, open another wall or reload. Undo never finishes a level.
+- Restart goes back to the start. Undo then gives back the whole unfinished game, even after another Restart, until you make a move, open another wall, reload or follow another tab. Undo never finishes a level.
+
+**Proved,** for several tabs:
+
+- A save looks at the kept game first, and never replaces or removes any but the one that it's told its tab was showing. That the page tells it the right one, and catches up before each change, is only tested.
+- Following another tab makes no sound and records no finish. It writes nothing but a test for room, under a key of its own.
 
 **Proved,** for the daily wall:
 
@@ -162,6 +167,8 @@ The proofs don't cover which move a gesture asks for, when the page saves or wha
 - The page's drags, taps and keys make the moves that they should, even when they're interrupted or the window loses the focus. Adjusting the last move is free.
 - What a press or Tab does with a brace in hand, that a second click does nothing on a changed screen, and that a drag at the screen's edge rests on every notch.
 - Each level's game is saved at every change, and marked on the Levels sheet. A cleared game is gone after another level or a reload. Neither a reload nor a restart nor a damaged game changes a result.
+- What a tab shows when another changes its game, asleep or awake, and with the storage full. Which wall a reload and a new tab open.
+- A brace lands where its preview showed it, and a drag to a ring ends where a click does, on walls that overlap themselves too. A hint's place is read out only with the hint.
 - Damage that leaves other legal moves is caught, by a checksum. It's no guard against someone who works out a new one.
 - Reading a level's diamonds and half diamonds from its sketch, and that diamonds which share a pin never overlap.
 - Any wall that fills the outline is done: no level's or day's wall can fill it at other angles.
@@ -173,7 +180,9 @@ The proofs don't cover which move a gesture asks for, when the page saves or wha
 - When a day says to drag the tags and the braces, and that Close stays in view on the Levels sheet.
 - A hint still counts after Undo, Restart, Play again, a reload or damage, and in another tab. Playing or damaging a day changes nothing else that's saved.
 - What Today, the calendar, Share and the address show and do, in other time zones and across midnight.
-- At 390 by 800, every wall starts with its numbered tags at least 28 pixels across, and no tag overlaps another.
+- At 390 by 800, every wall starts with its numbered tags at least 28 pixels across, and no tag overlaps another. None overlaps with a 24 pixel font either.
+- Every button and line of text is whole and uncovered, with no sideways scrolling. A script checks ten screens, at four font sizes from 16 to 24 pixels, on four phones from 320 by 568 up, either way round. It leaves out the notice of a failed save, which can cover the buttons while it's up.
+- With forced colors, light or dark, the marks and text of the header, the tray and the sheets stand out, and the ruler's four marks differ in size. A script measures them in pictures.
 - How many stars a result earns, saving it, and fitting a phone.
 
 **Checked as it runs:** a level's or day's start and outline are sound walls, the search for hints finds a way from the start, each move of a hint is legal, and a solution that's shown ends on the outline in exactly par moves. The page panics if not.
@@ -184,12 +193,12 @@ The proofs don't cover which move a gesture asks for, when the page saves or wha
 
 ## The code
 
-It's all in site/src, apart from that script, which is in test/, and the program that found the daily walls, which is in maker/. That prints site/src/daily_walls.txt. Don't change that file, since people have played its walls.
+It's all in site/src, apart from the scripts, which are in test/, and the program that found the daily walls, which is in maker/. That prints site/src/daily_walls.txt. Don't change that file, since people have played its walls.
 
 | Files | What they have |
 |-|-|
 | lattice, wall, game, visit, progress | The rules, with their claims |
-| kept, shelf | A half-played game as text, with its claims, and where the browser keeps it |
+| kept, shelf, bookmarks | A half-played game as text, with its claims, where the browser keeps it, and which level to open |
 | levels, day, daily, puzzle, sketch, solver, route | The puzzles, and the search for hints |
 | solution | What Show me how plays, with its claims |
 | best, streak, link, diary | A day's results, streak and address, with their claims, and where the browser keeps results and hints |

@@ -5,6 +5,7 @@ import ./kept { game_in, text_of }
 import ./puzzle { Puzzle }
 
 pub const prefix = "lattice-wall-game/"
+const trial_key = "lattice-wall-room"
 
 // No move adds this many bytes to a game's text.
 const room_for_a_move = 100
@@ -75,9 +76,10 @@ fn game_from(text: Text?, puzzle: Puzzle) -> Game {
 
 // Whether the browser would take this game, and a move more. Only trying can tell.
 fn has_room_for(text: Text?) -> Bool {
-  key = "lattice-wall-room"
-  has_room = Storage.set(:local, key, (text else "") + " ".repeat(room_for_a_move))
-  _ = Storage.set(:local, key, none)
+  claim before Storage.set(_, key, _) { key == trial_key }
+
+  has_room = Storage.set(:local, trial_key, (text else "") + " ".repeat(room_for_a_move))
+  _ = Storage.set(:local, trial_key, none)
   has_room
 }
 
