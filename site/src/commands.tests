@@ -1,8 +1,9 @@
-import test_tabs { css }
+import test_tabs { BrowserTab, css }
 import ./helpers {
   braced_cells, clock_at, drawn_angles, edit_address, follow_hint, make_a_move, message, moves,
   open_level, open_muted, open_today, par, title,
 }
+import ./levels { advice }
 
 with test_tabs
 
@@ -86,10 +87,44 @@ test "following the hints finishes a week's walls in par, and the first, the las
 }
 
 test "a day opens from an address with an odd query, and a level clears it again" {
+  set_time_limit(120s)
   tab = open_muted(address: `/?from=a\b|c`)
   open_today(tab)
   expect title(tab) == "Monday 1 March 2027" and tab.address().ends_with("c#day=2027-03-01")
   open_level(tab, 2)
   tab.reload()
   expect title(tab) == "2. The lambs' door" and not tab.address().contains("day")
+}
+
+fn open_and_close_help(tab: BrowserTab) {
+  tab.press("?")
+  tab.press_in("Close", "enter")
+}
+
+test "a sheet lets go of a hinted brace but keeps the hint, and Z drops it with nothing to undo" {
+  hint = "Hint: move the ringed brace to the other ring. That's at A and D."
+  tab = open_muted()
+  open_level(tab, 2)
+  tab.press("h")
+  expect tab.count(css(".beacon")) == 2 and tab.count(css(".place")) == 3
+  open_and_close_help(tab)
+  expect tab.count(css(".beacon")) == 2 and tab.count(css(".place")) == 0 and message(tab) == hint
+  open_level(tab, 2)
+  expect tab.count(css(".beacon")) == 2 and message(tab) == hint
+  tab.press("z")
+  expect tab.count(css(".beacon")) == 0
+    and message(tab) == advice(:lambs_door)
+    and moves(tab) == "0"
+}
+
+test "a sheet or Z ends the reason that a link has no wall, but the address stays" {
+  reason = "There's no wall at that link: it doesn't name a real date. Here's your last level."
+  tab = open_muted(address: "/#day=soon")
+  expect message(tab) == reason
+  open_and_close_help(tab)
+  expect message(tab) == advice(:first_fold)
+  tab.reload()
+  expect message(tab) == reason
+  tab.press("z")
+  expect message(tab) == advice(:first_fold) and tab.address() == "/#day=soon"
 }

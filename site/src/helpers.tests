@@ -359,6 +359,15 @@ pub fn finish_day_slowly(tab: BrowserTab, name: Str) {
   panic("No detour leaves the plan as it was.")
 }
 
+// It takes 9 moves, where par is 8.
+pub fn finish_28_february_slowly(tab: BrowserTab) {
+  for (strip, turn) in [(0, -1), (1, -1), (2, -1), (1, -4)] { make(tab, :swing(strip, turn)) }
+  move_brace(tab, "A and D", "B and D")
+  make(tab, :swing(0, -1))
+  move_brace(tab, "C and F", "B and E")
+  for strip in [1, 5] { make(tab, :swing(strip, 3)) }
+}
+
 pub fn best_shown(tab: BrowserTab) -> Text { tab.texts(css("#best")).join("") }
 
 // What the Today tile says, in the form "Monday 1 March 2027, Par 5, Streak 1, 3 stars".

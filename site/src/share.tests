@@ -1,5 +1,8 @@
 import test_tabs { BrowserTab, css, role }
-import ./helpers { edit_address, finish_day, finish_day_slowly, follow_hint, message, open_muted }
+import ./helpers {
+  best_shown, edit_address, finish_28_february_slowly, finish_day, finish_day_slowly, follow_hint,
+  make, message, moves, open_muted,
+}
 
 with test_tabs
 
@@ -35,6 +38,19 @@ test "Share tells of the finish that's showing, and not of the best" {
   edit_address(tab, "day=2027-02-28")
   finish_day(tab, "2027-02-28")
   expect shared(tab)[0] == "Fold the Lattice Wall, 2027-02-28: 8 moves, par 8, no hints"
+}
+
+test "Share's confirmation outlasts a showing, but not Undo and another finish" {
+  tab = open_muted(address: "/#day=2027-02-28")
+  finish_28_february_slowly(tab)
+  for button in ["Share", "Show me how"] { tab.press_in(button, "enter") }
+  tab.press("escape")
+  expect message(tab) == "Copied your result and this day's link. Paste them to a friend."
+  tab.press("z")
+  expect moves(tab) == "8"
+  make(tab, :swing(5, 3))
+  expect message(tab) == "On the cart in 9 moves, with hints. It can be done in 8."
+  expect best_shown(tab) == "Best 9, no hints"
 }
 
 type RefusingCopier {}

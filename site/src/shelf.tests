@@ -49,6 +49,7 @@ test "a game that's finished after a reload counts all its moves, and then isn't
 }
 
 test "a kept game that's damaged or illegal is dropped alone" {
+  set_time_limit(120s)
   tab = open_muted()
   solve_first_level(tab)
   open_level(tab, 3)

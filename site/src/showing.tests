@@ -1,9 +1,10 @@
 import test_tabs { BoundingBox, BrowserTab, css, role, wait }
 import ./helpers {
   are_apart, best_shown, braced_cells, click_at, drawn_angles, drawn_slats, edit_address,
-  finish_day, finish_day_slowly, first_angles, first_braces, follow_hint, is_inside, lit_strips,
-  make, make_a_move, message, middle_of, move_brace, moves, open_level, open_muted, pull_tag,
-  shape_name, skewed_corners, solve_first_level_slowly, spot_of, tag, today_tile,
+  finish_28_february_slowly, finish_day, finish_day_slowly, first_angles, first_braces, follow_hint,
+  is_inside, lit_strips, make, make_a_move, message, middle_of, move_brace, moves, open_level,
+  open_muted, pull_tag, shape_name, skewed_corners, solve_first_level_slowly, spot_of, tag,
+  today_tile,
 }
 
 with test_tabs
@@ -313,11 +314,7 @@ test "watching a level saves nothing" {
 test "a day's showing has par moves, and leaves its stars, its best, the streak and the address" {
   tab = open_muted(address: "/#day=2027-02-28")
   tab.set_frame_rate(4)
-  for (strip, turn) in [(0, -1), (1, -1), (2, -1), (1, -4)] { make(tab, :swing(strip, turn)) }
-  move_brace(tab, "A and D", "B and D")
-  make(tab, :swing(0, -1))
-  move_brace(tab, "C and F", "B and E")
-  for strip in [1, 5] { make(tab, :swing(strip, 3)) }
+  finish_28_february_slowly(tab)
   expect moves(tab) == "9" and buttons(tab) == ["Play again", "Show me how", "Share"]
   wait(1s)
   (outline, before) = (drawn_angles(tab), all_saved(tab))

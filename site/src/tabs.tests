@@ -8,6 +8,7 @@ import ./helpers {
   move_brace, moves, open_level, open_muted,
 }
 import ./kept { text_of }
+import ./levels { advice }
 import ./puzzle { Puzzle }
 import ./shelf
 
@@ -182,6 +183,36 @@ test "following leaves the reason that a link has no wall" {
   (one, other) = (open_muted(address: "/#day=soon"), open_muted())
   make_a_move(other)
   expect moves(one) == "1" and message(one).starts_with("There's no wall at that link")
+}
+
+test "following ends a refusal, with its stripes and the ruler" {
+  (one, other) = (open_muted(), open_muted())
+  make(one, :swing(2, -4))
+  expect message(one) == "No further: the striped half diamond would go flat and turn inside out."
+  expect one.count(css(".jam")) == 1 and one.count(css(".ruler")) == 1
+  make(other, :swing(5, 1))
+  expect moves(one) == "2" and message(one) == advice(:first_fold)
+  expect one.count(css(".jam, .ruler")) == 0
+}
+
+test "another tab's move ends a newcomer's advice, and its Undo doesn't bring that back" {
+  first_advice = "Drag the tags and the braces."
+  (one, other) = (open_muted(address: "/#day=2027-02-28"), open_muted(address: "/#day=2027-02-28"))
+  expect one.is_visible(first_advice) and other.is_visible(first_advice)
+  make(other, :swing(0, -1))
+  expect moves(one) == "1" and not one.is_visible(first_advice)
+  other.press("z")
+  expect moves(one) == "0" and not one.is_visible(first_advice)
+}
+
+test "a tab follows behind its Levels sheet, which marks that game only when it's opened again" {
+  (one, other) = (open_muted(), open_muted())
+  one.press("l")
+  swing_all(other, [(0, -1), (2, -2)])
+  expect one.count(css("dialog")) == 1 and one.count(css(".kept")) == 0
+  expect one.count(css("#moves", text: "2")) == 1
+  one.press("escape")
+  expect kept_marks(one) == ["1: 2 moves so far"]
 }
 
 test "a sleeping tab's move doesn't bring back a game that has been finished or cleared" {
