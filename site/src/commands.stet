@@ -1,6 +1,7 @@
 // The things that buttons do. Each first drops what's in hand, which may not outlast the change.
 import router
 import ./bookmarks
+import ./complaints
 import ./device
 import ./hand
 import ./hints
@@ -57,7 +58,11 @@ task follow_the_address {
 
   if wanted != play.puzzle or link is :no_wall(_) { show(none) }
   if wanted != play.puzzle { enter(wanted) }
-  play.show_no_wall(if link is :no_wall(reason) { reason } else { none })
+  if link is :no_wall(reason) {
+    complaints.show_no_wall(reason)
+  } else {
+    complaints.clear_no_wall()
+  }
 }
 
 pub fn restart() {

@@ -1,4 +1,5 @@
 // What the player is pointing at, and holding. A drag is only a preview until it's let go.
+import ./complaints
 import ./game { Move, wall_after }
 import ./geometry { Point }
 import ./lattice { Cell, Strip }
@@ -76,9 +77,17 @@ pub fn hover(strip: Strip, event: PointerEvent) {
 pub fn stop_hovering() { @hovered = none }
 
 // Drops whatever is held, without making a move.
-pub fn let_go() {
+pub fn empty() {
   @grip = none
-  choose(:nothing)
+  @choice = :nothing
+  @hovered = none
+  @aim = none
+}
+
+// When it's the player who drops it, the tray's complaint goes too.
+pub fn let_go() {
+  empty()
+  complaints.clear()
 }
 
 // The browser took the pointer away before it was released, so its drag comes to nothing.
@@ -99,14 +108,14 @@ pub fn click_away() {
   if @grip is not none { return }
   had_brace = @brace is not none
   let_go()
-  if had_brace { play.show_refusal(:no_such_place) }
+  if had_brace { complaints.show_refusal(:no_such_place) }
 }
 
 fn choose(choice: Choice) {
   @choice = choice
   @hovered = none
   @aim = none
-  play.show_refusal(none)
+  complaints.clear()
 }
 
 pub fn choose_strip(strip: Strip) {
@@ -154,7 +163,7 @@ pub fn grab_brace(brace: Size, event: PointerEvent) {
 fn grab(held: Held, event: PointerEvent) -> Bool {
   if event.button != 0 or @grip is not none or play.is_solved { return false }
   @grip = Grip { pointer: event.id, start: Point { x: event.client_x, y: event.client_y }, held }
-  play.show_refusal(none)
+  complaints.clear()
   true
 }
 
@@ -190,7 +199,11 @@ fn edge_reached(from: F64, to: F64) -> Int {
 fn pull(grip: Grip, wanted: Int) {
   :strip(held, last_turn) = grip.held else return
   (turn, refusal) = play.game.wall.pulled(held, wanted)
-  play.show_refusal(refusal else play.game.wall.obstacle(held, turn + grip.edge))
+  match refusal else play.game.wall.obstacle(held, turn + grip.edge) {
+    some(obstacle) => complaints.show_refusal(obstacle)
+    none => complaints.clear()
+  }
+
   if turn != last_turn { sound.notch(play.game.wall.angles[held] + turn) }
   @grip = Grip { ..grip, held: :strip(held, turn) }
 }
@@ -225,7 +238,7 @@ pub fn release(event: PointerEvent) {
 fn drop_brace(brace: Size, cell: Cell?) {
   choose(:nothing)
   match cell {
-    none => play.show_refusal(:no_such_place)
+    none => complaints.show_refusal(:no_such_place)
     some(to) => if to != play.game.wall.braces[brace] { play.make(:shift(brace, to)) }
   }
 }

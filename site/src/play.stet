@@ -1,19 +1,18 @@
-// The puzzle that's being played, and what the page has to say about the last thing that was tried.
+// The puzzle that's being played.
 import storage
 import ./best { Best, Finish }
 import ./bookmarks
+import ./complaints
 import ./device
 import ./diary
 import ./game { Game, Move }
 import ./hand
 import ./hints
-import ./link { NoWall }
 import ./progress { Progress }
 import ./puzzle { Puzzle }
 import ./shelf
 import ./sound
 import ./visit { Visit }
-import ./wall { Refusal }
 
 live saved = storage.slot("lattice-wall", Progress {})
 pub live progress = @saved.value
@@ -32,10 +31,6 @@ task stay_through_a_reload {
 }
 
 var visit = Visit(shelf.game_for(@puzzle))
-pub var refusal: Refusal? = none
-
-// Why the address opened no wall. It's shown until the player does anything.
-pub var no_wall: NoWall? = none
 
 // What the diary has for the day that's open. A level has none.
 pub data Entry { best: Best?, has_shown_hint: Bool, is_unsaved: Bool }
@@ -96,12 +91,11 @@ fn catch_up() -> Bool {
   claim never uses Storage.set except [shelf.has_room_for]
 
   newer = shelf.newer_game(@puzzle, @game) else return false
-
-  // Letting go would clear this, though the player has done nothing.
-  reason = @no_wall
-  hand.let_go()
+  hand.empty()
   hints.forget()
-  @no_wall = reason
+
+  // A refusal was about the game that's going. A link that has no wall still has none.
+  complaints.clear_refusal()
   @played.add(@puzzle)
   @visit = Visit(newer)
   read_diary()
@@ -145,10 +139,10 @@ pub fn moves_so_far(puzzle: Puzzle) -> Size { shelf.game_for(puzzle).move_count(
 
 pub fn make(move: Move) {
   if @is_solved or catch_up() { return }
-  show_refusal(none)
+  complaints.clear()
   shown = @game
   @visit.play(move) catch refusal {
-    show_refusal(refusal)
+    complaints.show_refusal(refusal)
     return
   }
 
@@ -170,11 +164,3 @@ fn finish(puzzle: Puzzle, moves: Size) {
 
   sound.finish()
 }
-
-pub fn show_refusal(refusal: Refusal?) {
-  if refusal is not none and refusal != @refusal { sound.refusal() }
-  @refusal = refusal
-  @no_wall = none
-}
-
-pub fn show_no_wall(reason: NoWall?) { @no_wall = reason }

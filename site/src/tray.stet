@@ -1,6 +1,7 @@
 // The panel under the scene. It has a line of advice and the controls, and at the end, the result.
 import icons { Icon }
 import ./commands
+import ./complaints
 import ./game { stars_for }
 import ./hints
 import ./levels { advice }
@@ -25,11 +26,7 @@ pub view Tray() {
 }
 
 view Message() {
-  <p
-    class="message"
-    class.refused={play.refusal is not none or play.no_wall is not none}
-    role="status"
-  >
+  <p class="message" class.refused={complaints.current is not none} role="status">
     if showing.step is some(step) {
       <strong class="step">"Move {step.number} of {play.puzzle.par()}"</strong>
       " {words.narrate(step.move)}"
@@ -42,13 +39,13 @@ view Message() {
 }
 
 view Sentence() {
-  if play.no_wall is some(reason) {
+  if complaints.current is some(:no_wall(reason)) {
     {words.no_wall(reason)}
   } else if share.is_copied {
     "Copied your result and this day's link. Paste them to a friend."
   } else if play.is_solved {
     {words.praise(play.puzzle, play.game.move_count(), play.day_finish)}
-  } else if play.refusal is some(refusal) {
+  } else if complaints.current is some(:refusal(refusal)) {
     {words.explain(refusal, play.game.wall.lattice)}
   } else if hints.hint is some(hint) {
     {words.suggest(hint)}

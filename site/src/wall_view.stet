@@ -1,6 +1,7 @@
 // Draws the wall, and the outline that it has to reach.
 import ./beacons { Beacons }
 import ./braces { Openings, Panels, Places, Studs }
+import ./complaints
 import ./geometry { Point, Pose, Slat, all_pins, pins_of, rim_slats, strip_slats }
 import ./hand
 import ./hints
@@ -30,7 +31,7 @@ pub view WallView() {
       />
     }
     <Panels/>
-    if play.refusal is some(:inside_out(cell)) { <Jam cell={cell}/> }
+    if complaints.current is some(:refusal(:inside_out(cell))) { <Jam cell={cell}/> }
     for strip in 0..@lattice.strip_count { <Slats strip={strip}/> }
     for pin in @pins key pin {
       point = motion.pose.at(pin)
