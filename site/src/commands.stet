@@ -34,7 +34,7 @@ pub fn open(puzzle: Puzzle) {
     play.catch_up_if_unfinished()
   }
 
-  bookmarks.note_played(puzzle)
+  bookmarks.set_last_level(puzzle)
   device.show_in_address(puzzle)
 }
 
@@ -53,7 +53,7 @@ task follow_the_address {
   wanted: Puzzle = match (link, play.puzzle) {
     (:day(day), _) => :day(day)
     (_, :level(level)) => :level(level)
-    (_, :day(_)) => :level(play.last_level)
+    (_, :day(_)) => :level(bookmarks.last_level)
   }
 
   if wanted != play.puzzle or link is :no_wall(_) { show(none) }

@@ -9,6 +9,7 @@ import ./device
 import ./diary
 import ./framing { camera_for }
 import ./geometry { pose_of }
+import ./level_results
 import ./levels { Level, Season }
 import ./play
 import ./puzzle { Puzzle }
@@ -36,7 +37,7 @@ pub view LevelMap(on.close) {
     <header>
       <hgroup>
         <h2>"A year on the steppe"</h2>
-        <p id="total">"{play.progress.total_stars()} of {3 * Level.all.size} stars"</p>
+        <p id="total">"{level_results.progress.total_stars()} of {3 * Level.all.size} stars"</p>
       </hgroup>
       <button on.click={on.close()}>"Close"</button>
     </header>
@@ -80,9 +81,9 @@ view Tile(level: Level, on.choose) {
   >
     <Picture puzzle={:level(level)}/>
     <strong>"{level.number()}. {level.title}"</strong>
-    <Stars earned={play.progress.stars(level)}/>
+    <Stars earned={level_results.progress.stars(level)}/>
     <small>
-      if play.progress.best(level) is some(best) {
+      if level_results.progress.best(level) is some(best) {
         "Best {best}, par {level.par}"
       } else {
         "Par {level.par}"

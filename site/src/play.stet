@@ -8,26 +8,22 @@ import ./diary
 import ./game { Game, Move }
 import ./hand
 import ./hints
-import ./progress { Progress }
+import ./level_results
 import ./puzzle { Puzzle }
 import ./shelf
 import ./sound
 import ./visit { Visit }
 
-live saved = storage.slot("lattice-wall", Progress {})
-pub live progress = @saved.value
-pub live last_level = bookmarks.latest else @progress.level()
-
 pub var puzzle: Puzzle = if device.link() is :day(day) {
   :day(day)
 } else {
-  :level(bookmarks.own else @last_level)
+  :level(bookmarks.level_to_load)
 }
 
 task stay_through_a_reload {
   restart on @puzzle
 
-  bookmarks.note_open(@puzzle)
+  bookmarks.set_own_level(@puzzle)
 }
 
 var visit = Visit(shelf.game_for(@puzzle))
@@ -55,7 +51,7 @@ pub live is_newcomer = @entry is some(entry)
   and entry.best is none
   and @game.move_count() == 0
   and not @played.has(@puzzle)
-  and not @progress.has_finished_a_level()
+  and not level_results.progress.has_finished_a_level()
 
 pub fn open(puzzle: Puzzle) {
   @puzzle = puzzle
@@ -117,7 +113,7 @@ task catch_up_on_waking {
 fn keep_game(shown: Game) {
   @played.add(@puzzle)
   shelf.keep(@puzzle, @game, shown)
-  bookmarks.note_played(@puzzle)
+  bookmarks.set_last_level(@puzzle)
 }
 
 pub fn undo() {
@@ -155,7 +151,7 @@ pub fn make(move: Move) {
 
 fn finish(puzzle: Puzzle, moves: Size) {
   match puzzle {
-    :level(level) => @saved.change(it => it.record(level, moves))
+    :level(level) => level_results.record(level, moves)
     :day(day) => {
       @last_finish = diary.record(day, moves, device.today())
       read_diary()

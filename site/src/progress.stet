@@ -1,13 +1,11 @@
-// What's kept between visits. Levels are saved by name, so that they can be reordered or added to.
+// The levels' best results. Levels are saved by name, so that they can be reordered or added to.
 import json { Json }
 import ./game { stars_for }
 import ./levels { Level }
 
-// Only earlier versions of the page wrote `last_level`. It stands in until there's a bookmark.
+// `last_level` is left from earlier versions of the page, for bookmarks.stet to fall back on.
 pub data Progress { last_level: Text = "", fewest_moves: Map<Text, Size> = Map() }
 Progress is Json
-
-pub fn Progress.level(self) -> Level { Level.from_name(@last_level) else :first_fold }
 
 pub fn Progress.best(self, level: Level) -> Size? { @fewest_moves.get(level.name) }
 
