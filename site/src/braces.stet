@@ -1,4 +1,5 @@
 // A brace is a painted panel that fills its diamond, with a stud to pick it up by.
+import ./commands
 import ./geometry { Point, ring_radius }
 import ./hand
 import ./lattice { Cell }
@@ -98,7 +99,7 @@ pub view Places(brace: Size) {
 
 fn place(brace: Size, cell: Cell) {
   Window.focus("brace-{brace}")
-  hand.place_brace(cell)
+  commands.place_brace(cell)
 }
 
 // A brace never leaves the wall, so a cord joins it to the pointer that's dragging it.

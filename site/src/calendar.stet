@@ -5,6 +5,7 @@ import ./best { stars_of }
 import ./day { Day, first_day }
 import ./diary
 import ./play
+import ./shelf
 import ./stars { Stars }
 import ./words
 
@@ -66,7 +67,7 @@ fn first_shown(latest: Day) -> Day {
 // The best is in a plain title. A tooltip would open with the sheet's focus, and take its Escape.
 view DayButton(day: Day, is_today: Bool, ...button) {
   var best = diary.best_of(day)
-  var moves_so_far = play.moves_so_far(:day(day))
+  var moves_so_far = shelf.moves_so_far(:day(day))
   live is_open = play.puzzle == :day(day)
 
   <button

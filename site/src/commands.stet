@@ -1,10 +1,13 @@
 // The things that buttons do. Each first drops what's in hand, which may not outlast the change.
 import router
 import ./bookmarks
+import ./changes
 import ./complaints
 import ./device
+import ./following
 import ./hand
 import ./hints
+import ./lattice { Cell }
 import ./play
 import ./puzzle { Puzzle }
 import ./showing
@@ -19,11 +22,23 @@ pub fn show(overlay: Overlay?) {
   @overlay = overlay
 }
 
+pub fn nudge(direction: Int) {
+  if hand.nudge(direction) is some(move) { changes.make(move) }
+}
+
+pub fn place_brace(cell: Cell) {
+  if hand.place_brace(cell) is some(move) { changes.make(move) }
+}
+
+pub fn release(event: PointerEvent) {
+  if hand.release(event) is some(move) { changes.make(move) }
+}
+
 pub fn undo() {
   if showing.is_on { return }
   hand.let_go()
   hints.forget()
-  play.undo()
+  changes.undo()
 }
 
 // If the puzzle is already under way, it carries on as it is.
@@ -31,7 +46,7 @@ pub fn open(puzzle: Puzzle) {
   if puzzle != play.puzzle or play.is_solved {
     enter(puzzle)
   } else {
-    play.catch_up_if_unfinished()
+    following.catch_up_if_unfinished()
   }
 
   bookmarks.set_last_level(puzzle)
@@ -43,6 +58,9 @@ fn enter(puzzle: Puzzle) {
   hand.let_go()
   hints.forget()
   play.open(puzzle)
+
+  // A game that couldn't be saved may have been overtaken since.
+  _ = following.catch_up()
 }
 
 // Only a new address runs this, so midnight changes nothing.
@@ -69,7 +87,7 @@ pub fn restart() {
   showing.stop()
   hand.let_go()
   hints.forget()
-  play.restart()
+  changes.restart()
 }
 
 pub fn show_how() {
@@ -81,7 +99,7 @@ pub fn show_how() {
 // The hinted strip or brace is put in hand, ready for a key or a click.
 pub fn hint() {
   if play.is_solved { return }
-  play.catch_up_if_unfinished()
+  following.catch_up_if_unfinished()
   hand.let_go()
   hints.ask()
   match hints.hint {

@@ -1,4 +1,5 @@
 // What the player is pointing at, and holding. A drag is only a preview until it's let go.
+// Nothing here changes the game: a gesture that asks for a move returns it, for commands to make.
 import ./complaints
 import ./game { Move, wall_after }
 import ./geometry { Point }
@@ -127,11 +128,11 @@ pub fn focus_strip(strip: Strip) {
   if @choice is not :brace(_, true) { choose_strip(strip) }
 }
 
-pub fn nudge(direction: Int) {
-  if @grip is not none { return }
-  chosen = @strip else return
+pub fn nudge(direction: Int) -> Move? {
+  if @grip is not none { return none }
+  chosen = try @strip
   choose(:strip(chosen))
-  play.make(:swing(chosen, direction))
+  :swing(chosen, direction)
 }
 
 pub fn offer_brace(brace: Size) { choose(:brace(brace, true)) }
@@ -145,11 +146,11 @@ pub fn aim_at(cell: Cell?) {
   if @grip is none { @aim = cell }
 }
 
-pub fn place_brace(cell: Cell) {
-  if @grip is not none { return }
-  :brace(chosen, _) = @choice else return
+pub fn place_brace(cell: Cell) -> Move? {
+  if @grip is not none { return none }
+  :brace(chosen, _) = @choice else return none
   choose(:nothing)
-  play.make(:shift(chosen, cell))
+  :shift(chosen, cell)
 }
 
 pub fn grab_strip(strip: Strip, event: PointerEvent) {
@@ -224,21 +225,27 @@ task swing_on_at_edge {
   }
 }
 
-pub fn release(event: PointerEvent) {
-  current = @grip else return
-  if current.pointer != event.id { return }
+pub fn release(event: PointerEvent) -> Move? {
+  current = try @grip
+  if current.pointer != event.id { return none }
   @grip = none
   match current.held {
-    :strip(strip, turn) => if turn != 0 { play.make(:swing(strip, turn)) }
-    :brace(brace, none) => toggle_brace(brace)
+    :strip(_, 0) => none
+    :strip(strip, turn) => :swing(strip, turn)
     :brace(brace, some(_)) => drop_brace(brace, @aim)
+    :brace(brace, none) => {
+      toggle_brace(brace)
+      none
+    }
   }
 }
 
-fn drop_brace(brace: Size, cell: Cell?) {
+fn drop_brace(brace: Size, cell: Cell?) -> Move? {
   choose(:nothing)
-  match cell {
-    none => complaints.show_refusal(:no_such_place)
-    some(to) => if to != play.game.wall.braces[brace] { play.make(:shift(brace, to)) }
+  to = cell else {
+    complaints.show_refusal(:no_such_place)
+    return none
   }
+
+  if to == play.game.wall.braces[brace] { none } else { :shift(brace, to) }
 }

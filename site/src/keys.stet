@@ -26,8 +26,8 @@ var listener = shortcuts.Listener()
 
 pub fn press(event: KeyEvent) {
   match @listener.press(event, all + unlisted) else return {
-    :left => hand.nudge(-1)
-    :right => hand.nudge(1)
+    :left => commands.nudge(-1)
+    :right => commands.nudge(1)
     :previous => pick_strip(-1)
     :next => pick_strip(1)
     :let_go => if showing.is_on { showing.stop() } else { hand.let_go() }

@@ -13,6 +13,7 @@ import ./level_results
 import ./levels { Level, Season }
 import ./play
 import ./puzzle { Puzzle }
+import ./shelf
 import ./stars { Stars }
 import ./wall_view { diamond }
 import ./words
@@ -70,7 +71,7 @@ pub view LevelMap(on.close) {
 }
 
 view Tile(level: Level, on.choose) {
-  var moves_so_far = play.moves_so_far(:level(level))
+  var moves_so_far = shelf.moves_so_far(:level(level))
 
   <button
     id="level-{level.number()}"
@@ -96,7 +97,7 @@ view Tile(level: Level, on.choose) {
 view TodayTile(day: Day, on.choose) {
   var best = diary.best_of(day)
   var streak = diary.streak_on(day.date())
-  var moves_so_far = play.moves_so_far(:day(day))
+  var moves_so_far = shelf.moves_so_far(:day(day))
 
   <button
     id="today"

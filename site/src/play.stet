@@ -2,12 +2,9 @@
 import storage
 import ./best { Best, Finish }
 import ./bookmarks
-import ./complaints
 import ./device
 import ./diary
-import ./game { Game, Move }
-import ./hand
-import ./hints
+import ./game { Game, Move, stops_at_goal }
 import ./level_results
 import ./puzzle { Puzzle }
 import ./shelf
@@ -33,7 +30,6 @@ pub data Entry { best: Best?, has_shown_hint: Bool, is_unsaved: Bool }
 
 pub var entry = entry_for(@puzzle)
 live other_diaries = storage.watch(diary.prefix, on.outside_change: read_diary())
-live other_games = storage.watch(shelf.prefix, on.outside_change: catch_up_if_unfinished())
 
 // A hint that another tab shows afterward doesn't change this.
 var last_finish: Finish? = none
@@ -58,9 +54,6 @@ pub fn open(puzzle: Puzzle) {
   @visit = Visit(shelf.game_for(puzzle))
   @last_finish = none
   read_diary()
-
-  // A game that couldn't be saved may have been overtaken since.
-  _ = catch_up()
 }
 
 fn entry_for(puzzle: Puzzle) -> Entry? {
@@ -72,84 +65,39 @@ fn entry_for(puzzle: Puzzle) -> Entry? {
   }
 }
 
-fn read_diary() { @entry = entry_for(@puzzle) }
+pub fn read_diary() { @entry = entry_for(@puzzle) }
 
 pub fn note_hint() {
   if @puzzle is :day(day) { diary.note_hint(day) }
   read_diary()
 }
 
-// Takes on what another tab has done with this wall, and returns whether there was anything. A tab
-// that's asleep hears nothing, so each change to the game asks first, and is dropped if there was.
-fn catch_up() -> Bool {
-  // Following is silent, earns no result, and changes no game or result that's saved.
-  claim sound.pluck never called and finish never called
-  claim never uses Storage.set except [shelf.has_room_for]
+pub fn note_move() { @played.add(@puzzle) }
 
-  newer = shelf.newer_game(@puzzle, @game) else return false
-  hand.empty()
-  hints.forget()
+// Puts another tab's game in place of this one's.
+pub fn take_on(game: Game) {
+  proved require stops_at_goal(game)
 
-  // A refusal was about the game that's going. A link that has no wall still has none.
-  complaints.clear_refusal()
-  @played.add(@puzzle)
-  @visit = Visit(newer)
-  read_diary()
+  @visit = Visit(game)
+}
+
+pub fn make(move: Move) { @visit.play(move) }
+
+// Returns whether there was anything to take back.
+pub fn undo() -> Bool {
+  if not @can_undo { return false }
+  @visit.undo()
   true
 }
 
-// A finish stays on the screen until the player leaves it.
-pub fn catch_up_if_unfinished() {
-  if not @is_solved { _ = catch_up() }
-}
-
-task catch_up_on_waking {
-  loop {
-    await Window.wait_for(["visibilitychange"])
-    catch_up_if_unfinished()
-  }
-}
-
-fn keep_game(shown: Game) {
-  @played.add(@puzzle)
-  shelf.keep(@puzzle, @game, shown)
-  bookmarks.set_last_level(@puzzle)
-}
-
-pub fn undo() {
-  if catch_up() or not @can_undo { return }
-  shown = @game
-  @visit.undo()
-  keep_game(shown)
-}
-
-pub fn restart() {
-  if catch_up() { return }
-  shown = @game
+// Returns whether it cleared an unfinished game.
+pub fn restart() -> Bool {
+  was_under_way = @game.is_under_way()
   @visit.restart()
-  if shown.is_under_way() { keep_game(shown) }
+  was_under_way
 }
 
-// The count of a puzzle's unfinished game, or 0 if it has none.
-pub fn moves_so_far(puzzle: Puzzle) -> Size { shelf.game_for(puzzle).move_count() }
-
-pub fn make(move: Move) {
-  if @is_solved or catch_up() { return }
-  complaints.clear()
-  shown = @game
-  @visit.play(move) catch refusal {
-    complaints.show_refusal(refusal)
-    return
-  }
-
-  // A hint that couldn't be saved goes before the game that it helped.
-  if @puzzle is :day(day) { diary.save(day) }
-  keep_game(shown)
-  sound.made(move, @game.wall)
-  if @is_solved { finish(@puzzle, @game.move_count()) }
-}
-
-fn finish(puzzle: Puzzle, moves: Size) {
+pub fn finish(puzzle: Puzzle, moves: Size) {
   match puzzle {
     :level(level) => level_results.record(level, moves)
     :day(day) => {

@@ -20,6 +20,9 @@ pub fn game_for(puzzle: Puzzle) -> Game {
   game_from(@unsaved.get(puzzle) else Storage.get(:local, key_for(puzzle)), puzzle)
 }
 
+// The count of a puzzle's unfinished game, or 0 if it has none.
+pub fn moves_so_far(puzzle: Puzzle) -> Size { game_for(puzzle).move_count() }
+
 // What another tab has left in place of the game that this one shows, if anything. While the
 // browser can't save, each tab keeps its own.
 pub fn newer_game(puzzle: Puzzle, shown: Game) -> Game? {

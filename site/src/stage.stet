@@ -1,4 +1,5 @@
 // The scene: the steppe, the cart or the door, and the wall.
+import ./commands
 import ./framing { door_under, ground_level }
 import ./landscape { Landscape }
 import ./geometry { Extent, Point }
@@ -23,7 +24,7 @@ pub view Stage() {
     role="group"
     aria-label="The wall"
     on.pointermove={drag(event)}
-    on.pointerup={hand.release(event)}
+    on.pointerup={commands.release(event)}
     on.pointercancel={hand.interrupt(event)}
     on.lostpointercapture={hand.interrupt(event)}
   >

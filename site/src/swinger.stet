@@ -1,5 +1,6 @@
 // The buttons that swing the lit strips a notch at a time, and the ruler between them.
 import icons { Icon }
+import ./commands
 import ./hand
 import ./lattice { Strip }
 import ./play
@@ -12,7 +13,7 @@ pub view Swinger() {
       class="icon"
       aria-label="Swing left"
       disabled={hand.strip is none}
-      on.click={hand.nudge(-1)}
+      on.click={commands.nudge(-1)}
     >
       <Icon name={icons.chevron_left}/>
     </button>
@@ -30,7 +31,7 @@ pub view Swinger() {
       class="icon"
       aria-label="Swing right"
       disabled={hand.strip is none}
-      on.click={hand.nudge(1)}
+      on.click={commands.nudge(1)}
     >
       <Icon name={icons.chevron_right}/>
     </button>
