@@ -1,5 +1,6 @@
 import widgets/tooltips
 import ./commands
+import ./day_results
 import ./double_clicks
 import ./header { Header }
 import ./help { Help }
@@ -24,7 +25,7 @@ view Page() {
     <Tray/>
     if commands.overlay == :level_map { <LevelMap on.close={commands.show(none)}/> }
     if commands.overlay == :help { <Help on.close={commands.show(none)}/> }
-    if commands.overlay == :share and play.day_finish is some(finish) {
+    if commands.overlay == :share and day_results.finish is some(finish) {
       <ShareSheet finish={finish} on.close={commands.show(none)}/>
     }
     // An open tooltip would take the Escape that's meant to stop a showing.

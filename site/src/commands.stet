@@ -3,6 +3,7 @@ import router
 import ./bookmarks
 import ./changes
 import ./complaints
+import ./day_results
 import ./device
 import ./following
 import ./hand
@@ -58,6 +59,7 @@ fn enter(puzzle: Puzzle) {
   hand.let_go()
   hints.forget()
   play.open(puzzle)
+  day_results.note_new_puzzle()
 
   // A game that couldn't be saved may have been overtaken since.
   _ = following.catch_up()

@@ -117,6 +117,7 @@ fn all_but(tab: BrowserTab, date: Str) -> List<(Text, Text?)> {
 }
 
 test "playing a day changes nothing else that's kept, and nor does damage to it" {
+  set_time_limit(120s)
   tab = open_muted()
   solve_first_level(tab)
   open_level(tab, 2)

@@ -1,8 +1,11 @@
 // Takes on what other tabs do with the wall that's open.
 import storage
 import ./complaints
+import ./day_results
 import ./hand
 import ./hints
+import ./level_results
+import ./newcomer
 import ./play
 import ./shelf
 import ./sound
@@ -24,7 +27,9 @@ pub fn catch_up_if_unfinished() {
 // Returns whether another tab had left a game to take on.
 pub fn catch_up() -> Bool {
   // Following is silent, earns no result, and changes no game or result that's saved.
-  claim sound.pluck never called and play.finish never called
+  claim sound.pluck never called
+    and level_results.record never called
+    and day_results.record never called
   claim never uses Storage.set except [shelf.has_room_for]
 
   newer = shelf.newer_game(play.puzzle, play.game) else return false
@@ -33,8 +38,8 @@ pub fn catch_up() -> Bool {
 
   // A refusal was about the game that's going. A link that has no wall still has none.
   complaints.clear_refusal()
-  play.note_move()
+  newcomer.note_begun(play.puzzle)
   play.take_on(newer)
-  play.read_diary()
+  day_results.read_diary()
   true
 }

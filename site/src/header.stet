@@ -1,6 +1,7 @@
 // The bar over the scene, with the level's name and the count of moves.
 import icons { Icon }
 import ./commands
+import ./day_results
 import ./play
 import ./sound
 import ./words
@@ -11,7 +12,7 @@ pub view Header() {
       <h1>"Fold the Lattice Wall"</h1>
       <h2>{words.title(play.puzzle)}</h2>
       <p>{words.task(play.puzzle.errand())}</p>
-      if play.entry is some(entry) { <p id="best">{words.describe_best(entry.best)}</p> }
+      if day_results.entry is some(entry) { <p id="best">{words.describe_best(entry.best)}</p> }
     </hgroup>
     <dl class="score">
       <div class.over={play.game.move_count() > play.puzzle.par()}>

@@ -1,4 +1,5 @@
 // The hint that's showing, and the route that it came from.
+import ./day_results
 import ./diary
 import ./game { Move }
 import ./play
@@ -14,7 +15,7 @@ pub fn ask() {
   // A day's hint is noted before it can be shown.
   claim if play.puzzle is :day(day) { diary.note_hint(day) called }
 
-  play.note_hint()
+  day_results.note_hint()
   if next_leg() is none { @legs = route(play.game) }
   @asked = next_leg()
 }

@@ -3,8 +3,8 @@ import browser
 import widgets/dialog
 import ./best { Finish }
 import ./commands
+import ./day_results
 import ./device
-import ./play
 import ./words
 
 // A test can't make the browser refuse, so it stands in for this port.
@@ -23,7 +23,7 @@ pub BrowserCopier is Copier {
 pub var is_copied = false
 
 task forget_the_copy {
-  restart on play.day_finish
+  restart on day_results.finish
 
   @is_copied = false
 }
@@ -34,7 +34,7 @@ pub action copy_result(finish: Finish) {
   skip if running
 
   was_taken = (await Copier.write(lines_for(finish))) == :copied
-  if play.day_finish != finish { return }
+  if day_results.finish != finish { return }
   @is_copied = was_taken
   if not was_taken { commands.show(:share) }
 }

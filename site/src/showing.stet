@@ -1,5 +1,6 @@
 // Show me how: a solution that plays by itself, in front of the player's finished game. That game
 // is left as it is, so it's back as soon as the showing ends.
+import ./day_results
 import ./diary
 import ./game { Move }
 import ./lattice { Strip }
@@ -41,7 +42,7 @@ pub action start() {
   claim play.make never called and diary.record never called
   claim never uses Storage.set except [diary.note_hint]
 
-  play.note_hint()
+  day_results.note_hint()
   solution = Solution.of(play.puzzle)
   for at, move in solution.moves {
     @step = Step { number: at + 1, move, wall: solution.walls[at], is_made: false }

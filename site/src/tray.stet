@@ -2,9 +2,11 @@
 import icons { Icon }
 import ./commands
 import ./complaints
+import ./day_results
 import ./game { stars_for }
 import ./hints
 import ./levels { advice }
+import ./newcomer
 import ./play
 import ./share
 import ./showing
@@ -15,9 +17,9 @@ import ./words
 pub view Tray() {
   <section class="tray" aria-label="Controls">
     <div class="lines">
-      if play.is_newcomer { <p id="first-advice">"Drag the tags and the braces."</p> }
+      if newcomer.needs_advice { <p id="first-advice">"Drag the tags and the braces."</p> }
       <Message/>
-      if showing.is_offered and play.entry?.has_shown_hint == false {
+      if showing.is_offered and day_results.entry?.has_shown_hint == false {
         <small id="watching-rule">"Watching counts as a hint for later finishes."</small>
       }
     </div>
@@ -33,7 +35,9 @@ view Message() {
       <span class="sr-only">" {words.locate(step.move)}"</span>
     } else {
       <Sentence/>
-      if play.is_solved and play.entry?.is_unsaved == true { " This result couldn't be saved." }
+      if play.is_solved and day_results.entry?.is_unsaved == true {
+        " This result couldn't be saved."
+      }
     }
   </p>
 }
@@ -44,7 +48,7 @@ view Sentence() {
   } else if share.is_copied {
     "Copied your result and this day's link. Paste them to a friend."
   } else if play.is_solved {
-    {words.praise(play.puzzle, play.game.move_count(), play.day_finish)}
+    {words.praise(play.puzzle, play.game.move_count(), day_results.finish)}
   } else if complaints.current is some(:refusal(refusal)) {
     {words.explain(refusal, play.game.wall.lattice)}
   } else if hints.hint is some(hint) {
@@ -53,7 +57,7 @@ view Sentence() {
   } else if play.puzzle is :level(level) {
     {advice(level)}
   } else {
-    {words.hint_rule(play.entry?.has_shown_hint == true)}
+    {words.hint_rule(day_results.entry?.has_shown_hint == true)}
   }
 }
 
@@ -87,7 +91,7 @@ view Result() {
     if showing.is_offered {
       <button
         id="show-how"
-        aria-describedby={if play.entry?.has_shown_hint == false { "watching-rule" }}
+        aria-describedby={if day_results.entry?.has_shown_hint == false { "watching-rule" }}
         autofocus={showing.is_on}
         on.click={if showing.is_on { showing.stop() } else { commands.show_how() }}
       >
@@ -95,7 +99,7 @@ view Result() {
         if showing.is_on { "Stop" } else { "Show me how" }
       </button>
     }
-    if play.day_finish is some(finish) {
+    if day_results.finish is some(finish) {
       <button class="primary" autofocus on.click={share.copy_result(finish)}>
         <Icon name={icons.share_2}/>"Share"
       </button>
