@@ -2,7 +2,7 @@
 import ./game { Move }
 import ./geometry { Point }
 import ./motion
-import ./showing
+import ./scene
 import ./tags { tag_center }
 
 pub view Beacons(move: Move) {
@@ -10,7 +10,7 @@ pub view Beacons(move: Move) {
     match move {
       :swing(strip, _) => <Ring center={tag_center(strip)} is_on_tag={true}/>
       :shift(brace, to) => {
-        <Ring center={motion.pose.center(showing.wall.braces[brace])}/>
+        <Ring center={motion.pose.center(scene.standing_wall.braces[brace])}/>
         <Ring center={motion.pose.center(to)}/>
       }
     }

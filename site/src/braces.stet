@@ -4,13 +4,13 @@ import ./geometry { Point, ring_radius }
 import ./hand
 import ./lattice { Cell }
 import ./motion
-import ./play
+import ./scene
 import ./showing
 import ./words
 
 // Panels go behind the slats.
 pub view Panels() {
-  for brace, cell in hand.wall.braces key brace {
+  for brace, cell in scene.previewed_wall.braces key brace {
     <g
       class="brace"
       class.lifted={hand.brace == brace}
@@ -30,17 +30,17 @@ pub view Panels() {
 
 // Studs go in front of the slats, so that a brace can be picked up from the thinnest diamond.
 pub view Studs() {
-  for brace, cell in hand.wall.braces key brace {
+  for brace, cell in scene.previewed_wall.braces key brace {
     center = motion.pose.center(cell)
     <g
       id="brace-{brace}"
       class="stud"
-      class.previewed={cell != showing.wall.braces[brace]}
+      class.previewed={cell != scene.standing_wall.braces[brace]}
       transform="translate({center.x} {center.y})"
       role="button"
       tabindex={if showing.is_on { -1 } else { 0 }}
       aria-disabled={showing.is_on}
-      aria-label="Brace at {words.crossing(showing.wall.braces[brace])}"
+      aria-label="Brace at {words.crossing(scene.standing_wall.braces[brace])}"
       aria-pressed={hand.brace == brace}
       on.pointerdown={hand.grab_brace(brace, event)}
       on.pointermove={}
@@ -56,7 +56,7 @@ pub view Studs() {
 // While a brace is in hand, all of a free diamond takes it. These go behind the tags and the studs,
 // which keep their own presses.
 pub view Openings(brace: Size) {
-  for cell in play.game.wall.free_cells() key cell {
+  for cell in scene.standing_wall.free_cells() key cell {
     <rect
       class="opening"
       role="presentation"
@@ -72,7 +72,7 @@ pub view Openings(brace: Size) {
 
 // Each free diamond's ring goes in front of everything, so that the thinnest can take a brace.
 pub view Places(brace: Size) {
-  for cell in play.game.wall.free_cells() key cell {
+  for cell in scene.standing_wall.free_cells() key cell {
     center = motion.pose.center(cell)
     <g
       class="place"
@@ -93,7 +93,7 @@ pub view Places(brace: Size) {
     </g>
   }
   if hand.dragged_brace is some(point) {
-    <Tether from={motion.pose.center(hand.wall.braces[brace])} to={point}/>
+    <Tether from={motion.pose.center(scene.previewed_wall.braces[brace])} to={point}/>
   }
 }
 

@@ -1,11 +1,10 @@
 // What the player is pointing at, and holding. A drag is only a preview until it's let go.
 // Nothing here changes the game: a gesture that asks for a move returns it, for commands to make.
 import ./complaints
-import ./game { Move, wall_after }
+import ./game { Move }
 import ./geometry { Point }
 import ./lattice { Cell, Strip }
 import ./play
-import ./showing
 import ./sound
 
 const pixels_per_notch = 26.0
@@ -50,26 +49,12 @@ pub live brace: Size? = match (@grip?.held, @choice) {
 
 pub live dragged_brace: Point? = if @grip?.held is some(:brace(_, point)) { point } else { none }
 
-live preview: Move? = match (@grip?.held, @brace, @aim) {
+// The move that letting go now would ask for.
+pub live preview: Move? = match (@grip?.held, @brace, @aim) {
   (some(:strip(strip, turn)), _, _) => :swing(strip, turn)
   (_, some(brace), some(cell)) => :shift(brace, cell)
   else => none
 }
-
-// The wall as it would be if the player let go now. A refused move would leave it as it is.
-pub live wall = match @preview {
-  some(move) => wall_after(play.game.wall, move) catch _ { play.game.wall }
-  none => showing.wall
-}
-
-// The strips that would swing, or that the brace in hand would tie together.
-pub live lit: List<Strip> = match (@strip, @brace) {
-  (some(strip), _) => @wall.linked_to(strip)
-  (_, some(brace)) => @wall.linked_to(@wall.braces[brace].rising)
-  else => showing.lit
-}
-
-pub fn turn_left(strip: Strip) -> Int { play.game.goal.angles[strip] - @wall.angles[strip] }
 
 pub fn hover(strip: Strip, event: PointerEvent) {
   if not event.touch and @grip is none { @hovered = strip }

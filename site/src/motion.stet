@@ -2,9 +2,9 @@
 import ./framing { camera_for }
 import ./geometry { Pose, pose_of }
 import ./glide { Stance }
-import ./hand
 import ./play
 import ./puzzle { Puzzle }
+import ./scene
 import ./showing
 
 data Frame { puzzle: Puzzle, is_showing: Bool, stance: Stance }
@@ -14,13 +14,13 @@ var last_frame: Frame? = none
 live at_rest = Frame {
   puzzle: play.puzzle,
   is_showing: showing.is_on,
-  stance: Stance.of(hand.wall),
+  stance: Stance.of(scene.previewed_wall),
 }
 
 // The wall jumps as a showing starts or ends, since a glide would look like one of its moves.
 live stance = match @last_frame {
   some(frame) if frame.puzzle == play.puzzle and frame.is_showing == showing.is_on =>
-    frame.stance.fitted_to(hand.wall)
+    frame.stance.fitted_to(scene.previewed_wall)
   else => @at_rest.stance
 }
 
@@ -42,7 +42,7 @@ task follow_the_wall {
   var then = await Window.next_frame()
   loop {
     now = await Window.next_frame()
-    @last_frame = Frame { ..@at_rest, stance: @stance.glided(hand.wall, now - then) }
+    @last_frame = Frame { ..@at_rest, stance: @stance.glided(scene.previewed_wall, now - then) }
     then = now
   }
 }

@@ -3,7 +3,6 @@
 import ./day_results
 import ./diary
 import ./game { Move }
-import ./lattice { Strip }
 import ./play
 import ./solution { Solution }
 import ./sound
@@ -20,17 +19,7 @@ pub var step: Step? = none
 pub live is_on = @step is not none
 pub live is_offered = play.is_solved and play.game.move_count() > play.puzzle.par()
 
-// The wall that's on the stage, before any preview of the player's.
-pub live wall = @step?.wall else play.game.wall
-
 pub live next_move: Move? = if @step is some(step) and not step.is_made { step.move } else { none }
-
-// The strips that the next move swings, or that its brace ties together now.
-pub live lit: List<Strip> = match @next_move {
-  some(:swing(strip, _)) => @wall.linked_to(strip)
-  some(:shift(brace, _)) => @wall.linked_to(@wall.braces[brace].rising)
-  none => []
-}
 
 pub action start() {
   skip if running

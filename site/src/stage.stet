@@ -7,6 +7,7 @@ import ./hand
 import ./motion
 import ./play
 import ./props { Cart, Doorway }
+import ./scene
 import ./showing
 import ./wall_view { Outline, WallView }
 
@@ -52,5 +53,5 @@ pub view Stage() {
 fn drag(event: PointerEvent) {
   screen = Extent { width: event.width, height: event.height }
   point = motion.camera.point_at(Point { x: event.x, y: event.y }, screen)
-  hand.drag(event, point, motion.pose.cell_at(play.game.wall, point))
+  hand.drag(event, point, motion.pose.cell_at(scene.standing_wall, point))
 }

@@ -4,6 +4,7 @@ import ./commands
 import ./hand
 import ./lattice { Strip }
 import ./play
+import ./scene
 import ./wall { end_stop }
 import ./words
 
@@ -20,7 +21,7 @@ pub view Swinger() {
     <div class="gauge">
       if hand.strip is some(strip) {
         <Ruler strip={strip}/>
-        <small>{words.describe_swing(hand.lit.size)}</small>
+        <small>{words.describe_swing(scene.lit.size)}</small>
       } else if hand.brace is not none {
         <small>"Choose another diamond for this brace"</small>
       } else {
@@ -40,9 +41,9 @@ pub view Swinger() {
 
 // Shows the notch that a strip is at, the ones that it can reach, and the one that it needs.
 view Ruler(strip: Strip) {
-  live angle = hand.wall.angles[strip]
-  live least = @angle + hand.wall.reach(strip, -1)
-  live most = @angle + hand.wall.reach(strip, 1)
+  live angle = scene.previewed_wall.angles[strip]
+  live least = @angle + scene.previewed_wall.reach(strip, -1)
+  live most = @angle + scene.previewed_wall.reach(strip, 1)
 
   <div class="ruler" aria-hidden="true">
     for notch in -end_stop..=end_stop {

@@ -4,6 +4,7 @@ import ./hand
 import ./lattice { Strip }
 import ./motion
 import ./play
+import ./scene
 import ./showing
 import ./words
 
@@ -14,13 +15,13 @@ pub fn tag_center(strip: Strip) -> Point { motion.pose.along(@top_slats[strip], 
 
 pub view Tag(strip: Strip) {
   live center = tag_center(strip)
-  live turn = hand.turn_left(strip)
-  live linked = showing.wall.linked_to(strip)
+  live turn = play.game.goal.angles[strip] - scene.previewed_wall.angles[strip]
+  live linked = scene.standing_wall.linked_to(strip)
 
   <g
     id="strip-{strip}"
     class="tag"
-    class.lit={hand.lit.has(strip)}
+    class.lit={scene.lit.has(strip)}
     class.done={@turn == 0}
     transform="translate({@center.x} {@center.y})"
     role="button"

@@ -8,6 +8,7 @@ import ./hints
 import ./levels { advice }
 import ./newcomer
 import ./play
+import ./scene
 import ./share
 import ./showing
 import ./stars { Stars }
@@ -50,7 +51,7 @@ view Sentence() {
   } else if play.is_solved {
     {words.praise(play.puzzle, play.game.move_count(), day_results.finish)}
   } else if complaints.current is some(:refusal(refusal)) {
-    {words.explain(refusal, play.game.wall.lattice)}
+    {words.explain(refusal, scene.standing_wall.lattice)}
   } else if hints.hint is some(hint) {
     {words.suggest(hint)}
     if hint is :shift(_, _) { <span class="sr-only">" {words.locate(hint)}"</span> }

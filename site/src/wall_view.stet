@@ -8,6 +8,7 @@ import ./hints
 import ./lattice { Cell, Strip }
 import ./motion
 import ./play
+import ./scene
 import ./showing
 import ./tags { Tag }
 
@@ -26,7 +27,7 @@ pub view WallView() {
     for cell in @lattice.cells key cell {
       <polygon
         class="cell"
-        class.lit={hand.lit.any(strip => cell.is_in(strip))}
+        class.lit={scene.lit.any(strip => cell.is_in(strip))}
         points={diamond(motion.pose, cell)}
       />
     }
@@ -63,7 +64,7 @@ view Slats(strip: Strip) {
 
   <g
     class="slats"
-    class.lit={hand.lit.has(strip)}
+    class.lit={scene.lit.has(strip)}
     data-strip={strip}
     on.pointerdown={hand.grab_strip(strip, event)}
     on.pointermove={hand.hover(strip, event)}
