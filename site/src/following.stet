@@ -30,9 +30,9 @@ pub fn catch_up() -> Bool {
   claim sound.pluck never called
     and level_results.record never called
     and day_results.record never called
-  claim never uses Storage.set except [shelf.has_room_for]
+  claim never uses Storage.set except [shelf.write_trial]
 
-  newer = shelf.newer_game(play.puzzle, play.game) else return false
+  newer = shelf.reconcile(play.puzzle, play.game) else return false
   hand.empty()
   hints.forget()
 

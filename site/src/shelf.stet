@@ -10,7 +10,8 @@ const trial_key = "lattice-wall-room"
 // No move adds this many bytes to a game's text.
 const room_for_a_move = 100
 
-// What the browser wouldn't take lasts until a reload.
+// The games that this tab keeps for itself, since the browser hasn't got them. They last until a
+// reload, or until this tab saves or follows again.
 var unsaved = Map<Puzzle, Text?>()
 
 // A puzzle that has no game, or only a damaged one, is at its start.
@@ -23,26 +24,44 @@ pub fn game_for(puzzle: Puzzle) -> Game {
 // The count of a puzzle's unfinished game, or 0 if it has none.
 pub fn moves_so_far(puzzle: Puzzle) -> Size { game_for(puzzle).move_count() }
 
-// What another tab has left in place of the game that this one shows, if anything. While the
-// browser can't save, each tab keeps its own.
-pub fn newer_game(puzzle: Puzzle, shown: Game) -> Game? {
+type Course = follow | follow_if_there_is_room | keep_own
+
+// Whether a tab follows what's saved, or keeps its own game. While the browser can't save, each tab
+// keeps its own.
+table course_for(is_unsaved: Bool, has_own_game: Bool, has_saved_game: Bool) -> Course {
+  // Once there's room again, the first tab to save leads.
+  true  | _    | false => :keep_own
+  true  | _    | true  => :follow_if_there_is_room
+  // The game has gone. Another tab's failed save does that too, and mustn't pass for a Restart.
+  false | true | false => :follow_if_there_is_room
+  false | _    | _     => :follow
+}
+
+// Settles whether this tab follows or keeps the game that it shows, and notes that in `unsaved`.
+// Returns the game to take on, if it follows and that's a different one.
+pub fn reconcile(puzzle: Puzzle, shown: Game) -> Game? {
   claim if result is some(game) { stops_at_goal(game) }
 
   own = text_to_keep(shown)
   saved = Storage.get(:local, key_for(puzzle))
-  if @unsaved.has(puzzle) {
-    if saved is none or not has_room_for(own) { return none }
+  follows = match course_for(@unsaved.has(puzzle), own is not none, saved is not none) {
+    :follow => true
+    :follow_if_there_is_room => write_trial(own)
+    :keep_own => false
+  }
+
+  if follows {
     _ = @unsaved.swap_remove(puzzle)
-  }
-
-  if saved == own { return none }
-
-  // Another tab's failed save removes the game too, and mustn't pass for a Restart.
-  if saved is none and not has_room_for(own) {
+    different_game(saved, puzzle, own)
+  } else {
     @unsaved[puzzle] = own
-    return none
+    none
   }
+}
 
+// The game that's saved, unless it's the same as this tab's. Damaged text can read as the same too.
+fn different_game(saved: Text?, puzzle: Puzzle, own: Text?) -> Game? {
+  if saved == own { return none }
   game = game_from(saved, puzzle)
   if text_to_keep(game) == own { none } else { game }
 }
@@ -57,15 +76,21 @@ pub fn keep(puzzle: Puzzle, game: Game, shown: Game) {
   }
 
   text = text_to_keep(game)
-  @unsaved[puzzle] = text
   saved = game_from(Storage.get(:local, key_for(puzzle)), puzzle)
-  if saved.move_count() > 0 and saved != shown { return }
-  if Storage.set(:local, key_for(puzzle), text) {
+  may_replace = saved.move_count() == 0 or saved == shown
+  if may_replace and write_or_remove(key_for(puzzle), text) {
     _ = @unsaved.swap_remove(puzzle)
   } else {
-    // An older save mustn't come back in place of the game as it was left.
-    _ = Storage.set(:local, key_for(puzzle), none)
+    @unsaved[puzzle] = text
   }
+}
+
+// Returns whether the browser took the text. If not, the older save goes, so that it can't come
+// back in place of the game as it was left.
+fn write_or_remove(key: Str, text: Text?) -> Bool {
+  was_taken = Storage.set(:local, key, text)
+  if not was_taken { _ = Storage.set(:local, key, none) }
+  was_taken
 }
 
 fn text_to_keep(game: Game) -> Text? {
@@ -77,8 +102,8 @@ fn game_from(text: Text?, puzzle: Puzzle) -> Game {
   game_in(text else return start, start) else start
 }
 
-// Whether the browser would take this game, and a move more. Only trying can tell.
-fn has_room_for(text: Text?) -> Bool {
+// Returns whether the browser has room for this game and a move more, which only writing can tell.
+fn write_trial(text: Text?) -> Bool {
   claim before Storage.set(_, key, _) { key == trial_key }
 
   has_room = Storage.set(:local, trial_key, (text else "") + " ".repeat(room_for_a_move))
