@@ -10,6 +10,7 @@
   --brace: #b8372b;
   --gold: #ffc933;
   --lit: #35a4ff;
+  --deep-blue: #1259b8;
 }
 
 /* The scene spills out of the stage, to fill the window behind the header and the tray. */
@@ -64,7 +65,7 @@ dialog header h2 { margin: 0; font-size: 1.5rem }
 /* This is a small screen whose browser has a font of over 16 pixels. A query can't compare two
    lengths, so it asks for a width that's impossible at 16, and certain at any more. */
 @media (width < calc((1rem - 16px) * 10000)) and ((width < 44rem) or (height < 30rem)) {
-  :root { --text: large; --spacing: 4px }
+  :root { --text: large; --spacing: 4px; --icon-button-size: 48px }
 }
 
 /* With large text, rows wrap and the page scrolls down. What has no words doesn't grow with them. */

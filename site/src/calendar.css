@@ -13,13 +13,13 @@ h3 { margin: 0; font-size: 1.05rem }
 .day :global(.stars) { font-size: 0.7rem }
 .later { color: #9a8c74 }
 
-.unfinished { width: 0.55rem; height: 0.55rem; border-radius: 50%; background: #1259b8 }
+.unfinished { width: 0.55rem; height: 0.55rem; border-radius: 50%; background: var(--deep-blue) }
 .day .unfinished { position: absolute; top: 0.2rem; right: 0.2rem }
 .legend { display: flex; align-items: center; justify-content: center; gap: 0.4rem }
 
 /* Seven days have to fit across, so their names and stars grow only as far as that allows. */
 @container style(--text: large) {
-  .months button { width: 48px; height: 48px; min-height: 0 }
+  .months button { width: var(--icon-button-size); height: var(--icon-button-size); min-height: 0 }
   h3 { text-align: center }
   .days { gap: 2px }
   .days small { font-size: min(var(--small), 4.6vw) }

@@ -52,7 +52,7 @@ nav :global(svg) { width: 1.35rem; height: 1.35rem }
   header { gap: 8px; height: auto; padding: 8px 8px 0 }
   .score { gap: 12px; padding: 4px 10px; border-radius: 16px }
   nav { flex-direction: row; gap: 4px }
-  nav button { width: 48px; height: 48px; min-height: 0; border-radius: 16px }
+  nav button { width: var(--icon-button-size); height: var(--icon-button-size); min-height: 0; border-radius: 16px }
   nav :global(svg) { width: 24px; height: 24px }
 
   @media (orientation: portrait) {

@@ -39,7 +39,7 @@ h3 { margin: 0.1rem; color: #1c140e; font-size: 1.05rem; text-align: center; tex
 .tile:hover { background: #fff }
 .tile[aria-current], .today[aria-current] { box-shadow: inset 0 0 0 3px var(--brace) }
 .tile svg { width: 85%; height: 3.5rem }
-.kept { padding: 0.05rem 0.5rem; border-radius: 1rem; background: #1259b8; color: #fff; font-size: 0.85em; font-weight: 600 }
+.kept { padding: 0.05rem 0.5rem; border-radius: 1rem; background: var(--deep-blue); color: #fff; font-size: 0.85em; font-weight: 600 }
 polygon { fill: #f0cf9a; stroke: #6b4226; stroke-width: 1.5; stroke-linejoin: round; vector-effect: non-scaling-stroke }
 
 .today {

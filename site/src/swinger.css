@@ -7,7 +7,7 @@
 .ruler span::before, .ruler span::after { grid-area: 1 / 1; border-radius: 1rem }
 .ruler span::before { content: ""; width: 2px; height: 3px; background: #cdbfa6 }
 .ruler .free::before { height: 12px; background: #7a6650 }
-.ruler .here::before { width: 7px; height: 22px; background: #1259b8 }
+.ruler .here::before { width: 7px; height: 22px; background: var(--deep-blue) }
 .ruler .goal::after { content: ""; width: 13px; height: 13px; border: 3px solid #3b7d3f; background: var(--paper) }
 
 .ruler-key { display: grid; grid-template-columns: 1.5rem 1fr; align-items: center; gap: 0.1rem 0.5rem; margin: 0.3rem 0 0 }
@@ -15,7 +15,7 @@
 
 @container style(--text: large) {
   .swinger { flex: 1 1 13rem; gap: 8px; min-width: 0; min-height: 3.1rem }
-  .swinger button { width: 48px; height: 48px; min-height: 0 }
+  .swinger button { width: var(--icon-button-size); height: var(--icon-button-size); min-height: 0 }
   .ruler { height: 24px }
 }
 

@@ -16,4 +16,4 @@ text.long { font-size: 15px; translate: 0 -2px }
 .done .face { scale: 0.75 }
 
 .lit { color: #fff }
-.lit .disc { fill: #1259b8; stroke: #fff }
+.lit .disc { fill: var(--deep-blue); stroke: #fff }
