@@ -12,7 +12,7 @@
 
 .opening, .place { cursor: pointer; outline: none }
 .opening { fill: transparent }
-.place circle { fill: #fff9; stroke: var(--brace); stroke-width: 3; stroke-dasharray: 5 3.17 }
+.place circle { fill: #fff9; stroke: var(--brace); stroke-dasharray: 5 3.17 }
 .place:focus-visible circle { stroke: #fff; stroke-dasharray: none }
 
 .tether { pointer-events: none }

@@ -1,4 +1,7 @@
 // A brace is a painted panel that fills its diamond, with a stud to pick it up by.
+//
+// A panel and a stud each have an empty `on.pointermove`, since only an element that has one holds
+// on to the pointer through a drag. The moves bubble up to the stage, which handles them.
 import ./commands
 import ./geometry { Point, ring_radius }
 import ./hand
@@ -7,6 +10,8 @@ import ./motion
 import ./scene
 import ./showing
 import ./words
+
+const dash_width = 3.0
 
 // Panels go behind the slats.
 pub view Panels() {
@@ -87,9 +92,15 @@ pub view Places(brace: Size) {
       on.keydown.enter={place(brace, hand.aim else cell)}
       on.keydown.space.prevent={place(brace, hand.aim else cell)}
     >
-      // Without this, a click would fall through the gaps between the dashes.
+      // Without this disc, a click would fall through the gaps between the dashes. It's an ellipse
+      // so that the ring is the only circle here, which is how braces.css and the tests find it.
       <ellipse cx={center.x} cy={center.y} rx={ring_radius} ry={ring_radius} fill="transparent"/>
-      <circle cx={center.x} cy={center.y} r="13"/>
+      <circle
+        cx={center.x}
+        cy={center.y}
+        r={ring_radius - dash_width / 2}
+        stroke-width={dash_width}
+      />
     </g>
   }
   if hand.dragged_brace is some(point) {

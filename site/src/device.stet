@@ -17,7 +17,8 @@ pub fn link_to(day: Day) -> Text {
 
 pub fn show_in_address(puzzle: Puzzle) {
   if puzzle is :day(day) {
-    router.replace("#day={day.name()}")
+    // An Href that's written in quotes would escape the fragment's `=`.
+    router.replace(safe_href("#{fragment_for(day)}") else panic("A day's fragment isn't a link."))
   } else if not router.fragment().is_empty() {
     // An address that's too odd to be a link keeps its bare `#`.
     router.replace(Href.on_this_site(router.url.cut('#').0) else "#")

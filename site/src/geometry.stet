@@ -8,7 +8,7 @@ pub const slat_length = 100.0
 // Tags are off center, so that those on two slats that fold together pass each other.
 pub const tag_place = 0.68
 
-// This reaches the outer edge of a free diamond's dashed ring.
+// A free diamond's dashed ring is drawn out to here, and takes a click or a drop as far.
 pub const ring_radius = 14.5
 
 pub data Point { x: F64, y: F64 }

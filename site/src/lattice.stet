@@ -31,7 +31,8 @@ pub fn Lattice.of(strip_count: Size, cells: [Cell]) -> Lattice? {
   Lattice { strip_count, cells, half_cells: dents(strip_count, cells) }
 }
 
-// A dent is a missing cell that has a neighbor along each of its two strips.
+// A dent is a missing cell that has two neighbors or more. It hinges only if they take in both of
+// its strips, and geometry.tests checks that they do on every wall of the page.
 fn dents(strip_count: Size, cells: [Cell]) -> List<Cell> {
   var found = List<Cell>()
   for rising in 0..strip_count {

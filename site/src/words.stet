@@ -75,12 +75,10 @@ pub table task(errand: Errand) -> Str {
 
 pub fn praise(puzzle: Puzzle, moves: Size, finish: Finish?) -> Text {
   deed = if puzzle.errand() == :cart { "On the cart" } else { "Round the door" }
-  verdict = if moves < puzzle.par() {
-    "That beats the best way we know!"
-  } else if moves == puzzle.par() {
-    "That's par. No herder does it better."
-  } else {
+  verdict = if moves > puzzle.par() {
     "It can be done in {puzzle.par()}."
+  } else {
+    "That's par. No herder does it better."
   }
 
   help = if finish is some(made) { ", {hints_used(made.has_hints)}" } else { "" }
