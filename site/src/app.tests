@@ -1,8 +1,8 @@
 import random
 import test_tabs { BrowserTab, css, open_tab, wait }
 import ./helpers {
-  braced_cells, drawn_angles, first_angles, first_braces, linked_by, lit_strips, number_at,
-  open_level, open_muted, message, moves, solve_first_level, striped_shape, swing_by_keys, tag,
+  braced_cells, drawn_angles, first_angles, first_braces, linked_by, lit_strips, message, moves,
+  number_at, open_level, open_muted, solve_first_level, striped_shape, swing_by_buttons, tag,
 }
 
 with test_tabs
@@ -43,8 +43,11 @@ test "the wall ends on its outline, and par earns three stars and leads on" {
 
 test "a longer way earns fewer stars" {
   tab = open_tab("/")
-  swing_by_keys(tab, 2, -1)
-  for (strip, notches) in [(0, -2), (2, -1), (3, 2), (5, 2)] { swing_by_keys(tab, strip, notches) }
+  swing_by_buttons(tab, 2, -1)
+  for (strip, notches) in [(0, -2), (2, -1), (3, 2), (5, 2)] {
+    swing_by_buttons(tab, strip, notches)
+  }
+
   expect message(tab) == "On the cart in 5 moves. It can be done in 4."
   expect tab.count(css(".result .earned")) == 2
   tab.click("Play again")
@@ -55,10 +58,10 @@ test "a longer way earns fewer stars" {
 test "undo takes back one move at a time, and restart takes back all" {
   tab = open_tab("/")
   expect tab.is_disabled("Undo") and tab.is_disabled("Restart")
-  swing_by_keys(tab, 2, -2)
+  swing_by_buttons(tab, 2, -2)
   tab.click("Brace at B and E")
   tab.click("Move the brace to C and F")
-  swing_by_keys(tab, 5, 1)
+  swing_by_buttons(tab, 5, 1)
   expect moves(tab) == "3"
   tab.click("Undo")
   wait(1s)

@@ -1,5 +1,5 @@
 import test_tabs { css, open_blank_tab }
-import ./helpers { make, move_brace, open_muted, title }
+import ./helpers { make_by_keys, move_brace_by_keys, open_muted, title }
 
 with test_tabs
 
@@ -9,10 +9,10 @@ test "an earlier version's last level opens until another is chosen, and its sta
   tab.visit("/")
   expect title(tab) == "2. The lambs' door"
   tab.click("Turn sound off")
-  make(tab, :swing(2, 1))
-  move_brace(tab, "B and D", "A and D")
-  make(tab, :swing(2, 1))
-  make(tab, :swing(0, -2))
+  make_by_keys(tab, :swing(2, 1))
+  move_brace_by_keys(tab, "Brace at B and D", "A and D")
+  make_by_keys(tab, :swing(2, 1))
+  make_by_keys(tab, :swing(0, -2))
   tab.press_in("Next level", "enter")
   fresh = open_muted()
   expect title(fresh) == "3. The handcart"

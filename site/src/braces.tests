@@ -3,9 +3,9 @@ import test_tabs { BoundingBox, BrowserTab, css, wait }
 import ./game { Game }
 import ./geometry { Point, Pose, pose_of }
 import ./helpers {
-  braced_cells, carry, drawn_angles, first_braces, lit_strips, message, middle_of, moves,
-  open_muted, swing_by_keys, panel_cells, drawn_slats, shape_name, skewed_corners, Spot, click_at,
-  number_at, open_level, tag, make, clock_at,
+  Spot, braced_cells, carry, click_at, clock_at, drawn_angles, drawn_slats, first_braces,
+  lit_strips, make_by_keys, message, middle_of, move_brace_by_keys, moves, number_at, open_level,
+  open_muted, shape_name, skewed_corners, studded_cells, swing_by_buttons,
 }
 import ./kept { text_of }
 import ./lattice { Cell }
@@ -23,7 +23,7 @@ test "a brace that's clicked into another diamond links other strips" {
   expect lit_strips(tab) == [2, 3, 6, 7]
   tab.click("Move the brace to C and G")
   expect braced_cells(tab) == ["CG", "DG", "AE", "DH"] and tab.count(css(".place")) == 0
-  swing_by_keys(tab, 2, -1)
+  swing_by_buttons(tab, 2, -1)
   wait(1s)
   expect drawn_angles(tab) == [-30, -30, -45, -105, 90, 30, 15, 15]
 }
@@ -46,7 +46,7 @@ test "a brace that's picked up and then forgotten goes on holding its strips" {
   tab = open_muted()
   tab.press_in("Brace at B and E", "enter")
   tab.focus("Move the brace to C and F")
-  swing_by_keys(tab, 1, -1)
+  swing_by_buttons(tab, 1, -1)
   wait(1s)
   expect braced_cells(tab) == first_braces and tab.count(css(".place")) == 0
   expect drawn_angles(tab) == [-45, -45, -30, -90, 75, 30, 30, 30]
@@ -54,16 +54,14 @@ test "a brace that's picked up and then forgotten goes on holding its strips" {
 
 test "the keyboard moves a brace, and the focus goes with it" {
   tab = open_muted()
-  tab.press_in("Brace at A and E", "enter")
-  tab.press_in("Move the brace to B and F", "enter")
+  move_brace_by_keys(tab, "Brace at A and E", "B and F")
   expect braced_cells(tab) == ["BE", "DG", "BF", "DH"] and tab.is_focused("Brace at B and F")
 }
 
 test "a brace that's put in a diamond that's still moving holds it at once" {
   tab = open_muted()
-  swing_by_keys(tab, 2, -2)
-  tab.press_in("Brace at B and E", "enter")
-  tab.press_in("Move the brace to C and F", "enter")
+  swing_by_buttons(tab, 2, -2)
+  move_brace_by_keys(tab, "Brace at B and E", "C and F")
   expect drawn_angles(tab) == [-30, -30, -60, -90, 90, 30, 30, 30]
 }
 
@@ -90,16 +88,16 @@ test "a brace that's dragged back to where it was costs nothing, and isn't scold
 test "a panel goes with its brace in a drag, an undo and a swing that's still moving" {
   tab = open_muted()
   carry(tab, "Brace at B and E", middle_of(tab, css(".cell:nth-child(2)")))
-  expect panel_cells(tab) == ["CF", "DG", "AE", "DH"] and moves(tab) == "0"
+  expect studded_cells(tab) == ["CF", "DG", "AE", "DH"] and moves(tab) == "0"
   tab.pointer_up()
-  swing_by_keys(tab, 2, -2)
+  swing_by_buttons(tab, 2, -2)
   wait(60ms)
   angles = drawn_angles(tab)
   expect -60 < angles[2] < -30 and angles[5] - angles[2] == 60
-  expect panel_cells(tab) == ["CF", "DG", "AE", "DH"]
+  expect studded_cells(tab) == ["CF", "DG", "AE", "DH"]
   tab.click("Undo")
   tab.click("Undo")
-  expect panel_cells(tab) == first_braces
+  expect studded_cells(tab) == first_braces
 }
 
 test "each place for a brace is drawn over the free diamond that it names" {
@@ -181,7 +179,7 @@ test "a free diamond's ring takes the brace, even where it overlaps a tag" {
   set_time_limit(120s)
   tab = open_muted()
   tab.resize(390, 800)
-  swing_by_keys(tab, 2, 3)
+  swing_by_buttons(tab, 2, 3)
   wait(1s)
   pick_up_first_brace(tab)
   tags = tab.bounding_boxes(css(".tag .ring")).map(disc_in)
@@ -214,9 +212,8 @@ test "the rest of a free diamond takes the brace too, even under the stud that's
 
 test "a press on a stud takes that brace, even where it juts into a free diamond" {
   tab = open_muted()
-  swing_by_keys(tab, 2, 3)
-  tab.press_in("Brace at D and G", "enter")
-  tab.press_in("Move the brace to C and F", "enter")
+  swing_by_buttons(tab, 2, 3)
+  move_brace_by_keys(tab, "Brace at D and G", "C and F")
   wait(1s)
   pick_up_first_brace(tab)
   stud = disc_in(tab.bounding_box("Brace at C and F"))
@@ -228,7 +225,7 @@ test "a press on a stud takes that brace, even where it juts into a free diamond
 fn open_tangled_level() -> BrowserTab {
   tab = open_muted()
   open_level(tab, 4)
-  for (strip, turn) in [(0, -7), (6, 7), (7, 6)] { make(tab, :swing(strip, turn)) }
+  for (strip, turn) in [(0, -7), (6, 7), (7, 6)] { make_by_keys(tab, :swing(strip, turn)) }
   wait(1s)
   tab
 }
@@ -239,7 +236,7 @@ test "a brace that's dragged to a ring goes there, though another diamond lies o
   tab.pointer_down()
   (x, y) = middle_of(tab, "Move the brace to C and H")
   tab.point_at(css("main"), x, y)
-  expect panel_cells(tab) == ["CH", "DF", "BE", "BF"]
+  expect studded_cells(tab) == ["CH", "DF", "BE", "BF"]
   tab.pointer_up()
   expect braced_cells(tab) == ["CH", "DF", "BE", "BF"] and moves(tab) == "4"
 }
@@ -247,7 +244,7 @@ test "a brace that's dragged to a ring goes there, though another diamond lies o
 test "a hint is followed by dragging to its ring, though a braced diamond lies over that"
     with Clock = clock_at("2027-06-05T09:00:00Z") {
   tab = open_muted(address: "/#day=2027-06-05")
-  for (strip, turn) in [(1, -6), (3, 6)] { make(tab, :swing(strip, turn)) }
+  for (strip, turn) in [(1, -6), (3, 6)] { make_by_keys(tab, :swing(strip, turn)) }
   tab.click("Hint")
   wait(1s)
   (from, to) = (middle_of(tab, "Brace at D and G"), middle_of(tab, css(".beacon:nth-child(2)")))
@@ -268,7 +265,7 @@ test "Enter puts a brace where it's shown, though the pointer chose that and not
   pick_up_first_brace(tab)
   tab.focus("Move the brace to C and F")
   tab.hover("Move the brace to C and G")
-  expect panel_cells(tab) == ["CG", "DG", "AE", "DH"]
+  expect studded_cells(tab) == ["CG", "DG", "AE", "DH"]
   tab.press(each("enter", "space"))
   expect braced_cells(tab) == ["CG", "DG", "AE", "DH"]
 }

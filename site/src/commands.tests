@@ -1,7 +1,7 @@
 import test_tabs { BrowserTab, css }
 import ./helpers {
-  braced_cells, clock_at, drawn_angles, edit_address, follow_hint, make_a_move, message, moves,
-  open_level, open_muted, open_today, par, title,
+  braced_cells, clock_at, drawn_angles, edit_address, follow_hint_by_buttons, make_a_move, message,
+  moves, open_level, open_muted, open_today, par, title,
 }
 import ./levels { advice }
 
@@ -80,7 +80,7 @@ test "following the hints finishes a week's walls in par, and the first, the las
   week = List.filled_by(7, at => ("2027-02-{22 + at}", [5, 5, 6, 6, 7, 7, 8][at]))
   for (date, expected) in week + [("2027-01-01", 7), ("2028-02-29", 5), ("2099-12-31", 6)] {
     edit_address(tab, "day={date}")
-    for _ in 0..expected { follow_hint(tab) }
+    for _ in 0..expected { follow_hint_by_buttons(tab) }
     expect par(tab) == "{expected}" and moves(tab) == "{expected}"
     expect tab.count(css(".result .earned")) == 3
   }

@@ -1,7 +1,7 @@
 import test_tabs { BrowserTab, css }
 import ./helpers {
-  best_shown, drawn_angles, edit_address, finish_day, finish_day_slowly, kept_marks, make_a_move,
-  message, moves, open_level, open_muted, solve_first_level,
+  all_saved, best_shown, drawn_angles, edit_address, finish_day, finish_day_slowly, kept_marks,
+  make_a_move, message, moves, open_level, open_muted, solve_first_level,
 }
 
 with test_tabs
@@ -111,11 +111,6 @@ test "if the browser can't save, a hint and a result last in the tab, and are sa
   expect best_shown(tab) == "Best 5, with hints" and message(tab).contains("has shown a hint")
 }
 
-fn all_but(tab: BrowserTab, date: Str) -> List<(Text, Text?)> {
-  keys = tab.stored_keys(:local).filter(key => not key.contains(date))
-  keys.map(key => (key, tab.stored(:local, key)))
-}
-
 test "playing a day changes nothing else that's kept, and nor does damage to it" {
   set_time_limit(120s)
   tab = open_muted()
@@ -126,13 +121,13 @@ test "playing a day changes nothing else that's kept, and nor does damage to it"
   finish_day(tab, "2027-02-28")
   tab.press("r")
   make_a_move(tab)
-  others = all_but(tab, "2027-02-27")
+  others = all_saved(tab, but: "2027-02-27")
   edit_address(tab, "day=2027-02-27")
   start = drawn_angles(tab)
   finish_day(tab, "2027-02-27")
   for key in ["z", "h", "r", "z", "r"] { tab.press(key) }
   make_a_move(tab)
-  expect all_but(tab, "2027-02-27") == others
+  expect all_saved(tab, but: "2027-02-27") == others
   damaged = keys_of(tab, "2027-02-27")
   expect damaged.size == 3
   for key in damaged { tab.store(:local, key, "nonsense") }

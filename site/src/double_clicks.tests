@@ -1,6 +1,6 @@
 import test_tabs { BrowserTab, css, role, wait }
 import ./helpers {
-  click_at, lit_strips, message, middle_of, moves, open_muted, solve_first_level, swing_by_keys,
+  click_at, lit_strips, message, middle_of, moves, open_muted, solve_first_level, swing_by_buttons,
 }
 
 with test_tabs
@@ -72,14 +72,14 @@ test "when a click changes the screen, its second does nothing to whatever is th
 
 test "a button that stays takes every quick click, and a key is never taken for a second click" {
   tab = open_muted()
-  for strip in [0, 2, 5] { swing_by_keys(tab, strip, -1) }
+  for strip in [0, 2, 5] { swing_by_buttons(tab, strip, -1) }
   tab.double_click("Undo")
   expect moves(tab) == "1"
   tab.focus(css("#strip-2"))
   pixel = middle_of(tab, "Swing left")
   for _ in 0..2 { click_at(tab, pixel) }
   expect tab.is_visible("Strip C, in place")
-  for (strip, notches) in [(0, -1), (3, 2), (5, 2)] { swing_by_keys(tab, strip, notches) }
+  for (strip, notches) in [(0, -1), (3, 2), (5, 2)] { swing_by_buttons(tab, strip, notches) }
   tab.click("Next level")
   tab.press_in("Hint", "enter")
   expect message(tab).starts_with("Hint:")

@@ -1,7 +1,7 @@
 import test_tabs { BrowserTab, becomes_true, css, wait }
 import ./helpers {
   drawn_angles, first_angles, lit_strips, message, middle_of, moves, open_level, open_muted,
-  pull_tag, striped_shape, swing_by_keys, tag,
+  pull_tag, striped_shape, swing_by_buttons, tag,
 }
 
 with test_tabs
@@ -43,20 +43,20 @@ test "a drag stops short of flattening a diamond, and shows which one" {
 
 test "the buttons swing a notch at a time, and the ruler shows the room that's left" {
   tab = open_muted()
-  swing_by_keys(tab, 2, 1)
+  swing_by_buttons(tab, 2, 1)
   expect tab.attribute(css(".ruler .here"), "data-notch") == "-1"
   expect tab.attribute(css(".ruler .goal"), "data-notch") == "-4"
 
   // Strip 4 is at 6 and strip 5 is at 2, so strip 2 is free from -5 to 1.
   expect free_notches(tab) == [-5, -4, -3, -2, -1, 0, 1]
-  swing_by_keys(tab, 2, 3)
+  swing_by_buttons(tab, 2, 3)
   wait(1s)
   expect drawn_angles(tab)[2] == 15 and tab.count(css(".jam")) == 1
 }
 
 test "slats keep their length and braces their angle while the wall is moving" {
   tab = open_muted()
-  swing_by_keys(tab, 0, -3)
+  swing_by_buttons(tab, 0, -3)
   wait(60ms)
   angles = drawn_angles(tab)
   expect -75 < angles[0] < -30
@@ -91,7 +91,7 @@ test "escape, undo or restart in the middle of a drag leaves no move behind" {
 
 test "a dent in the rim that stops a swing is marked by its three corners" {
   tab = open_muted()
-  swing_by_keys(tab, 2, -4)
+  swing_by_buttons(tab, 2, -4)
   wait(1s)
   expect message(tab) == "No further: the striped half diamond would go flat and turn inside out."
   expect striped_shape(tab) == "half CE"
@@ -99,7 +99,7 @@ test "a dent in the rim that stops a swing is marked by its three corners" {
 
 test "the stripes mark the diamond that's in the way, and not the strip's first" {
   tab = open_muted()
-  swing_by_keys(tab, 5, 1)
+  swing_by_buttons(tab, 5, 1)
   pull_tag(tab, 2, 9)
   wait(1s)
   expect drawn_angles(tab)[2] == 15 and striped_shape(tab) == "CG"
@@ -114,8 +114,8 @@ test "a drag or a key goes all the way to the end stop, which has its own senten
   end_stop = "No further: these slats have turned as far as they go."
   tab = open_muted()
   open_level(tab, 3)
-  swing_by_keys(tab, 0, 3)
-  swing_by_keys(tab, 1, 3)
+  swing_by_buttons(tab, 0, 3)
+  swing_by_buttons(tab, 1, 3)
   wait(1s)
   pull_tag(tab, 2, 12)
   wait(1s)
@@ -124,7 +124,7 @@ test "a drag or a key goes all the way to the end stop, which has its own senten
   expect message(tab) == end_stop and striped_shape(tab) is none
   tab.pointer_up()
   expect moves(tab) == "3" and message(tab) != end_stop
-  swing_by_keys(tab, 2, 1)
+  swing_by_buttons(tab, 2, 1)
   wait(1s)
   expect drawn_angles(tab) == [15, 15, 165, 75]
   expect message(tab) == end_stop and striped_shape(tab) is none
@@ -185,7 +185,7 @@ test "keys can't swing a strip or lift a brace in the middle of a drag" {
 test "slats that are free to turn aren't said to be at the end stop" {
   tab = open_muted()
   open_level(tab, 3)
-  for (strip, notches) in [(0, 3), (1, 3), (2, 10)] { swing_by_keys(tab, strip, notches) }
+  for (strip, notches) in [(0, 3), (1, 3), (2, 10)] { swing_by_buttons(tab, strip, notches) }
   expect message(tab) == "No further: these slats have turned as far as they go."
   tab.press("up")
   expect lit_strips(tab) == [1] and message(tab).ends_with("in the way of something.")
@@ -193,7 +193,7 @@ test "slats that are free to turn aren't said to be at the end stop" {
 
 test "a refusal's words and stripes go as soon as anything else is picked, by any means" {
   tab = open_muted()
-  swing_by_keys(tab, 2, 3)
+  swing_by_buttons(tab, 2, 3)
   tab.press_in(tag(2), "right")
   expect tab.count(css(".refused")) == 1 and striped_shape(tab) == "CF"
   match each("up", "down", "tab", "shift+tab", "h", "escape", "a tag", "a brace") {

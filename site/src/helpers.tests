@@ -31,7 +31,7 @@ pub fn edit_address(tab: BrowserTab, fragment: Str) { tab.visit("/#{fragment}") 
 // Swings the first strip that has room, by one notch.
 pub fn make_a_move(tab: BrowserTab) {
   for strip in 0..tab.count(css(".tag")) {
-    make(tab, :swing(strip, -1))
+    make_by_keys(tab, :swing(strip, -1))
     if moves(tab) == "1" { return }
   }
 
@@ -75,8 +75,12 @@ pub fn pull_tag(tab: BrowserTab, strip: Int, notches: Int) {
   tab.point_at(css("main"), x + 26 * F64(notches), y)
 }
 
-pub fn swing_by_keys(tab: BrowserTab, strip: Int, notches: Int) {
+pub fn swing_by_buttons(tab: BrowserTab, strip: Int, notches: Int) {
   tab.focus(tag(strip))
+  click_swing_buttons(tab, notches)
+}
+
+fn click_swing_buttons(tab: BrowserTab, notches: Int) {
   for _ in 0..notches.abs() {
     tab.click(if notches < 0 { "Swing left" } else { "Swing right" })
   }
@@ -204,19 +208,27 @@ pub fn is_inside(box: BoundingBox, frame: BoundingBox) -> Bool {
 
 pub fn message(tab: BrowserTab) -> Text { tab.texts(css(".message")).join("") }
 
-// The diamonds that the red panels fill. On the way, it checks that each stud is in its own panel.
+fn panel_corners(tab: BrowserTab) -> List<List<Spot>> {
+  List.filled_by(tab.count(css(".brace")), brace => {
+    panel = ".brace:nth-of-type({brace + 1})"
+    skewed_corners(tab, css(panel), css("{panel} .panel"))
+  })
+}
+
+// The diamonds that the red panels fill. A finished wall has only these, and no studs.
 pub fn panel_cells(tab: BrowserTab) -> List<Text> {
   slats = drawn_slats(tab)
-  var names = List<Text>()
-  for brace in 0..tab.count(css(".brace")) {
-    panel = ".brace:nth-of-type({brace + 1})"
-    corners = skewed_corners(tab, css(panel), css("{panel} .panel"))
+  panel_corners(tab).map(corners => shape_name(slats, corners))
+}
+
+// The same, and on the way it checks that each stud is in the middle of its own panel.
+pub fn studded_cells(tab: BrowserTab) -> List<Text> {
+  for brace, corners in panel_corners(tab) {
     middle = Spot { x: (corners[0].x + corners[2].x) / 2, y: (corners[0].y + corners[2].y) / 2 }
     expect spot_of(tab, css("#brace-{brace}")).is_at(middle)
-    names.push(shape_name(slats, corners))
   }
 
-  names
+  panel_cells(tab)
 }
 
 // The braces, by their labels. On the way, it checks that their panels are drawn there.
@@ -226,7 +238,7 @@ pub fn braced_cells(tab: BrowserTab) -> List<Text> {
     label.replace("Brace at ", "").replace(" and ", "")
   })
 
-  expect panel_cells(tab) == names
+  expect studded_cells(tab) == names
   names
 }
 
@@ -260,34 +272,38 @@ pub fn kept_marks(tab: BrowserTab) -> List<Text> {
   marks
 }
 
-pub fn move_brace(tab: BrowserTab, from: Str, to: Str) {
-  tab.press_in("Brace at {from}", "enter")
-  tab.press_in("Move the brace to {to}", "enter")
-}
-
 pub fn solve_first_level(tab: BrowserTab) {
-  for (strip, notches) in [(0, -2), (2, -2), (3, 2), (5, 2)] { swing_by_keys(tab, strip, notches) }
+  for (strip, notches) in [(0, -2), (2, -2), (3, 2), (5, 2)] {
+    swing_by_buttons(tab, strip, notches)
+  }
 }
 
 // It takes 5 moves, where par is 4.
 pub fn solve_first_level_slowly(tab: BrowserTab) {
   for (strip, turn) in [(0, -1), (2, -2), (0, -1), (3, 2), (5, 2)] {
-    make(tab, :swing(strip, turn))
+    make_by_keys(tab, :swing(strip, turn))
   }
 }
 
-// Asks for a hint, and does what its words say.
-pub fn follow_hint(tab: BrowserTab) {
+pub fn follow_hint_by_buttons(tab: BrowserTab) {
   tab.click("Hint")
+  do_as_hinted(tab, notches => click_swing_buttons(tab, notches))
+}
+
+// A swing goes only one notch of the way, which leaves the rest as an adjustment.
+pub fn follow_hint_a_notch_by_keys(tab: BrowserTab) {
+  tab.press("h")
+  do_as_hinted(tab, notches => press_arrows(tab, notches.clamp(-1, 1)))
+}
+
+// Goes by the hint's words. Its strip or its brace is already in hand.
+fn do_as_hinted(tab: BrowserTab, swing: fn(Int)) {
   hint = message(tab)
   if hint.cut_text("That's at ").1 is some(place) {
-    tab.press_in("Move the brace to {place.replace(".", "")}", "enter")
-    return
-  }
-
-  notches = hint.words().list().filter_map(word => word.to_int())[0]
-  for _ in 0..notches {
-    tab.click(if hint.ends_with("left.") { "Swing left" } else { "Swing right" })
+    put_brace_at(tab, place.replace(".", ""))
+  } else {
+    notches = hint.words().list().filter_map(word => word.to_int())[0]
+    swing(if hint.ends_with("left.") { -notches } else { notches })
   }
 }
 
@@ -315,26 +331,40 @@ pub fn clock_at(moment: Str) -> FakeClock {
 }
 
 // Makes a move by keyboard. It's the same however the wall is drawn, so it needs no real browser.
-pub fn make(tab: BrowserTab, move: Move) {
+pub fn make_by_keys(tab: BrowserTab, move: Move) {
   match move {
     :swing(strip, turn) => {
       tab.press_in(tag(strip), "enter")
-      for _ in 0..turn.abs() {
-        tab.press(if turn < 0 { "left" } else { "right" })
-      }
+      press_arrows(tab, turn)
     }
     :shift(brace, to) => {
       place = [to.rising, to.falling].map(strip => "{Char(u8('A' + strip))}").join(" and ")
-      tab.press_in(css("#brace-{brace}"), "enter")
-      tab.press_in("Move the brace to {place}", "enter")
+      move_brace_by_keys(tab, css("#brace-{brace}"), place)
     }
   }
 }
 
+fn press_arrows(tab: BrowserTab, notches: Int) {
+  for _ in 0..notches.abs() {
+    tab.press(if notches < 0 { "left" } else { "right" })
+  }
+}
+
+// `place` is such as "C and F".
+pub fn move_brace_by_keys(tab: BrowserTab, brace: Str, place: Str) {
+  tab.press_in(brace, "enter")
+  put_brace_at(tab, place)
+}
+
+fn put_brace_at(tab: BrowserTab, place: Str) { tab.press_in("Move the brace to {place}", "enter") }
+
 // Finishes the day that's open in par, from its start, without asking the page for a hint.
 pub fn finish_day(tab: BrowserTab, name: Str) {
   game = game_on(day_named(name))
-  for move in solver.plan(game.wall, game.goal) else panic("There's no plan.") { make(tab, move) }
+  for move in solver.plan(game.wall, game.goal) else panic("There's no plan.") {
+    make_by_keys(tab, move)
+  }
+
   expect tab.is_visible("Play again")
 }
 
@@ -351,7 +381,7 @@ pub fn finish_day_slowly(tab: BrowserTab, name: Str) {
       }
 
       if not game.is_solved() or game.move_count() != plan.size + 2 { continue }
-      for move in way { make(tab, move) }
+      for move in way { make_by_keys(tab, move) }
       return
     }
   }
@@ -361,11 +391,14 @@ pub fn finish_day_slowly(tab: BrowserTab, name: Str) {
 
 // It takes 9 moves, where par is 8.
 pub fn finish_28_february_slowly(tab: BrowserTab) {
-  for (strip, turn) in [(0, -1), (1, -1), (2, -1), (1, -4)] { make(tab, :swing(strip, turn)) }
-  move_brace(tab, "A and D", "B and D")
-  make(tab, :swing(0, -1))
-  move_brace(tab, "C and F", "B and E")
-  for strip in [1, 5] { make(tab, :swing(strip, 3)) }
+  for (strip, turn) in [(0, -1), (1, -1), (2, -1), (1, -4)] {
+    make_by_keys(tab, :swing(strip, turn))
+  }
+
+  move_brace_by_keys(tab, "Brace at A and D", "B and D")
+  make_by_keys(tab, :swing(0, -1))
+  move_brace_by_keys(tab, "Brace at C and F", "B and E")
+  for strip in [1, 5] { make_by_keys(tab, :swing(strip, 3)) }
 }
 
 pub fn best_shown(tab: BrowserTab) -> Text { tab.texts(css("#best")).join("") }
@@ -384,4 +417,10 @@ pub fn today_tile(tab: BrowserTab) -> Text {
 pub fn open_today(tab: BrowserTab) {
   tab.press("l")
   tab.press_in(css("#today"), "enter")
+}
+
+// Each key that the browser has, with its text, apart from any whose name contains `but`.
+pub fn all_saved(tab: BrowserTab, but: Str? = none) -> List<(Text, Text?)> {
+  keys = tab.stored_keys(:local).filter(key => not (but is some(part) and key.contains(part)))
+  keys.map(key => (key, tab.stored(:local, key)))
 }

@@ -1,7 +1,8 @@
 import test_tabs { BrowserTab, css, role, wait }
 import ./helpers {
-  braced_cells, carry, click_at, edit_address, follow_hint, lit_strips, open_level, message,
-  middle_of, moves, open_muted, pull_tag, solve_first_level, swing_by_keys, tag,
+  braced_cells, carry, click_at, edit_address, follow_hint_by_buttons, lit_strips, message,
+  middle_of, move_brace_by_keys, moves, open_level, open_muted, pull_tag, solve_first_level,
+  swing_by_buttons, tag,
 }
 
 with test_tabs
@@ -10,7 +11,7 @@ test "following the hints plays the whole year at par" {
   set_time_limit(120s)
   tab = open_muted()
   for number, par in [4, 3, 5, 5, 6, 7, 9, 7, 8, 7, 9, 9] {
-    for _ in 0..par { follow_hint(tab) }
+    for _ in 0..par { follow_hint_by_buttons(tab) }
     expect moves(tab) == "{par}" and tab.count(css(".result .earned")) == 3
     wait(600ms)
     tab.click(if number < 11 { "Next level" } else { "See your year" })
@@ -27,7 +28,7 @@ test "a hint rings its tag, counts down as it's followed, and goes at any other 
   expect tab.attribute(css(".beacon"), "transform") == tab.attribute(tag(0), "transform")
   tab.click("Swing left")
   expect message(tab) == "Hint: swing the ringed tag 1 notch left."
-  swing_by_keys(tab, 5, 1)
+  swing_by_buttons(tab, 5, 1)
   expect tab.count(css(".beacon")) == 0 and message(tab).starts_with("Drag a tag")
   tab.click("Hint")
   expect tab.count(css(".beacon")) == 1
@@ -43,7 +44,7 @@ test "a hint rings a brace and the diamond that it should go to, until the level
   expect rings[0] == tab.attribute("Brace at B and D", "transform")
   tab.press("r")
   expect tab.count(css(".beacon")) == 0
-  follow_hint(tab)
+  follow_hint_by_buttons(tab)
   expect rings[1] == tab.attribute("Brace at A and D", "transform")
 }
 
@@ -51,16 +52,14 @@ test "hints lead home from a wall where the search finds no way" {
   set_time_limit(120s)
   tab = open_muted()
   open_level(tab, 12)
-  swing_by_keys(tab, 1, 3)
-  tab.press_in(css("#brace-4"), "enter")
-  tab.press_in("Move the brace to E and J", "enter")
-  swing_by_keys(tab, 7, -2)
-  tab.press_in(css("#brace-3"), "enter")
-  tab.press_in("Move the brace to C and F", "enter")
+  swing_by_buttons(tab, 1, 3)
+  move_brace_by_keys(tab, css("#brace-4"), "E and J")
+  swing_by_buttons(tab, 7, -2)
+  move_brace_by_keys(tab, css("#brace-3"), "C and F")
   tab.click("Hint")
   expect message(tab).starts_with("Hint:")
   for _ in 0..30 {
-    if not tab.is_visible("Play again") { follow_hint(tab) }
+    if not tab.is_visible("Play again") { follow_hint_by_buttons(tab) }
   }
 
   expect tab.is_visible("Play again")

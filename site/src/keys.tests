@@ -1,5 +1,5 @@
 import test_tabs { css, wait }
-import ./helpers { drawn_angles, lit_strips, moves, open_muted, swing_by_keys, tag }
+import ./helpers { drawn_angles, lit_strips, moves, open_muted, swing_by_buttons, tag }
 
 with test_tabs
 
@@ -32,7 +32,7 @@ test "an arrow key swings the strip that's lit, even if another was picked befor
 
 test "keys don't reach the wall while the help is open" {
   tab = open_muted()
-  swing_by_keys(tab, 2, -1)
+  swing_by_buttons(tab, 2, -1)
   tab.press("?")
   expect tab.is_visible("Pick the next strip")
   tab.press("z")

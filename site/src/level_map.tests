@@ -1,7 +1,7 @@
 import test_tabs { css, open_blank_tab, wait }
 import ./helpers {
-  drawn_angles, first_angles, follow_hint, moves, open_level, open_muted, solve_first_level,
-  swing_by_keys, tag,
+  drawn_angles, first_angles, follow_hint_by_buttons, moves, open_level, open_muted,
+  solve_first_level, swing_by_buttons, tag,
 }
 
 with test_tabs
@@ -10,8 +10,11 @@ test "the best result and the level are kept after a reload, and a worse try cha
   tab = open_muted()
   solve_first_level(tab)
   tab.click("Play again")
-  swing_by_keys(tab, 2, -1)
-  for (strip, notches) in [(0, -2), (2, -1), (3, 2), (5, 2)] { swing_by_keys(tab, strip, notches) }
+  swing_by_buttons(tab, 2, -1)
+  for (strip, notches) in [(0, -2), (2, -1), (3, 2), (5, 2)] {
+    swing_by_buttons(tab, strip, notches)
+  }
+
   tab.click("Next level")
   tab.reload()
   expect tab.texts(css("header h2")) == ["2. The lambs' door"]
@@ -23,7 +26,7 @@ test "the best result and the level are kept after a reload, and a worse try cha
 
 test "the map opens any level, but doesn't restart the one that's under way" {
   tab = open_muted()
-  swing_by_keys(tab, 7, 1)
+  swing_by_buttons(tab, 7, 1)
   tab.click("Levels")
   tab.click(css("#level-1"))
   expect moves(tab) == "1" and tab.count(css("dialog")) == 0
@@ -42,8 +45,8 @@ test "two tabs keep each other's results" {
   solve_first_level(one)
   other.click("Brace at B and D")
   other.click("Move the brace to A and D")
-  swing_by_keys(other, 0, -2)
-  swing_by_keys(other, 2, 2)
+  swing_by_buttons(other, 0, -2)
+  swing_by_buttons(other, 2, 2)
   one.click("Levels")
   expect one.texts(css("#total")) == ["6 of 36 stars"]
   expect one.texts(css("main > header h2")) == ["1. First fold"]
@@ -64,7 +67,7 @@ test "finishing the last level gives a best result to it and to no other" {
   set_time_limit(120s)
   tab = open_muted()
   open_level(tab, 12)
-  for _ in 0..9 { follow_hint(tab) }
+  for _ in 0..9 { follow_hint_by_buttons(tab) }
   wait(1s)
   tab.click("Levels")
   expect tab.texts(css("#level-12 small")) == ["Best 9, par 9"]

@@ -1,11 +1,11 @@
 import test_tabs { wait }
-import ./helpers { drawn_angles, first_angles, open_muted, pull_tag, swing_by_keys }
+import ./helpers { drawn_angles, first_angles, open_muted, pull_tag, swing_by_buttons }
 
 with test_tabs
 
 test "a long swing glides steadily to its end, with its braces held" {
   tab = open_muted()
-  swing_by_keys(tab, 0, -7)
+  swing_by_buttons(tab, 0, -7)
   wait(1s)
   tab.click("Undo")
   var seen = List<Int>()
@@ -24,7 +24,7 @@ test "a long swing glides steadily to its end, with its braces held" {
 // A wait may run several frames, so only `always` sees them all.
 test "no single frame of a long swing is past either of its ends" {
   tab = open_muted()
-  swing_by_keys(tab, 0, -7)
+  swing_by_buttons(tab, 0, -7)
   wait(1s)
   always(
     () => -135 <= drawn_angles(tab)[0] <= -30,
@@ -40,7 +40,7 @@ test "no single frame of a long swing is past either of its ends" {
 test "with reduced motion, the drawing follows every swing, drag and undo at once" {
   tab = open_muted()
   tab.set_reduced_motion(true)
-  swing_by_keys(tab, 0, -7)
+  swing_by_buttons(tab, 0, -7)
   expect drawn_angles(tab) == [-135, -135, -30, -90, -15, 30, 30, 30]
   tab.click("Undo")
   expect drawn_angles(tab) == first_angles

@@ -1,15 +1,15 @@
 import test_tabs { BrowserTab, css, wait }
 import ./helpers {
-  braced_cells, drawn_angles, first_angles, first_braces, kept_marks, move_brace, moves, open_level,
-  open_muted, solve_first_level, swing_by_keys,
+  braced_cells, drawn_angles, first_angles, first_braces, kept_marks, move_brace_by_keys, moves,
+  open_level, open_muted, solve_first_level, swing_by_buttons,
 }
 
 with test_tabs
 
 test "undo brings back all that two restarts cleared, but not after a move" {
   tab = open_muted()
-  swing_by_keys(tab, 0, -2)
-  swing_by_keys(tab, 2, -2)
+  swing_by_buttons(tab, 0, -2)
+  swing_by_buttons(tab, 2, -2)
   for _ in 0..2 { tab.press("r") }
   wait(1s)
   expect drawn_angles(tab) == first_angles and moves(tab) == "0" and kept_marks(tab) == []
@@ -19,7 +19,7 @@ test "undo brings back all that two restarts cleared, but not after a move" {
   tab.click("Undo")
   expect moves(tab) == "1"
   tab.press("r")
-  swing_by_keys(tab, 5, 1)
+  swing_by_buttons(tab, 5, 1)
   tab.click("Undo")
   wait(1s)
   expect drawn_angles(tab) == first_angles and moves(tab) == "0" and tab.is_disabled("Undo")
@@ -27,8 +27,8 @@ test "undo brings back all that two restarts cleared, but not after a move" {
 
 fn open_restarted() -> BrowserTab {
   tab = open_muted()
-  swing_by_keys(tab, 0, -2)
-  move_brace(tab, "B and E", "C and F")
+  swing_by_buttons(tab, 0, -2)
+  move_brace_by_keys(tab, "Brace at B and E", "C and F")
   tab.click("Restart")
   tab
 }
@@ -57,7 +57,7 @@ test "a cleared game is gone after another level, a reload, or a move that's swu
       expect tab.is_disabled("Undo")
     }
     "reload" => tab.reload()
-    else => for notches in [1, -1] { swing_by_keys(tab, 5, notches) }
+    else => for notches in [1, -1] { swing_by_buttons(tab, 5, notches) }
   }
 
   expect tab.is_disabled("Undo")

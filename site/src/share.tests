@@ -1,7 +1,7 @@
 import test_tabs { BrowserTab, css, role }
 import ./helpers {
-  best_shown, edit_address, finish_28_february_slowly, finish_day, finish_day_slowly, follow_hint,
-  make, message, moves, open_muted,
+  best_shown, edit_address, finish_28_february_slowly, finish_day, finish_day_slowly,
+  follow_hint_by_buttons, make_by_keys, message, moves, open_muted,
 }
 
 with test_tabs
@@ -15,7 +15,7 @@ fn shared(tab: BrowserTab) -> List<Text> {
 
 test "a finished day offers Share, which copies its result and a link that opens it" {
   tab = open_muted(address: "/?from=mail#day=2027-03-01")
-  for _ in 0..5 { follow_hint(tab) }
+  for _ in 0..5 { follow_hint_by_buttons(tab) }
   expect tab.is_focused("Share") and tab.count(css(".tray button")) == 2
   [result, link] = shared(tab) else panic("That isn't two lines.")
   expect result == "Fold the Lattice Wall, 2027-03-01: 5 moves, par 5, with hints"
@@ -48,7 +48,7 @@ test "Share's confirmation outlasts a showing, but not Undo and another finish" 
   expect message(tab) == "Copied your result and this day's link. Paste them to a friend."
   tab.press("z")
   expect moves(tab) == "8"
-  make(tab, :swing(5, 3))
+  make_by_keys(tab, :swing(5, 3))
   expect message(tab) == "On the cart in 9 moves, with hints. It can be done in 8."
   expect best_shown(tab) == "Best 9, no hints"
 }

@@ -1,8 +1,8 @@
 import random
 import test_tabs { BrowserTab, css, open_blank_tab, wait }
 import ./helpers {
-  braced_cells, drawn_angles, first_angles, first_braces, follow_hint, kept_marks, move_brace,
-  moves, open_level, open_muted, solve_first_level, swing_by_keys, tag,
+  braced_cells, drawn_angles, first_angles, first_braces, follow_hint_by_buttons, kept_marks,
+  move_brace_by_keys, moves, open_level, open_muted, solve_first_level, swing_by_buttons, tag,
 }
 
 with test_tabs
@@ -16,16 +16,16 @@ fn results(tab: BrowserTab) -> List<Text> {
 
 test "a half-played wall comes back after another level and a reload, and play goes on" {
   tab = open_muted()
-  swing_by_keys(tab, 0, -2)
-  move_brace(tab, "B and E", "C and F")
-  swing_by_keys(tab, 3, 1)
+  swing_by_buttons(tab, 0, -2)
+  move_brace_by_keys(tab, "Brace at B and E", "C and F")
+  swing_by_buttons(tab, 3, 1)
   open_level(tab, 2)
   expect kept_marks(tab) == ["1: 3 moves so far"] and moves(tab) == "0"
   tab.reload()
   open_level(tab, 1)
   expect drawn_angles(tab) == [-60, -60, -30, -75, 60, 30, 45, 45]
   expect braced_cells(tab) == ["CF", "DG", "AE", "DH"] and moves(tab) == "3"
-  swing_by_keys(tab, 3, 1)
+  swing_by_buttons(tab, 3, 1)
   expect moves(tab) == "3"
   for _ in 0..3 { tab.click("Undo") }
   wait(1s)
@@ -37,11 +37,11 @@ test "a half-played wall comes back after another level and a reload, and play g
 
 test "a game that's finished after a reload counts all its moves, and then isn't kept" {
   tab = open_muted()
-  swing_by_keys(tab, 2, -1)
-  swing_by_keys(tab, 0, -2)
+  swing_by_buttons(tab, 2, -1)
+  swing_by_buttons(tab, 0, -2)
   tab.reload()
   expect kept_marks(tab) == ["1: 2 moves so far"] and results(tab) == ["0 of 36 stars"]
-  for _ in 0..3 { follow_hint(tab) }
+  for _ in 0..3 { follow_hint_by_buttons(tab) }
   expect moves(tab) == "5" and kept_marks(tab) == []
   tab.reload()
   expect moves(tab) == "0" and drawn_angles(tab) == first_angles
@@ -53,9 +53,9 @@ test "a kept game that's damaged or illegal is dropped alone" {
   tab = open_muted()
   solve_first_level(tab)
   open_level(tab, 3)
-  swing_by_keys(tab, 0, -1)
+  swing_by_buttons(tab, 0, -1)
   open_level(tab, 2)
-  swing_by_keys(tab, 0, 1)
+  swing_by_buttons(tab, 0, 1)
   key = "lattice-wall-game/lambs_door"
   text = tab.stored(:local, key) else panic("Level 2 isn't kept.")
 
@@ -87,9 +87,9 @@ test "results that were saved before games were kept still open" {
 
 test "if the browser can't save, play goes on, and a reload brings back no older game" {
   tab = open_muted()
-  swing_by_keys(tab, 0, -2)
+  swing_by_buttons(tab, 0, -2)
   tab.set_storage_full(true)
-  swing_by_keys(tab, 2, -2)
+  swing_by_buttons(tab, 2, -2)
   open_level(tab, 2)
   expect kept_marks(tab) == ["1: 2 moves so far"]
   open_level(tab, 1)
@@ -98,9 +98,9 @@ test "if the browser can't save, play goes on, and a reload brings back no older
   expect moves(tab) == "0" and drawn_angles(tab) == first_angles
 
   // Once there's room again, the next move saves the whole game.
-  swing_by_keys(tab, 0, -2)
+  swing_by_buttons(tab, 0, -2)
   tab.set_storage_full(false)
-  swing_by_keys(tab, 2, -2)
+  swing_by_buttons(tab, 2, -2)
   open_level(tab, 2)
   open_level(tab, 1)
   expect moves(tab) == "2"
@@ -110,17 +110,17 @@ test "if the browser can't save, play goes on, and a reload brings back no older
 
 test "two tabs keep each other's games, and on one level they share one" {
   (one, other) = (open_muted(), open_muted())
-  swing_by_keys(one, 0, -2)
+  swing_by_buttons(one, 0, -2)
   open_level(other, 2)
   for key in ["z", "r"] { other.press(key) }
-  swing_by_keys(other, 0, 1)
-  swing_by_keys(one, 2, -2)
+  swing_by_buttons(other, 0, 1)
+  swing_by_buttons(one, 2, -2)
   for tab in [one, other] {
     expect kept_marks(tab) == ["1: 2 moves so far", "2: 1 move so far"]
   }
 
   open_level(other, 1)
-  swing_by_keys(other, 3, 1)
+  swing_by_buttons(other, 3, 1)
   expect moves(one) == "3" and moves(other) == "3"
   one.reload()
   expect moves(one) == "3" and drawn_angles(one) == [-60, -60, -60, -75, 60, 30, 45, 45]

@@ -1,10 +1,10 @@
 import test_tabs { BoundingBox, BrowserTab, css, role, wait }
 import ./helpers {
-  are_apart, best_shown, braced_cells, click_at, drawn_angles, drawn_slats, edit_address,
-  finish_28_february_slowly, finish_day, finish_day_slowly, first_angles, first_braces, follow_hint,
-  is_inside, lit_strips, make, make_a_move, message, middle_of, move_brace, moves, open_level,
-  open_muted, pull_tag, shape_name, skewed_corners, solve_first_level_slowly, spot_of, tag,
-  today_tile,
+  all_saved, are_apart, best_shown, braced_cells, click_at, drawn_angles, edit_address,
+  finish_28_february_slowly, finish_day, finish_day_slowly, first_angles, first_braces,
+  follow_hint_by_buttons, is_inside, lit_strips, make_a_move, make_by_keys, message, middle_of,
+  move_brace_by_keys, moves, open_level, open_muted, panel_cells, pull_tag,
+  solve_first_level_slowly, spot_of, tag, today_tile,
 }
 
 with test_tabs
@@ -21,14 +21,6 @@ fn watch(tab: BrowserTab) { tab.press_in("Show me how", "enter") }
 
 fn is_ringed(tab: BrowserTab, target: Str) -> Bool {
   spot_of(tab, css(".beacon:first-child")).is_at(spot_of(tab, target))
-}
-
-// A finished wall has no studs, so this goes by the panels alone.
-fn finished_braces(tab: BrowserTab) -> List<Text> {
-  List.filled_by(tab.count(css(".brace")), brace => {
-    panel = ".brace:nth-of-type({brace + 1})"
-    shape_name(drawn_slats(tab), skewed_corners(tab, css(panel), css("{panel} .panel")))
-  })
 }
 
 // The corners of every diamond and brace, with the page's words and highlights. It's quicker than
@@ -96,22 +88,22 @@ test "neither an unfinished wall nor a finish in par offers it" {
   tab = open_muted()
   for (strip, turn) in [(0, -2), (2, -2), (3, 2), (5, 2)] {
     expect buttons(tab).has("Hint") and not buttons(tab).has("Show me how")
-    make(tab, :swing(strip, turn))
+    make_by_keys(tab, :swing(strip, turn))
   }
 
   expect buttons(tab) == ["Play again", "Next level"]
   tab.press("r")
-  for strip in [0, 2, 0, 2, 0] { make(tab, :swing(strip, -1)) }
+  for strip in [0, 2, 0, 2, 0] { make_by_keys(tab, :swing(strip, -1)) }
   expect moves(tab) == "5" and not buttons(tab).has("Show me how")
 }
 
 test "it shows a brace's move, and Escape or Stop brings back the player's own braces" {
   tab = open_muted()
   open_level(tab, 2)
-  make(tab, :swing(2, 1))
-  move_brace(tab, "B and D", "A and D")
-  make(tab, :swing(2, 1))
-  make(tab, :swing(0, -2))
+  make_by_keys(tab, :swing(2, 1))
+  move_brace_by_keys(tab, "Brace at B and D", "A and D")
+  make_by_keys(tab, :swing(2, 1))
+  make_by_keys(tab, :swing(0, -2))
   watch(tab)
   expect braced_cells(tab) == ["BD", "CF"] and lit_strips(tab) == [1, 3]
   expect message(tab) == "Move 1 of 3 Move the ringed brace to the other ring. That's at A and D."
@@ -126,7 +118,7 @@ test "it shows a brace's move, and Escape or Stop brings back the player's own b
   wait(500ms)
   expect counter(tab) == "Move 1 of 3" and tab.is_focused("Stop")
   tab.press(each("escape", "enter"))
-  expect drawn_angles(tab) == [-75, -45, -15, 15, 45, 75] and finished_braces(tab) == ["AD", "CF"]
+  expect drawn_angles(tab) == [-75, -45, -15, 15, 45, 75] and panel_cells(tab) == ["AD", "CF"]
   expect moves(tab) == "4" and stars(tab) == 2 and tab.is_focused("Show me how")
   expect_nothing_moves(tab)
 }
@@ -224,7 +216,7 @@ test "drags, taps and keys change nothing in what's shown, or in the finish behi
   for target in [tag(5), css("#brace-0")] { tab.press_in(target, "enter") }
   expect picture(tab) == before and lit_strips(tab) == [2]
   wait(6s)
-  expect moves(tab) == "5" and stars(tab) == 2 and finished_braces(tab) == first_braces
+  expect moves(tab) == "5" and stars(tab) == 2 and panel_cells(tab) == first_braces
 
   // Undo works on the finish again.
   tab.press("z")
@@ -298,10 +290,6 @@ test "one Escape stops it, even from a button that has a tooltip" {
   expect tab.count(role(:tooltip)) == 1
 }
 
-fn all_saved(tab: BrowserTab) -> List<(Text, Text?)> {
-  tab.stored_keys(:local).map(key => (key, tab.stored(:local, key)))
-}
-
 test "watching a level saves nothing" {
   tab = open_muted()
   solve_first_level_slowly(tab)
@@ -329,7 +317,7 @@ test "a day's showing has par moves, and leaves its stars, its best, the streak 
   expect stars(tab) == 2 and best_shown(tab) == "Best 9, no hints"
   expect today_tile(tab) == "Monday 1 March 2027, Par 5, Streak 0, 0 stars"
   expect tab.address() == "/#day=2027-02-28"
-  expect all_saved(tab).filter(((key, _)) => not key.contains("/hint/")) == before
+  expect all_saved(tab, but: "/hint/") == before
 }
 
 test "watching a day is a hint for later finishes, as the tray warns, but not for the one before" {
@@ -388,7 +376,7 @@ test "the last and largest level is shown to its outline, and its buttons fit a 
   make_a_move(tab)
   tab.press_in(css("#brace-0"), "enter")
   tab.press_in(css(".place:last-child"), "enter")
-  while tab.count(css(".solved")) == 0 { follow_hint(tab) }
+  while tab.count(css(".solved")) == 0 { follow_hint_by_buttons(tab) }
   expect buttons(tab) == ["Play again", "Show me how", "See your year"]
   expect_buttons_on_screen(tab, 390, 800)
   watch(tab)

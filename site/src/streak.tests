@@ -1,7 +1,7 @@
 import test_tabs { css, wait }
 import ./helpers {
-  best_shown, clock_at, drawn_angles, edit_address, finish_day, finish_day_slowly, follow_hint,
-  make_a_move, moves, open_muted, open_today, title, today_tile,
+  best_shown, clock_at, drawn_angles, edit_address, finish_day, finish_day_slowly,
+  follow_hint_by_buttons, make_a_move, moves, open_muted, open_today, title, today_tile,
 }
 
 fn on_the_tenth(days: [Int]) -> Size { streak(Set.of(days), 10) }
@@ -21,7 +21,7 @@ test "Today opens the day's wall, whose stars and streak are apart from the year
   expect today_tile(tab) == "Monday 1 March 2027, Par 5, Streak 0, 0 stars"
   open_today(tab)
   expect tab.address() == "/#day=2027-03-01"
-  for _ in 0..5 { follow_hint(tab) }
+  for _ in 0..5 { follow_hint_by_buttons(tab) }
   expect today_tile(tab) == "Monday 1 March 2027, Par 5, Streak 1, 3 stars, Best 5, with hints"
   tab.press("l")
   expect tab.texts(css("#total")) == ["0 of 36 stars"]

@@ -3,9 +3,9 @@ import random
 import test_tabs { BrowserTab, becomes_true, css, wait }
 import ./game { Game, Move }
 import ./helpers {
-  best_shown, braced_cells, carry, drawn_angles, edit_address, finish_day_slowly, first_angles,
-  make_a_move, middle_of, pull_tag, solve_first_level_slowly, title, kept_marks, make, message,
-  move_brace, moves, open_level, open_muted,
+  best_shown, carry, drawn_angles, edit_address, finish_day_slowly, first_angles,
+  follow_hint_a_notch_by_keys, kept_marks, make_a_move, make_by_keys, message, middle_of,
+  move_brace_by_keys, moves, open_level, open_muted, pull_tag, solve_first_level_slowly, title,
 }
 import ./kept { text_of }
 import ./levels { advice }
@@ -15,7 +15,7 @@ import ./shelf
 with test_tabs
 
 fn swing_all(tab: BrowserTab, swings: [(Size, Int)]) {
-  for (strip, turn) in swings { make(tab, :swing(strip, turn)) }
+  for (strip, turn) in swings { make_by_keys(tab, :swing(strip, turn)) }
 }
 
 test "two tabs on one level show one game, through a move, a reload, Undo and Restart" {
@@ -23,7 +23,7 @@ test "two tabs on one level show one game, through a move, a reload, Undo and Re
   swing_all(one, [(0, -1), (2, -2), (0, -1), (3, 2)])
   wait(1s)
   expect moves(other) == "4" and drawn_angles(other) == [-60, -60, -60, -60, 60, 30, 60, 60]
-  make(other, :swing(5, 1))
+  make_by_keys(other, :swing(5, 1))
   one.reload()
   expect moves(one) == "5" and moves(other) == "5"
   for (key, count) in [("z", "4"), ("r", "0"), ("z", "4")] {
@@ -73,8 +73,8 @@ test "however three tabs take turns, each unfinished one shows what a new tab wo
       1 => tab.press("z")
       2 => tab.reload()
       _ if tab.is_visible("Play again") => {}
-      3 => make(tab, :swing(dice.below(8), -1))
-      else => follow_hint_by_keys(tab)
+      3 => make_by_keys(tab, :swing(dice.below(8), -1))
+      else => follow_hint_a_notch_by_keys(tab)
     }
 
     if tab.is_visible("Play again") and moves(tab).to_int() is some(count) {
@@ -93,17 +93,6 @@ test "however three tabs take turns, each unfinished one shows what a new tab wo
   expect fresh.texts(css(".tile small", showing: "Best")) == ["Best {best}, par 4"]
 }
 
-// It goes one notch of the way, so that the tabs adjust each other's moves.
-fn follow_hint_by_keys(tab: BrowserTab) {
-  tab.press("h")
-  hint = message(tab)
-  if hint.cut_text("That's at ").1 is some(place) {
-    tab.press_in("Move the brace to {place.replace(".", "")}", "enter")
-  } else {
-    tab.press(if hint.ends_with("left.") { "left" } else { "right" })
-  }
-}
-
 fn played(puzzle: Puzzle, made: [Move]) -> Game {
   var game = puzzle.new_game()
   for move in made { game.play(move) }
@@ -114,13 +103,13 @@ type Act = swing | shift | undo | restart | hint | choose_it_again
 
 test "a tab that slept through another's moves shows them at its next act, and replaces nothing" {
   tab = open_muted()
-  make(tab, :swing(0, -1))
+  make_by_keys(tab, :swing(0, -1))
   key = shelf.key_for(:level(:first_fold))
   newer = text_of(played(:level(:first_fold), [:swing(0, -1), :swing(2, -2), :swing(3, 2)]))
   tab.store(:local, key, newer, is_heard: false)
   match each(Act.all) {
-    :swing => make(tab, :swing(5, 1))
-    :shift => move_brace(tab, "B and E", "C and F")
+    :swing => make_by_keys(tab, :swing(5, 1))
+    :shift => move_brace_by_keys(tab, "Brace at B and E", "C and F")
     :undo => tab.press("z")
     :restart => tab.press("r")
     :hint => tab.press("h")
@@ -132,13 +121,13 @@ test "a tab that slept through another's moves shows them at its next act, and r
 
 test "a tab that follows drops its hint, its cleared game and what's in hand, and no others do" {
   (one, other) = (open_muted(), open_muted())
-  make(one, :swing(5, 1))
+  make_by_keys(one, :swing(5, 1))
   for key in ["r", "h"] { one.press(key) }
   open_level(other, 2)
   make_a_move(other)
   expect one.count(css(".beacon")) == 1 and one.count(css(".ruler")) == 1 and one.is_enabled("Undo")
   open_level(other, 1)
-  make(other, :swing(2, -1))
+  make_by_keys(other, :swing(2, -1))
   other.press("z")
   expect one.count(css(".beacon")) == 0
     and one.count(css(".ruler")) == 0
@@ -153,7 +142,7 @@ test "a drag that another tab interrupts comes to nothing" {
     carry(one, "Brace at B and E", middle_of(one, css(".cell:nth-child(2)")))
   }
 
-  make(other, :swing(5, 1))
+  make_by_keys(other, :swing(5, 1))
   expect becomes_true(1s, () => moves(one) == "1")
   one.pointer_up()
   expect moves(one) == "1" and game_shown(one) == game_shown(other)
@@ -163,7 +152,7 @@ test "a showing plays on while another tab begins that wall, and R then opens it
   (one, other) = (open_muted(), open_muted())
   solve_first_level_slowly(one)
   one.press_in("Show me how", "enter")
-  make(other, :swing(2, -1))
+  make_by_keys(other, :swing(2, -1))
   one.press("z")
   expect one.is_visible("Stop") and moves(one) == "5"
   one.press("r")
@@ -187,10 +176,10 @@ test "following leaves the reason that a link has no wall" {
 
 test "following ends a refusal, with its stripes and the ruler" {
   (one, other) = (open_muted(), open_muted())
-  make(one, :swing(2, -4))
+  make_by_keys(one, :swing(2, -4))
   expect message(one) == "No further: the striped half diamond would go flat and turn inside out."
   expect one.count(css(".jam")) == 1 and one.count(css(".ruler")) == 1
-  make(other, :swing(5, 1))
+  make_by_keys(other, :swing(5, 1))
   expect moves(one) == "2" and message(one) == advice(:first_fold)
   expect one.count(css(".jam, .ruler")) == 0
 }
@@ -199,7 +188,7 @@ test "another tab's move ends a newcomer's advice, and its Undo doesn't bring th
   first_advice = "Drag the tags and the braces."
   (one, other) = (open_muted(address: "/#day=2027-02-28"), open_muted(address: "/#day=2027-02-28"))
   expect one.is_visible(first_advice) and other.is_visible(first_advice)
-  make(other, :swing(0, -1))
+  make_by_keys(other, :swing(0, -1))
   expect moves(one) == "1" and not one.is_visible(first_advice)
   other.press("z")
   expect moves(one) == "0" and not one.is_visible(first_advice)
@@ -240,12 +229,12 @@ test "while the browser can't save, each tab keeps its own game, and then the fi
   one.set_storage_full(true)
   swing_all(one, [(0, -1), (3, 2)])
   expect moves(one) == "4" and moves(other) == "2"
-  make(other, :swing(5, 1))
+  make_by_keys(other, :swing(5, 1))
   expect moves(one) == "4" and moves(other) == "3"
   is_away = each(false, true)
   if is_away { open_level(one, 2) }
   one.set_storage_full(false)
-  make(other, :swing(3, 1))
+  make_by_keys(other, :swing(3, 1))
   if is_away { open_level(one, 1) }
   expect game_shown(one) == game_shown(other)
   other.press("r")
@@ -259,7 +248,7 @@ test "a tab with no room for its game plays on, and leaves another's that did fi
   key = shelf.key_for(:level(:first_fold))
   shorter = text_of(played(:level(:first_fold), [:swing(5, 1)]))
   tab.store(:local, key, shorter)
-  make(tab, :swing(3, 2))
+  make_by_keys(tab, :swing(3, 2))
   expect moves(tab) == "3" and tab.stored(:local, key) == shorter
   tab.press("r")
   expect moves(tab) == "0" and tab.stored(:local, key) == shorter

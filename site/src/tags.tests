@@ -1,7 +1,7 @@
 import test_tabs { css, wait }
 import ./helpers {
   are_apart, clock_at, edit_address, first_round, large_enough_tags, open_level, open_muted,
-  swing_by_keys, title,
+  swing_by_buttons, title,
 }
 
 with test_tabs
@@ -32,7 +32,7 @@ test "tags stay that large as the wall widens, and when the phone is turned" {
   tab.resize(390, 800)
   open_level(tab, 6)
   width = tab.bounding_box(css(".outline")).width
-  for (strip, notches) in [(0, 2), (9, -2)] { swing_by_keys(tab, strip, notches) }
+  for (strip, notches) in [(0, 2), (9, -2)] { swing_by_buttons(tab, strip, notches) }
   wait(1s)
   expect tab.bounding_box(css(".outline")).width < width
   expect large_enough_tags(tab).size == 10
