@@ -1,9 +1,13 @@
 import random
 import test_tabs { BrowserTab, css, open_tab, wait }
-import ./helpers {
-  braced_cells, drawn_angles, first_angles, first_braces, linked_by, lit_strips, message, moves,
-  number_at, open_level, open_muted, solve_first_level, striped_shape, swing_by_buttons, tag,
+import ./helpers/drawing {
+  braced_cells, drawn_angles, first_angles, first_braces, linked_by, lit_strips, number_at,
+  striped_shape,
 }
+import ./helpers/games { solve_first_level }
+import ./helpers/gestures { swing_by_buttons, tag }
+import ./helpers/readings { message, moves }
+import ./helpers/visits { open_level, open_muted }
 
 with test_tabs
 

@@ -1,4 +1,4 @@
-import ./helpers { day_named }
+import ./helpers/dates { day_named }
 
 type Tries = List<(u8, Bool, i8)> where it.size >= 1
 

@@ -1,5 +1,7 @@
 import test_tabs { css, open_blank_tab }
-import ./helpers { make_by_keys, move_brace_by_keys, open_muted, title }
+import ./helpers/gestures { make_by_keys, move_brace_by_keys }
+import ./helpers/readings { title }
+import ./helpers/visits { open_muted }
 
 with test_tabs
 

@@ -2,11 +2,15 @@ import random
 import test_tabs { BoundingBox, BrowserTab, css, wait }
 import ./game { Game }
 import ./geometry { Point, Pose, pose_of }
-import ./helpers {
-  Spot, braced_cells, carry, click_at, clock_at, drawn_angles, drawn_slats, first_braces,
-  lit_strips, make_by_keys, message, middle_of, move_brace_by_keys, moves, number_at, open_level,
-  open_muted, shape_name, skewed_corners, studded_cells, swing_by_buttons,
+import ./helpers/dates { clock_at }
+import ./helpers/drawing {
+  Spot, braced_cells, drawn_angles, drawn_slats, first_braces, lit_strips, number_at, shape_name,
+  skewed_corners, studded_cells,
 }
+import ./helpers/gestures { carry, click_at, make_by_keys, move_brace_by_keys, swing_by_buttons }
+import ./helpers/layout { middle_of }
+import ./helpers/readings { message, moves }
+import ./helpers/visits { open_level, open_muted }
 import ./kept { text_of }
 import ./lattice { Cell }
 import ./levels { Level }

@@ -1,8 +1,9 @@
 import test_tabs { BrowserTab, css, wait }
-import ./helpers {
-  are_apart, clock_at, edit_address, finish_day, finish_day_slowly, is_inside, make_a_move, moves,
-  open_muted, open_today, title,
-}
+import ./helpers/dates { clock_at }
+import ./helpers/games { finish_day, finish_day_slowly, make_a_move }
+import ./helpers/layout { are_apart, is_inside }
+import ./helpers/readings { moves, title }
+import ./helpers/visits { edit_address, open_muted, open_today }
 
 with test_tabs
 

@@ -1,8 +1,10 @@
 import test_tabs { BrowserTab, css }
-import ./helpers {
-  braced_cells, clock_at, drawn_angles, edit_address, follow_hint_by_buttons, make_a_move, message,
-  moves, open_level, open_muted, open_today, par, title,
-}
+import ./helpers/dates { clock_at }
+import ./helpers/drawing { braced_cells, drawn_angles }
+import ./helpers/games { make_a_move }
+import ./helpers/gestures { follow_hint_by_buttons }
+import ./helpers/readings { message, moves, par, title }
+import ./helpers/visits { edit_address, open_level, open_muted, open_today }
 import ./levels { advice }
 
 with test_tabs

@@ -2,7 +2,7 @@
 // carries all of that over to the other dates.
 import crc
 import ./day { last_number }
-import ./helpers { first_round }
+import ./helpers/dates { first_round }
 import ./levels { Level }
 import ./wall { Wall }
 

@@ -1,4 +1,4 @@
-import ./helpers { day_named }
+import ./helpers/dates { day_named }
 
 test "the days run from 2027 to 2099" {
   expect first_day.name() == "2027-01-01" and last_day.name() == "2099-12-31"

@@ -1,8 +1,8 @@
 import test_tabs { BrowserTab, css }
-import ./helpers {
-  all_saved, best_shown, drawn_angles, edit_address, finish_day, finish_day_slowly, kept_marks,
-  make_a_move, message, moves, open_level, open_muted, solve_first_level,
-}
+import ./helpers/drawing { drawn_angles }
+import ./helpers/games { finish_day, finish_day_slowly, make_a_move, solve_first_level }
+import ./helpers/readings { all_saved, best_shown, kept_marks, message, moves }
+import ./helpers/visits { edit_address, open_level, open_muted }
 
 with test_tabs
 

@@ -1,7 +1,10 @@
 import test_tabs { BrowserTab, css, role, wait }
-import ./helpers {
-  click_at, lit_strips, message, middle_of, moves, open_muted, solve_first_level, swing_by_buttons,
-}
+import ./helpers/drawing { lit_strips }
+import ./helpers/games { solve_first_level }
+import ./helpers/gestures { click_at, swing_by_buttons }
+import ./helpers/layout { middle_of }
+import ./helpers/readings { message, moves }
+import ./helpers/visits { open_muted }
 
 with test_tabs
 

@@ -1,4 +1,4 @@
-import ./helpers { games_for }
+import ./helpers/games { games_for }
 
 test "each doorway's outline clears its door, which is a usable size" {
   set_time_limit(120s)

@@ -1,5 +1,5 @@
 import ./game { Game }
-import ./helpers { all_games }
+import ./helpers/games { all_games }
 import ./levels { Level }
 import ./sketch { wall_from }
 

@@ -1,8 +1,9 @@
 import test_tabs { BrowserTab, becomes_true, css, wait }
-import ./helpers {
-  drawn_angles, first_angles, lit_strips, message, middle_of, moves, open_level, open_muted,
-  pull_tag, striped_shape, swing_by_buttons, tag,
-}
+import ./helpers/drawing { drawn_angles, first_angles, lit_strips, striped_shape }
+import ./helpers/gestures { pull_tag, swing_by_buttons, tag }
+import ./helpers/layout { middle_of }
+import ./helpers/readings { message, moves }
+import ./helpers/visits { open_level, open_muted }
 
 with test_tabs
 

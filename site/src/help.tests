@@ -1,5 +1,5 @@
 import test_tabs { css }
-import ./helpers { open_muted }
+import ./helpers/visits { open_muted }
 
 with test_tabs
 

@@ -1,9 +1,12 @@
 import test_tabs { BrowserTab, css, role, wait }
-import ./helpers {
-  braced_cells, carry, click_at, edit_address, follow_hint_by_buttons, lit_strips, message,
-  middle_of, move_brace_by_keys, moves, open_level, open_muted, pull_tag, solve_first_level,
-  swing_by_buttons, tag,
+import ./helpers/drawing { braced_cells, lit_strips }
+import ./helpers/games { solve_first_level }
+import ./helpers/gestures {
+  carry, click_at, follow_hint_by_buttons, move_brace_by_keys, pull_tag, swing_by_buttons, tag,
 }
+import ./helpers/layout { middle_of }
+import ./helpers/readings { message, moves }
+import ./helpers/visits { edit_address, open_level, open_muted }
 
 with test_tabs
 

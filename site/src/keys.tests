@@ -1,5 +1,8 @@
 import test_tabs { css, wait }
-import ./helpers { drawn_angles, lit_strips, moves, open_muted, swing_by_buttons, tag }
+import ./helpers/drawing { drawn_angles, lit_strips }
+import ./helpers/gestures { swing_by_buttons, tag }
+import ./helpers/readings { moves }
+import ./helpers/visits { open_muted }
 
 with test_tabs
 

@@ -1,8 +1,9 @@
 import test_tabs { css, open_blank_tab, wait }
-import ./helpers {
-  drawn_angles, first_angles, follow_hint_by_buttons, moves, open_level, open_muted,
-  solve_first_level, swing_by_buttons, tag,
-}
+import ./helpers/drawing { drawn_angles, first_angles }
+import ./helpers/games { solve_first_level }
+import ./helpers/gestures { follow_hint_by_buttons, swing_by_buttons, tag }
+import ./helpers/readings { moves }
+import ./helpers/visits { open_level, open_muted }
 
 with test_tabs
 

@@ -3,7 +3,7 @@
 import random
 import ./daily { game_on }
 import ./game { Move, wall_after }
-import ./helpers { first_round }
+import ./helpers/dates { first_round }
 import ./lattice { Cell }
 import ./wall { Wall }
 

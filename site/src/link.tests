@@ -1,4 +1,4 @@
-import ./helpers { day_named }
+import ./helpers/dates { day_named }
 
 fn on_new_year(fragment: Str) -> Link { link_in(fragment, day_named("2028-01-01").date()) }
 

@@ -1,5 +1,7 @@
 import test_tabs { wait }
-import ./helpers { drawn_angles, first_angles, open_muted, pull_tag, swing_by_buttons }
+import ./helpers/drawing { drawn_angles, first_angles }
+import ./helpers/gestures { pull_tag, swing_by_buttons }
+import ./helpers/visits { open_muted }
 
 with test_tabs
 

@@ -1,8 +1,9 @@
 import test_tabs { BrowserTab, css, wait }
-import ./helpers {
-  braced_cells, drawn_angles, first_angles, first_braces, kept_marks, move_brace_by_keys, moves,
-  open_level, open_muted, solve_first_level, swing_by_buttons,
-}
+import ./helpers/drawing { braced_cells, drawn_angles, first_angles, first_braces }
+import ./helpers/games { solve_first_level }
+import ./helpers/gestures { move_brace_by_keys, swing_by_buttons }
+import ./helpers/readings { kept_marks, moves }
+import ./helpers/visits { open_level, open_muted }
 
 with test_tabs
 

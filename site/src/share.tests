@@ -1,8 +1,8 @@
 import test_tabs { BrowserTab, css, role }
-import ./helpers {
-  best_shown, edit_address, finish_28_february_slowly, finish_day, finish_day_slowly,
-  follow_hint_by_buttons, make_by_keys, message, moves, open_muted,
-}
+import ./helpers/games { finish_28_february_slowly, finish_day, finish_day_slowly }
+import ./helpers/gestures { follow_hint_by_buttons, make_by_keys }
+import ./helpers/readings { best_shown, message, moves }
+import ./helpers/visits { edit_address, open_muted }
 
 with test_tabs
 

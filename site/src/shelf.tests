@@ -1,9 +1,10 @@
 import random
 import test_tabs { BrowserTab, css, open_blank_tab, wait }
-import ./helpers {
-  braced_cells, drawn_angles, first_angles, first_braces, follow_hint_by_buttons, kept_marks,
-  move_brace_by_keys, moves, open_level, open_muted, solve_first_level, swing_by_buttons, tag,
-}
+import ./helpers/drawing { braced_cells, drawn_angles, first_angles, first_braces }
+import ./helpers/games { solve_first_level }
+import ./helpers/gestures { follow_hint_by_buttons, move_brace_by_keys, swing_by_buttons, tag }
+import ./helpers/readings { kept_marks, moves }
+import ./helpers/visits { open_level, open_muted }
 
 with test_tabs
 

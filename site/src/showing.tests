@@ -1,11 +1,16 @@
 import test_tabs { BoundingBox, BrowserTab, css, role, wait }
-import ./helpers {
-  all_saved, are_apart, best_shown, braced_cells, click_at, drawn_angles, edit_address,
-  finish_28_february_slowly, finish_day, finish_day_slowly, first_angles, first_braces,
-  follow_hint_by_buttons, is_inside, lit_strips, make_a_move, make_by_keys, message, middle_of,
-  move_brace_by_keys, moves, open_level, open_muted, panel_cells, pull_tag,
-  solve_first_level_slowly, spot_of, tag, today_tile,
+import ./helpers/drawing {
+  braced_cells, drawn_angles, first_angles, first_braces, lit_strips, panel_cells, spot_of,
 }
+import ./helpers/games {
+  finish_28_february_slowly, finish_day, finish_day_slowly, make_a_move, solve_first_level_slowly,
+}
+import ./helpers/gestures {
+  click_at, follow_hint_by_buttons, make_by_keys, move_brace_by_keys, pull_tag, tag,
+}
+import ./helpers/layout { are_apart, is_inside, middle_of }
+import ./helpers/readings { all_saved, best_shown, message, moves, today_tile }
+import ./helpers/visits { edit_address, open_level, open_muted }
 
 with test_tabs
 

@@ -1,4 +1,4 @@
-import ./helpers { first_round }
+import ./helpers/dates { first_round }
 import ./levels { Level }
 
 test "every level's and day's solution is a game that a player could finish in par" {

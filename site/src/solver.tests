@@ -1,6 +1,6 @@
 import random
 import ./daily { game_on }
-import ./helpers { first_round }
+import ./helpers/dates { first_round }
 import ./levels { Level }
 
 test "every level can be solved in par, and the hints do it" {

@@ -1,8 +1,10 @@
 import test_tabs { css, wait }
-import ./helpers {
-  best_shown, clock_at, drawn_angles, edit_address, finish_day, finish_day_slowly,
-  follow_hint_by_buttons, make_a_move, moves, open_muted, open_today, title, today_tile,
-}
+import ./helpers/dates { clock_at }
+import ./helpers/drawing { drawn_angles }
+import ./helpers/games { finish_day, finish_day_slowly, make_a_move }
+import ./helpers/gestures { follow_hint_by_buttons }
+import ./helpers/readings { best_shown, moves, title, today_tile }
+import ./helpers/visits { edit_address, open_muted, open_today }
 
 fn on_the_tenth(days: [Int]) -> Size { streak(Set.of(days), 10) }
 

@@ -2,11 +2,14 @@
 import random
 import test_tabs { BrowserTab, becomes_true, css, wait }
 import ./game { Game, Move }
-import ./helpers {
-  best_shown, carry, drawn_angles, edit_address, finish_day_slowly, first_angles,
-  follow_hint_a_notch_by_keys, kept_marks, make_a_move, make_by_keys, message, middle_of,
-  move_brace_by_keys, moves, open_level, open_muted, pull_tag, solve_first_level_slowly, title,
+import ./helpers/drawing { drawn_angles, first_angles }
+import ./helpers/games { finish_day_slowly, make_a_move, solve_first_level_slowly }
+import ./helpers/gestures {
+  carry, follow_hint_a_notch_by_keys, make_by_keys, move_brace_by_keys, pull_tag,
 }
+import ./helpers/layout { middle_of }
+import ./helpers/readings { best_shown, kept_marks, message, moves, title }
+import ./helpers/visits { edit_address, open_level, open_muted }
 import ./kept { text_of }
 import ./levels { advice }
 import ./puzzle { Puzzle }

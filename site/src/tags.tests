@@ -1,8 +1,9 @@
 import test_tabs { css, wait }
-import ./helpers {
-  are_apart, clock_at, edit_address, first_round, large_enough_tags, open_level, open_muted,
-  swing_by_buttons, title,
-}
+import ./helpers/dates { clock_at, first_round }
+import ./helpers/gestures { swing_by_buttons }
+import ./helpers/layout { are_apart, large_enough_tags }
+import ./helpers/readings { title }
+import ./helpers/visits { edit_address, open_level, open_muted }
 
 with test_tabs
 

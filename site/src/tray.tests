@@ -1,7 +1,7 @@
 import test_tabs { BrowserTab, css }
-import ./helpers {
-  edit_address, finish_day, make_a_move, message, open_level, open_muted, solve_first_level,
-}
+import ./helpers/games { finish_day, make_a_move, solve_first_level }
+import ./helpers/readings { message }
+import ./helpers/visits { edit_address, open_level, open_muted }
 
 with test_tabs
 

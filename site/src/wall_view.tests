@@ -1,8 +1,9 @@
 import test_tabs { BrowserTab, css }
-import ./helpers {
-  braced_cells, drawn_slats, linked_by, lit_strips, open_level, open_muted, polygon_corners,
-  shape_name, spot_of, tag,
+import ./helpers/drawing {
+  braced_cells, drawn_slats, linked_by, lit_strips, polygon_corners, shape_name, spot_of,
 }
+import ./helpers/gestures { tag }
+import ./helpers/visits { open_level, open_muted }
 
 with test_tabs
 
