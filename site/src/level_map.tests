@@ -39,20 +39,6 @@ test "the map opens any level, but doesn't restart the one that's under way" {
   expect moves(tab) == "0" and drawn_angles(tab) == [-30, -30, 30, 30]
 }
 
-test "two tabs keep each other's results" {
-  (one, other) = (open_muted(), open_muted())
-  other.click("Levels")
-  other.click(css("#level-2"))
-  solve_first_level(one)
-  other.click("Brace at B and D")
-  other.click("Move the brace to A and D")
-  swing_by_buttons(other, 0, -2)
-  swing_by_buttons(other, 2, 2)
-  one.click("Levels")
-  expect one.texts(css("#total")) == ["6 of 36 stars"]
-  expect one.texts(css("main > header h2")) == ["1. First fold"]
-}
-
 test "a save that's damaged or from other levels opens the first level" {
   for text in ["not JSON", `{"last_level":"gone","fewest_moves":{"gone":1}}`] {
     tab = open_blank_tab()

@@ -109,24 +109,6 @@ test "if the browser can't save, play goes on, and a reload brings back no older
   expect moves(tab) == "2"
 }
 
-test "two tabs keep each other's games, and on one level they share one" {
-  (one, other) = (open_muted(), open_muted())
-  swing_by_buttons(one, 0, -2)
-  open_level(other, 2)
-  for key in ["z", "r"] { other.press(key) }
-  swing_by_buttons(other, 0, 1)
-  swing_by_buttons(one, 2, -2)
-  for tab in [one, other] {
-    expect kept_marks(tab) == ["1: 2 moves so far", "2: 1 move so far"]
-  }
-
-  open_level(other, 1)
-  swing_by_buttons(other, 3, 1)
-  expect moves(one) == "3" and moves(other) == "3"
-  one.reload()
-  expect moves(one) == "3" and drawn_angles(one) == [-60, -60, -60, -75, 60, 30, 45, 45]
-}
-
 // All that the page says, with nothing in hand.
 fn state(tab: BrowserTab) -> Text {
   tab.press("escape")

@@ -3,9 +3,11 @@ import random
 import test_tabs { BrowserTab, becomes_true, css, wait }
 import ./game { Game, Move }
 import ./helpers/drawing { drawn_angles, first_angles }
-import ./helpers/games { finish_day_slowly, make_a_move, solve_first_level_slowly }
+import ./helpers/games {
+  finish_day_slowly, make_a_move, solve_first_level, solve_first_level_slowly,
+}
 import ./helpers/gestures {
-  carry, follow_hint_a_notch_by_keys, make_by_keys, move_brace_by_keys, pull_tag,
+  carry, follow_hint_a_notch_by_keys, make_by_keys, move_brace_by_keys, pull_tag, swing_by_buttons,
 }
 import ./helpers/layout { middle_of }
 import ./helpers/readings { best_shown, kept_marks, message, moves, title }
@@ -55,6 +57,38 @@ test "a finish stays while another tab begins that wall, and Play again or Undo 
   expect drawn_angles(one) == [-45, -45, -60, -90, 75, 30, 30, 30]
   one.press("l")
   expect one.texts(css("#level-1 small")) == ["Best 4, par 4"]
+}
+
+test "two tabs keep each other's games, and on one level they share one" {
+  (one, other) = (open_muted(), open_muted())
+  swing_by_buttons(one, 0, -2)
+  open_level(other, 2)
+  for key in ["z", "r"] { other.press(key) }
+  swing_by_buttons(other, 0, 1)
+  swing_by_buttons(one, 2, -2)
+  for tab in [one, other] {
+    expect kept_marks(tab) == ["1: 2 moves so far", "2: 1 move so far"]
+  }
+
+  open_level(other, 1)
+  swing_by_buttons(other, 3, 1)
+  expect moves(one) == "3" and moves(other) == "3"
+  one.reload()
+  expect moves(one) == "3" and drawn_angles(one) == [-60, -60, -60, -75, 60, 30, 45, 45]
+}
+
+test "two tabs keep each other's results" {
+  (one, other) = (open_muted(), open_muted())
+  other.click("Levels")
+  other.click(css("#level-2"))
+  solve_first_level(one)
+  other.click("Brace at B and D")
+  other.click("Move the brace to A and D")
+  swing_by_buttons(other, 0, -2)
+  swing_by_buttons(other, 2, 2)
+  one.click("Levels")
+  expect one.texts(css("#total")) == ["6 of 36 stars"]
+  expect one.texts(css("main > header h2")) == ["1. First fold"]
 }
 
 // What a tab shows of its game. The tags' labels give the angles without waiting for a glide.
