@@ -4,9 +4,9 @@
 import assert from "node:assert/strict";
 import { setTimeout as sleep } from "node:timers/promises";
 import { withChromium } from "./chromium.mjs";
-import {
-  areTagsApart, expectWhole, play, setPhone, slide, slowWayOn28February, tap,
-} from "./phone.mjs";
+import { play, slowWayOn28February } from "./keyboard.mjs";
+import { areTagsApart, expectWhole } from "./layout.mjs";
+import { setPhone, slide, tap } from "./phone.mjs";
 
 function textOf(page, selector) {
   return page.run((selector) => document.querySelector(selector).textContent, selector);
