@@ -3,7 +3,7 @@ import browser
 import router
 import time
 import ./day { Day }
-import ./link { Link, fragment_for, link_in }
+import ./link { Link, fragment_for, href_for, link_in }
 import ./puzzle { Puzzle }
 
 pub fn today() -> time.Date { time.date(Clock.now() + 1m * Window.utc_offset_minutes()) }
@@ -17,8 +17,7 @@ pub fn link_to(day: Day) -> Text {
 
 pub fn show_in_address(puzzle: Puzzle) {
   if puzzle is :day(day) {
-    // An Href that's written in quotes would escape the fragment's `=`.
-    router.replace(safe_href("#{fragment_for(day)}") else panic("A day's fragment isn't a link."))
+    router.replace(href_for(day))
   } else if not router.fragment().is_empty() {
     // An address that's too odd to be a link keeps its bare `#`.
     router.replace(Href.on_this_site(router.url.cut('#').0) else "#")

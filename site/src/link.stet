@@ -5,7 +5,13 @@ import ./day { Day, first_number }
 pub type NoWall = not_a_date | before_first | after_last | not_yet(Day)
 pub type Link = plain | day(Day) | no_wall(NoWall)
 
-pub fn fragment_for(day: Day) -> Text { "day={day.name()}" }
+const field = "day"
+
+pub fn fragment_for(day: Day) -> Text { "{field}={day.name()}" }
+
+// The same, for the router. Putting the whole fragment in an Href would escape its `=`, and
+// `safe_href` would add 2 KB to the page's download.
+pub fn href_for(day: Day) -> Href { "#{field}={day.name()}" }
 
 // Tomorrow's wall opens too, since a friend may be a day ahead.
 pub fn link_in(fragment: Str, today: time.Date) -> Link {
@@ -13,7 +19,7 @@ pub fn link_in(fragment: Str, today: time.Date) -> Link {
   claim (result == :plain) == fragment.is_empty()
 
   if fragment.is_empty() { return :plain }
-  name = fragment.strip_prefix("day=") else return :no_wall(:not_a_date)
+  name = fragment.strip_prefix("{field}=") else return :no_wall(:not_a_date)
   date = time.Date.parse(name) else return :no_wall(:not_a_date)
   if date.day_number() < first_number { return :no_wall(:before_first) }
   day = Day.on(date) else return :no_wall(:after_last)

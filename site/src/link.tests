@@ -15,3 +15,7 @@ test on_new_year {
   "day="             => :no_wall(:not_a_date)
   "2027-03-01"       => :no_wall(:not_a_date)
 }
+
+test "the address bar gets the same fragment as a link that's shared" (day: Day) {
+  expect "{href_for(day)}" == "#{fragment_for(day)}"
+}
