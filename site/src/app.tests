@@ -1,11 +1,11 @@
 import random
 import test_tabs { BrowserTab, css, open_tab, wait }
 import ./helpers/drawing {
-  braced_cells, drawn_angles, first_angles, first_braces, linked_by, lit_strips, number_at,
+  braced_cells, drawn_angles, first_angles, first_braces, linked_by, lit_strips, number_at, spot_of,
   striped_shape,
 }
 import ./helpers/games { solve_first_level }
-import ./helpers/gestures { swing_by_buttons, tag }
+import ./helpers/gestures { pull_tag, swing_by_buttons, tag }
 import ./helpers/readings { message, moves }
 import ./helpers/visits { open_level, open_muted }
 
@@ -43,6 +43,31 @@ test "the wall ends on its outline, and par earns three stars and leads on" {
   expect tab.texts(css("header h2")) == ["2. The lambs' door"]
   expect moves(tab) == "0" and tab.texts(css("#par")) == ["3"]
   expect drawn_angles(tab) == [-45, -45, -45, 45, 45, 45] and lit_strips(tab).is_empty()
+}
+
+// The strips whose tags show a number, from left to right.
+fn numbered_tags(tab: BrowserTab) -> List<Int> {
+  strips = List.filled_by(8, strip => strip)
+  strips
+    .filter(strip => tab.count(css("#strip-{strip} text")) == 1)
+    .sorted_by(strip => spot_of(tab, tag(strip)).x.to_int_clamped())
+}
+
+test "README.md's example finishes the first level in par, going only by what's on the screen" {
+  set_time_limit(120s)
+  tab = open_tab("/")
+
+  // It takes the leftmost numbered tag twice, and then the rightmost twice.
+  for (notches, still_numbered) in [(-2, 5), (-2, 4), (2, 1), (2, 0)] {
+    tags = numbered_tags(tab)
+    pull_tag(tab, if notches < 0 { tags[0] } else { tags[tags.size - 1] }, notches)
+    tab.pointer_up()
+    wait(1s)
+    expect numbered_tags(tab).size == still_numbered
+  }
+
+  expect message(tab) == "On the cart in 4 moves. That's par. No herder does it better."
+  expect tab.count(css(".result .earned")) == 3
 }
 
 test "a longer way earns fewer stars" {
